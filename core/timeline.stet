@@ -1,0 +1,39 @@
+// Puts landmarks in time order, and pairs each with a few that follow it.
+
+// A time in the caller's own unit, such as frames or milliseconds. The range keeps the differences
+// between times inside an Int, and has room for nanoseconds since 1970.
+pub type Time = Int where -(1 << 61) < it < 1 << 61
+
+// Something that happened in a signal. The label says what, such as the frequency bin of a peak.
+pub data Landmark { time: Time, label: Int }
+
+// A landmark whose time is measured from an origin, and its position in the caller's list.
+pub data Event { time: Int, label: Int, position: Size }
+
+// Returns the landmarks in order of time and then label. Of equal ones, only the first is kept. An
+// event's index in such a timeline is called its rank.
+pub fn timeline(landmarks: [Landmark], origin: Time) -> List<Event> {
+  var events = List.filled_by(landmarks.size, position => {
+    landmark = landmarks[position]
+    Event { time: landmark.time - origin, label: landmark.label, position }
+  })
+
+  events.sort_by(event => (event.time, event.label))
+  events.dedup_by(event => (event.time, event.label))
+  events
+}
+
+// Two events of a timeline, by rank.
+pub data Pair { first: Size, second: Size }
+
+// Pairs each event with the next fan_out that come later. Events at its own time are passed over,
+// since a chord would otherwise use up all of its pairs and say nothing about timing.
+pub fn pairs(events: [Event], fan_out: Size) -> List<Pair> {
+  var found = List<Pair>(), later = 0
+  for first, event in events {
+    while later < events.size and events[later].time <= event.time { later += 1 }
+    for second in later..min(later + fan_out, events.size) { found.push(Pair { first, second }) }
+  }
+
+  found
+}
