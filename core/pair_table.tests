@@ -1,0 +1,13 @@
+fn event(time: Int, label: Int) -> Event { Event { time, label, position: 0 } }
+
+test "a pair is found by its labels and spacing, in every recording that has it" {
+  var table = PairTable()
+  table.add_recording([event(10, 1), event(13, 2), event(20, 1), event(23, 2)], 1)
+  table.add_recording([event(0, 1), event(4, 2)], 1)
+  table.add_recording([event(7, 1), event(10, 2)], 1)
+
+  found = table.lookup(event(100, 1), event(103, 2))
+  expect found.map(posting => (Int(posting.recording), posting.time)) == [(0, 10), (0, 20), (2, 7)]
+  expect table.lookup(event(0, 2), event(3, 1)).is_empty()
+  expect table.lookup(event(0, 1), event(13, 2)).is_empty()
+}
