@@ -3,10 +3,13 @@
 pub module
 
 import ./core/pair_table { PairTable }
-import ./core/timeline
+import ./core/timeline { Event }
+import ./core/verdict
+import ./core/voting { Place, Search }
 
 pub type Time = timeline.Time
 pub type Landmark = timeline.Landmark
+pub type Match = verdict.Match
 
 // How many later landmarks each landmark is paired with.
 pub type FanOut = Size where it >= 1
@@ -14,6 +17,8 @@ pub type FanOut = Size where it >= 1
 pub data Settings {
   // For recordings. More pairs survive more missing landmarks, and take more memory.
   fan_out: FanOut = 4,
+  // For queries. It's larger, so that a pair is still made when extra landmarks come between.
+  query_fan_out: FanOut = 12,
 }
 
 // A library of recordings that can be searched.
@@ -40,3 +45,29 @@ pub fn Index.add(edit self, name: Str, landmarks: [Landmark]) fails NameTaken {
 }
 
 pub fn Index.has(self, name: Str) -> Bool { @names.has(name) }
+
+// Returns every place that at least min_support of the query's landmarks vote for, strongest first,
+// and up to per_recording from each recording. The landmarks may be in any order.
+pub fn Index.matches(
+  self,
+  query: [Landmark],
+  min_support: Size,
+  per_recording: Size? = none,
+) -> List<Match> {
+  origin = start_of(query)
+  events = timeline.timeline(query, origin)
+  search = Search { fan_out: @settings.query_fan_out, min_support, per_recording }
+  voting.find_places(@table, events, search).map(place => @match_at(place, events, origin))
+}
+
+// A query is searched with its times measured from its start, so that its clock can't affect what's
+// found. The start is only used again to report offsets.
+fn start_of(query: [Landmark]) -> Time { query.min_by(landmark => landmark.time)?.time else 0 }
+
+fn Index.match_at(self, place: Place, events: [Event], origin: Time) -> Match {
+  Match {
+    recording: @names.key_at(place.recording),
+    offset: place.offset - origin,
+    landmarks: place.ranks.map(rank => events[rank].position),
+  }
+}

@@ -1,0 +1,27 @@
+// Made-up recordings and queries for the other tests.
+
+import landmarks { Index, Landmark, Match, Settings, Time }
+import random
+
+pub fn marks(times_and_labels: [(Time, Int)]) -> List<Landmark> {
+  times_and_labels.map(((time, label)) => Landmark { time, label })
+}
+
+// A recording with one landmark every 10 ticks from time 0, and a random one of 500 labels on each.
+pub fn tune(seed: Int, size: Size) -> List<Landmark> {
+  var rng = random.new(seed)
+  List.filled_by(size, step => Landmark { time: step * 10, label: rng.below(500) })
+}
+
+pub fn shifted(query: [Landmark], shift: Int) -> List<Landmark> {
+  query.map(landmark => Landmark { ..landmark, time: landmark.time + shift })
+}
+
+// Names the recordings "0", "1" and so on.
+pub fn index_of(recordings: [List<Landmark>], settings: Settings = Settings {}) -> Index {
+  var index = Index(settings)
+  for number, recording in recordings { index.add("{number}", recording) }
+  index
+}
+
+pub fn summary(found: Match) -> Text { "{found.recording} at {found.offset} x{found.support()}" }
