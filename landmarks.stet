@@ -8,6 +8,7 @@ import ./core/verdict
 import ./core/voting { Place, Search }
 
 pub type Time = timeline.Time
+pub type Tolerance = timeline.Tolerance
 pub type Landmark = timeline.Landmark
 pub type Match = verdict.Match
 
@@ -15,6 +16,8 @@ pub type Match = verdict.Match
 pub type FanOut = Size where it >= 1
 
 pub data Settings {
+  // How early or late a query's landmark may be and still count, in the same unit as its time.
+  tolerance: Tolerance = 0,
   // For recordings. More pairs survive more missing landmarks, and take more memory.
   fan_out: FanOut = 4,
   // For queries. It's larger, so that a pair is still made when extra landmarks come between.
@@ -31,7 +34,7 @@ NameTaken is Shown {
 }
 
 pub fn Index.new(settings: Settings = Settings {}) -> Index {
-  Index { settings, names: Set(), table: PairTable() }
+  Index { settings, names: Set(), table: PairTable(settings.tolerance) }
 }
 
 // Adds a recording, whose landmarks may be in any order.

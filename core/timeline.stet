@@ -4,6 +4,10 @@
 // between times inside an Int, and has room for nanoseconds since 1970.
 pub type Time = Int where -(1 << 61) < it < 1 << 61
 
+// How early or late a landmark may be. The range keeps an offset inside an Int when twice this is
+// added to it.
+pub type Tolerance = Int where 0 <= it < 1 << 59
+
 // Something that happened in a signal. The label says what, such as the frequency bin of a peak.
 pub data Landmark { time: Time, label: Int }
 

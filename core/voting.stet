@@ -1,6 +1,7 @@
 // Lets a query's pairs vote for places, each of which is a recording and an offset.
 
 import ./pair_table { PairTable, Posting }
+import ./peaks { Vote, find_peaks, separate }
 import ./timeline { Event, pairs }
 
 // The ranks are those of the query's events that support the place, in order, and each only once.
@@ -13,22 +14,27 @@ pub data Search {
   per_recording: Size?,
 }
 
-// One end of a query's pair, with the pairs in one recording that are like it. An end's time in the
-// recording, less its time in the query, is the offset that it votes for.
-type Hit { recording: Size, rank: Size, pair_time: Int, postings: [Posting] }
-
-type Vote { offset: Int, rank: Size }
+// One end of a query's pair, with the pairs in one recording that may be like it.
+type Hit { recording: Size, rank: Size, gap: Int, is_second: Bool, postings: [Posting] }
 
 // Returns the places with enough support, strongest first. Ties are in order of recording, and then
 // of offset.
 pub fn find_places(table: PairTable, events: [Event], search: Search) -> List<Place> {
-  hits = find_hits(table, events, search)
+  hits = find_hits(table, events, search.fan_out)
 
   // A repetitive signal casts a great many votes, so only one recording's are held at a time.
-  var places = List<Place>()
+  var places = List<Place>(), ballots = List.filled(events.size, 0)
   for recording_hits in hits.chunks_by(hit => hit.recording) {
-    votes = cast_votes(recording_hits)
-    places.append(tally(recording_hits[0].recording, votes, search))
+    recording = recording_hits[0].recording
+    votes = cast_votes(table, events, recording_hits)
+    peaks = find_peaks(votes, table.tolerance, search.min_support, edit ballots)
+
+    var best = separate(peaks, table.tolerance)
+    best.sort_by_int(peak => -peak.support)
+    if search.per_recording is some(limit) { best.truncate(limit) }
+    for peak in best {
+      places.push(Place { recording, offset: peak.offset, ranks: peak.ranks() })
+    }
   }
 
   places.sort_by_int(place => -place.ranks.size)
@@ -36,14 +42,16 @@ pub fn find_places(table: PairTable, events: [Event], search: Search) -> List<Pl
 }
 
 // Returns the hits in order of recording, and then of rank.
-fn find_hits(table: PairTable, events: [Event], search: Search) -> List<Hit> {
+fn find_hits(table: PairTable, events: [Event], fan_out: Size) -> List<Hit> {
   var hits = List<Hit>()
-  for pair in pairs(events, search.fan_out) {
-    first = events[pair.first]
-    for postings in table.lookup(first, events[pair.second]).chunks_by(each => each.recording) {
-      recording = postings[0].recording
-      hits.push(Hit { recording, rank: pair.first, pair_time: first.time, postings })
-      hits.push(Hit { recording, rank: pair.second, pair_time: first.time, postings })
+  for pair in pairs(events, fan_out) {
+    gap = events[pair.second].time - events[pair.first].time
+    for list in table.lookup(events[pair.first], events[pair.second]) {
+      for postings in list.chunks_by(posting => posting.recording) {
+        recording = postings[0].recording
+        hits.push(Hit { recording, rank: pair.first, gap, is_second: false, postings })
+        hits.push(Hit { recording, rank: pair.second, gap, is_second: true, postings })
+      }
     }
   }
 
@@ -51,30 +59,25 @@ fn find_hits(table: PairTable, events: [Event], search: Search) -> List<Hit> {
   hits
 }
 
-// Gives each event one vote for each offset, however many pairs it's in. Returns the votes in order
-// of offset, and then of rank.
-fn cast_votes(hits: [Hit]) -> List<Vote> {
-  var votes = List<Vote>(), offsets = List<Int>()
+// Each end of a matching pair votes for its time in the recording less its time in the query. An
+// event gets one vote for an offset, however many pairs it's in. Returns them in order of offset.
+fn cast_votes(table: PairTable, events: [Event], hits: [Hit]) -> List<Vote> {
+  var votes = List<Vote>(), times = List<Int>()
   for event_hits in hits.chunks_by(hit => hit.rank) {
-    offsets.clear()
+    times.clear()
     for hit in event_hits {
-      for posting in hit.postings { offsets.push(posting.time - hit.pair_time) }
+      for posting in hit.postings {
+        if not table.gaps_agree(posting.gap, hit.gap) { continue }
+        times.push(if hit.is_second { posting.time + posting.gap } else { posting.time })
+      }
     }
 
-    offsets.sort_by_int(offset => offset)
-    offsets.dedup()
-    for offset in offsets { votes.push(Vote { offset, rank: event_hits[0].rank }) }
+    times.sort_by_int(time => time)
+    times.dedup()
+    rank = event_hits[0].rank
+    for time in times { votes.push(Vote { offset: time - events[rank].time, rank }) }
   }
 
   votes.sort_by_int(vote => vote.offset)
   votes
-}
-
-// Returns the strongest places in one recording.
-fn tally(recording: Size, votes: [Vote], search: Search) -> List<Place> {
-  var peaks = votes.chunks_by(vote => vote.offset)
-  peaks.retain(peak => peak.size >= search.min_support)
-  peaks.sort_by_int(peak => -peak.size)
-  if search.per_recording is some(limit) { peaks.truncate(limit) }
-  peaks.map(peak => Place { recording, offset: peak[0].offset, ranks: peak.map(vote => vote.rank) })
 }

@@ -1,0 +1,93 @@
+// Finds the offsets in one recording where votes gather.
+
+import ./timeline { Tolerance }
+
+// Says that the query's event of this rank is in the recording at this offset.
+pub data Vote { offset: Int, rank: Size }
+
+pub data Peak {
+  offset: Int,
+  // The votes within the tolerance of the offset.
+  votes: [Vote],
+  // How many different events cast them.
+  support: Size,
+  // How many more of them are on one side of the offset than on the other.
+  skew: Int,
+}
+
+// Returns a peak for each offset that was voted for and has enough support, in order of offset. The
+// votes have to be in that order too. ballots is scratch space with a 0 for each rank, and is left
+// that way.
+pub fn find_peaks(
+  votes: [Vote],
+  tolerance: Tolerance,
+  min_support: Size,
+  edit ballots: [Int],
+) -> List<Peak> {
+  // The window is votes[low..high], and ballots counts each event's votes in it.
+  var peaks = List<Peak>(), low = 0, high = 0, support = 0, start = 0
+  while start < votes.size {
+    offset = votes[start].offset
+    var end = start + 1
+    while end < votes.size and votes[end].offset == offset { end += 1 }
+
+    while high < votes.size and votes[high].offset <= offset + tolerance {
+      if ballots[votes[high].rank] == 0 { support += 1 }
+      ballots[votes[high].rank] += 1
+      high += 1
+    }
+
+    while votes[low].offset < offset - tolerance {
+      ballots[votes[low].rank] -= 1
+      if ballots[votes[low].rank] == 0 { support -= 1 }
+      low += 1
+    }
+
+    if support >= min_support {
+      skew = ((start - low) - (high - end)).abs()
+      peaks.push(Peak { offset, votes: votes[low..high], support, skew })
+    }
+
+    start = end
+  }
+
+  for vote in votes[low..high] { ballots[vote.rank] = 0 }
+  peaks
+}
+
+// Peaks within twice the tolerance of each other can share votes, so they're one place, which
+// mustn't be its own rival. This keeps the strongest, or of equals the most central. It takes peaks
+// in order of offset, and returns them in that order.
+pub fn separate(peaks: [Peak], tolerance: Tolerance) -> List<Peak> {
+  var by_strength = List.filled_by(peaks.size, at => at)
+  by_strength.sort_by(at => (-peaks[at].support, peaks[at].skew))
+
+  var is_kept = List.filled(peaks.size, true)
+  for at in by_strength {
+    if not is_kept[at] { continue }
+    for before in reverse 0..at {
+      if peaks[before].offset < peaks[at].offset - 2 * tolerance { break }
+      is_kept[before] = false
+    }
+
+    for after in at + 1..peaks.size {
+      if peaks[after].offset > peaks[at].offset + 2 * tolerance { break }
+      is_kept[after] = false
+    }
+  }
+
+  var kept = List<Peak>()
+  for at, peak in peaks {
+    if is_kept[at] { kept.push(peak) }
+  }
+
+  kept
+}
+
+// Returns the events that support a peak, in order, and each only once.
+pub fn Peak.ranks(self) -> List<Size> {
+  var ranks = @votes.map(vote => vote.rank)
+  ranks.sort()
+  ranks.dedup()
+  ranks
+}

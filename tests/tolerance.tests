@@ -1,0 +1,40 @@
+import landmarks { Landmark, Settings }
+import ./signals { index_of, marks, summary, tune }
+
+// Moves the landmarks early, nowhere and late in turn.
+fn jittered(query: [Landmark], by: Int) -> List<Landmark> {
+  List.filled_by(query.size, at => Landmark {
+    ..query[at],
+    time: query[at].time + (at % 3 - 1) * by,
+  })
+}
+
+test "landmarks that are within the tolerance make one match" {
+  index = index_of([tune(1, 100)], Settings { tolerance: 2 })
+  expect index.matches(jittered(tune(1, 100)[30..45], 2), 1).map(summary) == ["0 at 0 x15"]
+}
+
+test "a landmark that's beyond the tolerance doesn't count" {
+  index = index_of([marks([(0, 1), (10, 2), (20, 3), (30, 4)])], Settings { tolerance: 1 })
+  expect index.matches(marks([(0, 1), (10, 2), (23, 3), (30, 4)]), 1).map(summary) == ["0 at 0 x3"]
+}
+
+test "the offset is the middle one of those that have the same support" {
+  index = index_of([tune(1, 100)], Settings { tolerance: 4 })
+  expect index.matches(jittered(tune(1, 100)[30..45], 1), 1).map(summary) == ["0 at 0 x15"]
+}
+
+test "a landmark that's near several of the recording's still counts once" {
+  held_notes = marks([(0, 1), (1, 1), (2, 1), (20, 2), (21, 2), (22, 2)])
+  index = index_of([held_notes], Settings { tolerance: 1 })
+  expect index.matches(marks([(1, 1), (21, 2)]), 1).map(summary) == ["0 at 0 x2"]
+}
+
+test "the largest tolerance can be used with the earliest and latest times" {
+  last = (1 << 61) - 1
+  recording = marks([(-last, 1), (1 - last, 2), (last - 1, 3), (last, 4)])
+  index = index_of([recording], Settings { tolerance: (1 << 59) - 1 })
+  query = marks([(-last, 3), (1 - last, 4), (last - 1, 1), (last, 2)])
+  expect index.matches(query, 1).map(found => found.offset) == [1 - 2 * last, 2 * last - 1]
+  expect index.matches(recording, 1).map(summary) == ["0 at 0 x4"]
+}
