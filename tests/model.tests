@@ -1,0 +1,144 @@
+// Compares the package with a slow, plain version that has no index and shares none of its code.
+
+import landmarks { Landmark, Match, Settings }
+import random
+import ./signals { index_of, shifted }
+
+fn distinct_in_order(list: [Landmark]) -> List<Landmark> {
+  Set.of(list).keys().sorted_by(landmark => (landmark.time, landmark.label))
+}
+
+fn plain_pairs(list: [Landmark], fan_out: Int) -> List<(Landmark, Landmark)> {
+  ordered = distinct_in_order(list)
+  ordered.flat_map(first => {
+    later = ordered.filter(other => other.time > first.time)
+    later.first_items(fan_out).map(second => (first, second))
+  })
+}
+
+// Returns each landmark of the query with each offset that it votes for.
+fn plain_votes(
+  recording: [Landmark],
+  query: [Landmark],
+  settings: Settings,
+) -> List<(Landmark, Int)> {
+  var votes = Set<(Landmark, Int)>()
+  stored = plain_pairs(recording, settings.fan_out)
+  for (a, b) in plain_pairs(query, settings.query_fan_out) {
+    for (x, y) in stored {
+      error = ((y.time - x.time) - (b.time - a.time)).abs()
+      if a.label == x.label and b.label == y.label and error <= 2 * settings.tolerance {
+        votes.add((a, x.time - a.time))
+        votes.add((b, y.time - b.time))
+      }
+    }
+  }
+
+  votes.keys()
+}
+
+fn plain_matches(
+  recordings: [List<Landmark>],
+  query: [Landmark],
+  settings: Settings,
+) -> List<Match> {
+  var found = List<Match>()
+  for number, recording in recordings {
+    votes = plain_votes(recording, query, settings)
+    var candidates = List<(Match, Int)>()
+    for offset in Set.of(votes.map(vote => vote.1)) {
+      near = votes.filter(vote => (vote.1 - offset).abs() <= settings.tolerance)
+      voters = distinct_in_order(near.map(vote => vote.0))
+      positions: List<Size> =
+        voters.map(voter => query.find(voter) else panic("it's from the query"))
+      skew = (near.count(vote => vote.1 < offset) - near.count(vote => vote.1 > offset)).abs()
+      candidates.push((Match { recording: "{number}", offset, landmarks: positions }, skew))
+    }
+
+    candidates.sort_by(((candidate, skew)) => (-candidate.landmarks.size, skew, candidate.offset))
+    for (candidate, _) in candidates {
+      is_same_place = found.any(
+        other => other.recording == candidate.recording
+          and (other.offset - candidate.offset).abs() <= 2 * settings.tolerance
+      )
+      if not is_same_place { found.push(candidate) }
+    }
+  }
+
+  found.sorted_by(each => (-each.landmarks.size, each.recording[..], each.offset))
+}
+
+// With so few times and labels, there are many chords, repeats, coincidences and ties.
+pub data World { recordings: List<List<Landmark>>, query: List<Landmark>, settings: Settings }
+
+pub fn crowded_world(seed: Int) -> World {
+  var rng = random.new(seed)
+  labels = 1 + rng.below(6)
+  recordings = List.filled_by(rng.below(4), _ => scatter(edit rng, 25, labels))
+  var query = scatter(edit rng, 8, labels)
+  for recording in recordings {
+    start = rng.below(recording.size + 1)
+    query.append(shifted(recording[start..].first_items(rng.below(12)), rng.below(60)))
+  }
+
+  rng.shuffle(edit query)
+  settings = Settings {
+    tolerance: rng.below(3),
+    fan_out: 1 + rng.below(4),
+    query_fan_out: 1 + rng.below(6),
+  }
+
+  World { recordings, query, settings }
+}
+
+fn scatter(edit rng: random.Rng, most: Int, labels: Int) -> List<Landmark> {
+  list = List.filled_by(rng.below(most), _ => Landmark {
+    time: rng.below(60) - 20,
+    label: rng.below(labels),
+  })
+
+  list.sorted_by(landmark => landmark.time)
+}
+
+test "the matches are those of the plain version" (seed: Int) {
+  World { recordings, query, settings } = crowded_world(seed)
+  index = index_of(recordings, settings)
+  expected = plain_matches(recordings, query, settings)
+  for min_support in [0, 2, 3, 5] {
+    expect index.matches(query, min_support)
+      == expected.filter(found => found.landmarks.size >= min_support)
+  }
+
+  var seen = Map<Text, Int>(), top_two = List<Match>()
+  for found in expected {
+    seen.increment(found.recording)
+    if seen.get(found.recording) is some(1..=2) { top_two.push(found) }
+  }
+
+  expect index.matches(query, 0, per_recording: 2) == top_two
+}
+
+test "they also agree on any times and labels" (
+  recording: List<Landmark>,
+  noise: List<Landmark>,
+  settings: Settings,
+) {
+  query = recording.last_items(6).list() + noise.first_items(6).list()
+  expect index_of([recording], settings).matches(query, 0)
+    == plain_matches([recording], query, settings)
+}
+
+test "a match only counts landmarks that its recording has at that place" (seed: Int) {
+  World { recordings, query, settings } = crowded_world(seed)
+  for found in index_of(recordings, settings).matches(query, 0) {
+    recording = recordings[found.recording.to_int() else panic("it's named by its number")]
+    counted = found.landmarks.map(position => query[position])
+    expect Set.of(counted).size == found.support()
+    for landmark in counted {
+      expect recording.any(
+        original => original.label == landmark.label
+          and (original.time - (landmark.time + found.offset)).abs() <= settings.tolerance
+      )
+    }
+  }
+}
