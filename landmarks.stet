@@ -11,6 +11,10 @@ pub type Time = timeline.Time
 pub type Tolerance = timeline.Tolerance
 pub type Landmark = timeline.Landmark
 pub type Match = verdict.Match
+pub type Threshold = verdict.Threshold
+pub type Rivals = verdict.Rivals
+pub type Rules = verdict.Rules
+pub type Verdict = verdict.Verdict
 
 // How many later landmarks each landmark is paired with.
 pub type FanOut = Size where it >= 1
@@ -61,6 +65,19 @@ pub fn Index.matches(
   events = timeline.timeline(query, origin)
   search = Search { fan_out: @settings.query_fan_out, min_support, per_recording }
   voting.find_places(@table, events, search).map(place => @match_at(place, events, origin))
+}
+
+// Says which recording the query came from, and where, if one place is clearly the best.
+pub fn Index.locate(self, query: [Landmark], rules: Rules = Rules {}) -> Verdict {
+  verdict.judge(@matches(query, 0, contenders_per_recording(rules)), rules)
+}
+
+// Only the two strongest matches decide a verdict, so no more are needed from any one recording.
+fn contenders_per_recording(rules: Rules) -> Size {
+  match rules.rivals {
+    :other_places => 2
+    :other_recordings => 1
+  }
 }
 
 // A query is searched with its times measured from its start, so that its clock can't affect what's

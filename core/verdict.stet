@@ -1,4 +1,4 @@
-// What a search returns.
+// What a search returns, and the rule for naming a winner.
 
 // A place that a query may have come from.
 pub data Match {
@@ -11,3 +11,42 @@ pub data Match {
 
 // The number of the query's landmarks that count toward this match.
 pub fn Match.support(self) -> Size { @landmarks.size }
+
+// A number of landmarks. It's never 0, so a tie can't have a winner.
+pub type Threshold = Size where it >= 1
+
+// What can be a match's rival. With other_recordings, a passage that its own recording repeats can
+// still win, at its strongest offset, or the earliest of equals.
+pub type Rivals = other_places | other_recordings
+
+pub data Rules {
+  // A winner has at least this many landmarks.
+  min_support: Threshold = 8,
+  // It also has at least this many more than its rival, even one that's short of min_support.
+  min_margin: Threshold = 4,
+  rivals: Rivals = :other_places,
+}
+
+// An ambiguous verdict holds the best match, which has enough support, and then its close rival.
+pub type Verdict = found(Match) | ambiguous(Match, Match) | not_found
+
+pub fn Verdict.winner(self) -> Match? {
+  if self is :found(winner) { winner } else { none }
+}
+
+// Decides among matches that are all rivals of each other, and are listed strongest first.
+pub fn judge(matches: [Match], rules: Rules) -> Verdict {
+  best = matches.first() else return :not_found
+  if best.support() < rules.min_support { return :not_found }
+
+  // A missing rival counts as one with no support.
+  rival = matches.get(1) else {
+    return if best.support() >= rules.min_margin { :found(best) } else { :not_found }
+  }
+
+  if best.support() - rival.support() >= rules.min_margin {
+    :found(best)
+  } else {
+    :ambiguous(best, rival)
+  }
+}

@@ -1,6 +1,6 @@
 // Compares the package with a slow, plain version that has no index and shares none of its code.
 
-import landmarks { Landmark, Match, Settings }
+import landmarks { Landmark, Match, Rules, Settings, Verdict }
 import random
 import ./signals { index_of, shifted }
 
@@ -68,8 +68,23 @@ fn plain_matches(
   found.sorted_by(each => (-each.landmarks.size, each.recording[..], each.offset))
 }
 
+fn plain_verdict(found: [Match], rules: Rules) -> Verdict {
+  best = found.first() else return :not_found
+  rivals =
+    found[1..].filter(other => rules.rivals is :other_places or other.recording != best.recording)
+  lead = best.landmarks.size - (rivals.map(rival => rival.landmarks.size).max() else 0)
+  if best.landmarks.size < rules.min_support { return :not_found }
+  if lead >= rules.min_margin { return :found(best) }
+  if rivals.first() is some(rival) { :ambiguous(best, rival) } else { :not_found }
+}
+
 // With so few times and labels, there are many chords, repeats, coincidences and ties.
-pub data World { recordings: List<List<Landmark>>, query: List<Landmark>, settings: Settings }
+pub data World {
+  recordings: List<List<Landmark>>,
+  query: List<Landmark>,
+  settings: Settings,
+  rules: Rules,
+}
 
 pub fn crowded_world(seed: Int) -> World {
   var rng = random.new(seed)
@@ -88,7 +103,13 @@ pub fn crowded_world(seed: Int) -> World {
     query_fan_out: 1 + rng.below(6),
   }
 
-  World { recordings, query, settings }
+  rules = Rules {
+    min_support: 1 + rng.below(6),
+    min_margin: 1 + rng.below(4),
+    rivals: if rng.chance(0.5) { :other_places } else { :other_recordings },
+  }
+
+  World { recordings, query, settings, rules }
 }
 
 fn scatter(edit rng: random.Rng, most: Int, labels: Int) -> List<Landmark> {
@@ -101,7 +122,7 @@ fn scatter(edit rng: random.Rng, most: Int, labels: Int) -> List<Landmark> {
 }
 
 test "the matches are those of the plain version" (seed: Int) {
-  World { recordings, query, settings } = crowded_world(seed)
+  World { recordings, query, settings, .. } = crowded_world(seed)
   index = index_of(recordings, settings)
   expected = plain_matches(recordings, query, settings)
   for min_support in [0, 2, 3, 5] {
@@ -118,7 +139,13 @@ test "the matches are those of the plain version" (seed: Int) {
   expect index.matches(query, 0, per_recording: 2) == top_two
 }
 
-test "they also agree on any times and labels" (
+test "the verdict is that of the plain version" (seed: Int) {
+  World { recordings, query, settings, rules } = crowded_world(seed)
+  expected = plain_verdict(plain_matches(recordings, query, settings), rules)
+  expect index_of(recordings, settings).locate(query, rules) == expected
+}
+
+test "the two versions also agree on any times and labels" (
   recording: List<Landmark>,
   noise: List<Landmark>,
   settings: Settings,
@@ -129,7 +156,7 @@ test "they also agree on any times and labels" (
 }
 
 test "a match only counts landmarks that its recording has at that place" (seed: Int) {
-  World { recordings, query, settings } = crowded_world(seed)
+  World { recordings, query, settings, .. } = crowded_world(seed)
   for found in index_of(recordings, settings).matches(query, 0) {
     recording = recordings[found.recording.to_int() else panic("it's named by its number")]
     counted = found.landmarks.map(position => query[position])

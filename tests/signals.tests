@@ -1,6 +1,6 @@
 // Made-up recordings and queries for the other tests.
 
-import landmarks { Index, Landmark, Match, Settings, Time }
+import landmarks { Index, Landmark, Match, Settings, Time, Verdict }
 import random
 
 pub fn marks(times_and_labels: [(Time, Int)]) -> List<Landmark> {
@@ -25,3 +25,11 @@ pub fn index_of(recordings: [List<Landmark>], settings: Settings = Settings {}) 
 }
 
 pub fn summary(found: Match) -> Text { "{found.recording} at {found.offset} x{found.support()}" }
+
+pub fn outcome(verdict: Verdict) -> Text {
+  match verdict {
+    :found(winner) => summary(winner)
+    :ambiguous(best, rival) => "{summary(best)} or {summary(rival)}"
+    :not_found => "not found"
+  }
+}
