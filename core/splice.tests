@@ -1,0 +1,59 @@
+import random
+
+// Each letter is an event that supports that place, and any other character supports none.
+fn cut(picture: Str, min_support: Threshold) -> Text {
+  var ranks = Map<u8, List<Size>>()
+  for rank, letter in picture.bytes {
+    if letter.is_letter() { ranks.get_or_insert(letter, []).push(rank) }
+  }
+
+  places = ranks.values().map(each => Place { recording: 0, offset: 0, ranks: each })
+  divide(places, picture.size, min_support).map(part => picture[part.start..part.end]).join("|")
+}
+
+test cut {
+  "", 3              => ""
+  "..aa..", 3        => ""
+  "..a.aa..", 3      => "a.aa"
+  "aaa..bbb", 3      => "aaa|bbb"
+  "aaabbbaaa", 3     => "aaa|bbb|aaa"
+  "aaabbaaa", 3      => "aaabbaaa"
+  "aaaabbbbab", 3    => "aaaa|bbbbab"
+  "aaababababaaa", 3 => "aaababababaaa"
+  "aab", 1           => "aa|b"
+}
+
+fn score_of(places: [Place], start: Int, end: Int, min_support: Int) -> Int? {
+  held = try places.map(place => place.ranks.count(rank => start <= rank < end)).max()
+  if held >= min_support { 2 * held - (min_support - 1) } else { none }
+}
+
+test "no other division scores more" (seed: Int) {
+  var rng = random.new(seed)
+  size = rng.below(20)
+  min_support = 1 + rng.below(4)
+  every_rank: List<Size> = List.filled_by(size, rank => rank)
+  places = List.filled_by(rng.below(4), _ => {
+    Place { recording: 0, offset: 0, ranks: every_rank.filter(_ => rng.chance(0.4)) }
+  })
+
+  // This tries every stretch as the last one.
+  var best = List.filled(size + 1, 0)
+  for end in 1..=size {
+    best[end] = best[end - 1]
+    for start in 0..end {
+      score = score_of(places, start, end, min_support) else continue
+      best[end] = max(best[end], best[start] + score)
+    }
+  }
+
+  var total = 0, reached = 0
+  for stretch in divide(places, size, min_support) {
+    expect stretch.start >= reached
+    reached = stretch.end
+    total += score_of(places, stretch.start, stretch.end, min_support)
+      else panic("too little support")
+  }
+
+  expect total == best[size]
+}
