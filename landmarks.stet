@@ -3,6 +3,7 @@
 pub module
 
 import ./core/pair_table { PairTable }
+import ./core/splice
 import ./core/timeline { Event }
 import ./core/verdict
 import ./core/voting { Place, Search }
@@ -15,6 +16,7 @@ pub type Threshold = verdict.Threshold
 pub type Rivals = verdict.Rivals
 pub type Rules = verdict.Rules
 pub type Verdict = verdict.Verdict
+pub type Segment = verdict.Segment
 
 // How many later landmarks each landmark is paired with.
 pub type FanOut = Size where it >= 1
@@ -62,14 +64,57 @@ pub fn Index.matches(
   per_recording: Size? = none,
 ) -> List<Match> {
   origin = start_of(query)
-  events = timeline.timeline(query, origin)
-  search = Search { fan_out: @settings.query_fan_out, min_support, per_recording }
-  voting.find_places(@table, events, search).map(place => @match_at(place, events, origin))
+  @matches_of(timeline.timeline(query, origin), origin, min_support, per_recording)
 }
 
 // Says which recording the query came from, and where, if one place is clearly the best.
 pub fn Index.locate(self, query: [Landmark], rules: Rules = Rules {}) -> Verdict {
-  verdict.judge(@matches(query, 0, contenders_per_recording(rules)), rules)
+  origin = start_of(query)
+  @verdict_on(timeline.timeline(query, origin), origin, rules)
+}
+
+// Divides a query that was spliced from several sources into segments, in time order. What no
+// recording explains is left out, unless it's inside a segment.
+pub fn Index.split(self, query: [Landmark], rules: Rules = Rules {}) -> List<Segment> {
+  origin = start_of(query)
+  events = timeline.timeline(query, origin)
+  places = @places_of(events, rules.min_support, none)
+
+  var segments = List<Segment>()
+  for stretch in splice.divide(places, events.size, rules.min_support) {
+    part = events[stretch.start..stretch.end]
+    decided = @verdict_on(part, origin, rules)
+    if decided is :not_found { continue }
+    segments.push(Segment {
+      first: part[0].position,
+      last: part[part.size - 1].position,
+      verdict: decided,
+    })
+  }
+
+  segments
+}
+
+fn Index.verdict_on(self, events: [Event], origin: Time, rules: Rules) -> Verdict {
+  verdict.judge(@matches_of(events, origin, 0, contenders_per_recording(rules)), rules)
+}
+
+fn Index.matches_of(
+  self,
+  events: [Event],
+  origin: Time,
+  min_support: Size,
+  per_recording: Size?,
+) -> List<Match> {
+  @places_of(events, min_support, per_recording).map(place => @match_at(place, events, origin))
+}
+
+fn Index.places_of(self, events: [Event], min_support: Size, per_recording: Size?) -> List<Place> {
+  voting.find_places(@table, events, Search {
+    fan_out: @settings.query_fan_out,
+    min_support,
+    per_recording,
+  })
 }
 
 // Only the two strongest matches decide a verdict, so no more are needed from any one recording.

@@ -50,3 +50,11 @@ pub fn judge(matches: [Match], rules: Rules) -> Verdict {
     :ambiguous(best, rival)
   }
 }
+
+// A part of a spliced query. Its verdict is found or ambiguous, and is decided by this part alone.
+pub data Segment {
+  // The positions in the query of the part's earliest and latest landmarks.
+  first: Size,
+  last: Size,
+  verdict: Verdict,
+}

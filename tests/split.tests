@@ -1,0 +1,93 @@
+import landmarks { Landmark, Segment, Settings, Verdict }
+import random
+import ./model { World, crowded_world }
+import ./signals { index_of, outcome, shifted, tune }
+
+// Landmarks from..from + size of a tune, moved so that they're landmarks at..at + size of a query.
+fn piece(seed: Int, from: Int, size: Int, at: Int) -> List<Landmark> {
+  shifted(tune(seed, 300)[from..from + size], 10 * (at - from))
+}
+
+fn described(segments: [Segment]) -> List<Text> {
+  segments.map(segment => "{segment.first}-{segment.last}: {outcome(segment.verdict)}")
+}
+
+fn three_tunes() -> List<List<Landmark>> { [tune(0, 300), tune(1, 300), tune(2, 300)] }
+
+test "a query is divided among its sources, and what's unknown is left out" {
+  query = piece(2, 100, 20, 0) + piece(0, 50, 20, 20) + piece(9, 0, 10, 40) + piece(1, 0, 8, 50)
+  index = index_of(three_tunes())
+  expect index.locate(query) is :ambiguous(_, _)
+  expect described(index.split(query))
+    == ["0-19: 2 at 1000 x20", "20-39: 0 at 300 x20", "50-57: 1 at -500 x8"]
+}
+
+test "an insert is found in a source that carries on after it" {
+  query = piece(0, 0, 30, 0) + piece(1, 30, 8, 30) + piece(0, 38, 30, 38)
+  expect described(index_of(three_tunes()).split(query))
+    == ["0-29: 0 at 0 x30", "30-37: 1 at 0 x8", "38-67: 0 at 0 x30"]
+}
+
+test "an insert that's short of the minimum support doesn't cut its source" {
+  query = piece(0, 0, 30, 0) + piece(1, 30, 7, 30) + piece(0, 37, 30, 37)
+  expect described(index_of(three_tunes()).split(query)) == ["0-66: 0 at 0 x60"]
+}
+
+test "a cut within one recording makes two segments" {
+  query = piece(0, 200, 10, 0) + piece(0, 20, 10, 10)
+  expect described(index_of(three_tunes()).split(query))
+    == ["0-9: 0 at 2000 x10", "10-19: 0 at 100 x10"]
+}
+
+test "a part that two recordings share is ambiguous, and the rest is still found" {
+  index = index_of(three_tunes() + [tune(1, 300)])
+  expect described(index.split(piece(0, 0, 10, 0) + piece(1, 10, 10, 10)))
+    == ["0-9: 0 at 0 x10", "10-19: 1 at 0 x10 or 3 at 0 x10"]
+}
+
+test "a query that nothing explains has no segments" {
+  index = index_of(three_tunes())
+  expect index.split([]).is_empty() and index.split(tune(9, 50)).is_empty()
+}
+
+test "a noisy splice is divided at its cut" {
+  seed = each(0..20)
+  var rng = random.new(seed), query = List<Landmark>()
+  for landmark in piece(1, 100, 50, 0) + piece(2, 200, 50, 50) {
+    if rng.below(3) > 0 {
+      query.push(Landmark { ..landmark, time: landmark.time + rng.below(3) - 1 })
+    }
+
+    query.push(Landmark { time: rng.below(1000), label: rng.below(500) })
+  }
+
+  segments = index_of(three_tunes(), Settings { tolerance: 1 }).split(query)
+  winners = segments.filter_map(segment => segment.verdict.winner())
+  expect winners.map(winner => "{winner.recording} at {winner.offset}")
+    == ["1 at 1000", "2 at 1500"]
+  expect segments.size == 2
+
+  // The cut is at 495. But with seed 1, an extra at 501 is by chance the very landmark that tune 1
+  // has next, so it belongs to the first segment.
+  expect query[segments[1].first].time > 495
+  last = query[segments[0].last]
+  expect if seed == 1 { last == Landmark { time: 501, label: 341 } } else { last.time < 495 }
+}
+
+fn order_of(landmark: Landmark) -> (Int, Int) { (landmark.time, landmark.label) }
+
+test "segments don't overlap, and each has the verdict that its landmarks get alone" (seed: Int) {
+  World { recordings, query, settings, rules } = crowded_world(seed)
+  index = index_of(recordings, settings)
+  segments = index.split(query, rules)
+  for at, segment in segments {
+    (first, last) = (order_of(query[segment.first]), order_of(query[segment.last]))
+    if at > 0 { expect order_of(query[segments[at - 1].last]) < first }
+    part = query.filter(landmark => first <= order_of(landmark) <= last)
+    expect outcome(segment.verdict) == outcome(index.locate(part, rules))
+    expect segment.verdict is not :not_found
+    if segment.verdict is :found(winner) {
+      expect winner.landmarks.all(position => part.has(query[position]))
+    }
+  }
+}
