@@ -63,12 +63,16 @@ pub fn Index.matches(
   min_support: Size,
   per_recording: Size? = none,
 ) -> List<Match> {
+  claim verdict.is_strongest_first(result)
+
   origin = start_of(query)
   @matches_of(timeline.timeline(query, origin), origin, min_support, per_recording)
 }
 
 // Says which recording the query came from, and where, if one place is clearly the best.
 pub fn Index.locate(self, query: [Landmark], rules: Rules = Rules {}) -> Verdict {
+  claim verdict.is_fair(result, @matches(query, 0, contenders_per_recording(rules)), rules)
+
   origin = start_of(query)
   @verdict_on(timeline.timeline(query, origin), origin, rules)
 }
@@ -76,6 +80,10 @@ pub fn Index.locate(self, query: [Landmark], rules: Rules = Rules {}) -> Verdict
 // Divides a query that was spliced from several sources into segments, in time order. What no
 // recording explains is left out, unless it's inside a segment.
 pub fn Index.split(self, query: [Landmark], rules: Rules = Rules {}) -> List<Segment> {
+  claim every segment in result {
+    if segment.verdict is :found(winner) { winner.landmarks.size >= rules.min_support }
+  }
+
   origin = start_of(query)
   events = timeline.timeline(query, origin)
   places = @places_of(events, rules.min_support, none)
@@ -106,6 +114,8 @@ fn Index.matches_of(
   min_support: Size,
   per_recording: Size?,
 ) -> List<Match> {
+  claim verdict.is_strongest_first(result)
+
   @places_of(events, min_support, per_recording).map(place => @match_at(place, events, origin))
 }
 

@@ -36,6 +36,9 @@ pub fn Verdict.winner(self) -> Match? {
 
 // Decides among matches that are all rivals of each other, and are listed strongest first.
 pub fn judge(matches: [Match], rules: Rules) -> Verdict {
+  proved require is_strongest_first(matches)
+  claim is_fair(result, matches, rules)
+
   best = matches.first() else return :not_found
   if best.support() < rules.min_support { return :not_found }
 
@@ -57,4 +60,28 @@ pub data Segment {
   first: Size,
   last: Size,
   verdict: Verdict,
+}
+
+pub spec fn is_strongest_first(matches: [Match]) -> Bool {
+  every i in 0..matches.size {
+    every j in 0..i { matches[j].landmarks.size >= matches[i].landmarks.size }
+  }
+}
+
+// Whether one of the matches has the minimum support, and the margin over all of the others.
+pub spec fn deserves_to_win(matches: [Match], at: Int, rules: Rules) -> Bool {
+  0 <= at < matches.size
+    and matches[at].landmarks.size >= max(rules.min_support, rules.min_margin)
+    and every other in 0..matches.size {
+      other == at or matches[at].landmarks.size >= matches[other].landmarks.size + rules.min_margin
+    }
+}
+
+// A winner is named exactly when a match deserves it, and is that match.
+pub spec fn is_fair(verdict: Verdict, matches: [Match], rules: Rules) -> Bool {
+  if verdict is :found(winner) {
+    deserves_to_win(matches, 0, rules) and winner == matches[0]
+  } else {
+    every at in 0..matches.size { not deserves_to_win(matches, at, rules) }
+  }
 }

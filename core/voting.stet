@@ -20,6 +20,10 @@ type Hit { recording: Size, rank: Size, gap: Int, is_second: Bool, postings: [Po
 // Returns the places with enough support, strongest first. Ties are in order of recording, and then
 // of offset.
 pub fn find_places(table: PairTable, events: [Event], search: Search) -> List<Place> {
+  claim every i in 0..result.size {
+    every j in 0..i { result[j].ranks.size >= result[i].ranks.size }
+  }
+
   hits = find_hits(table, events, search.fan_out)
 
   // A repetitive signal casts a great many votes, so only one recording's are held at a time.
