@@ -63,6 +63,7 @@ pub fn Index.matches(
   min_support: Size,
   per_recording: Size? = none,
 ) -> List<Match> {
+  claim every found in result { timeline.are_in_order(found.landmarks, query) }
   claim verdict.is_strongest_first(result)
 
   origin = start_of(query)
@@ -71,6 +72,7 @@ pub fn Index.matches(
 
 // Says which recording the query came from, and where, if one place is clearly the best.
 pub fn Index.locate(self, query: [Landmark], rules: Rules = Rules {}) -> Verdict {
+  claim counts_each_once(result, query)
   claim verdict.is_fair(result, @matches(query, 0, contenders_per_recording(rules)), rules)
 
   origin = start_of(query)
@@ -80,6 +82,7 @@ pub fn Index.locate(self, query: [Landmark], rules: Rules = Rules {}) -> Verdict
 // Divides a query that was spliced from several sources into segments, in time order. What no
 // recording explains is left out, unless it's inside a segment.
 pub fn Index.split(self, query: [Landmark], rules: Rules = Rules {}) -> List<Segment> {
+  claim every segment in result { counts_each_once(segment.verdict, query) }
   claim every segment in result {
     if segment.verdict is :found(winner) { winner.landmarks.size >= rules.min_support }
   }
@@ -144,5 +147,14 @@ fn Index.match_at(self, place: Place, events: [Event], origin: Time) -> Match {
     recording: @names.key_at(place.recording),
     offset: place.offset - origin,
     landmarks: place.ranks.map(rank => events[rank].position),
+  }
+}
+
+spec fn counts_each_once(decided: Verdict, query: [Landmark]) -> Bool {
+  match decided {
+    :found(winner) => timeline.are_in_order(winner.landmarks, query)
+    :ambiguous(best, rival) =>
+      timeline.are_in_order(best.landmarks, query) and timeline.are_in_order(rival.landmarks, query)
+    :not_found => true
   }
 }

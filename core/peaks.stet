@@ -86,8 +86,16 @@ pub fn separate(peaks: [Peak], tolerance: Tolerance) -> List<Peak> {
 
 // Returns the events that support a peak, in order, and each only once.
 pub fn Peak.ranks(self) -> List<Size> {
+  claim is_rising(result)
+
   var ranks = @votes.map(vote => vote.rank)
   ranks.sort()
   ranks.dedup()
   ranks
+}
+
+pub spec fn is_rising(ranks: [Size]) -> Bool {
+  every i in 0..ranks.size {
+    every j in 0..i { ranks[j] < ranks[i] }
+  }
 }

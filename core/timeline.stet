@@ -14,9 +14,30 @@ pub data Landmark { time: Time, label: Int }
 // A landmark whose time is measured from an origin, and its position in the caller's list.
 pub data Event { time: Int, label: Int, position: Size }
 
+pub spec fn Landmark.is_before(self, other: Landmark) -> Bool {
+  @time < other.time or (@time == other.time and @label < other.label)
+}
+
+// Whether the positions are those of landmarks in time order, no two of which are equal.
+pub spec fn are_in_order(positions: [Size], landmarks: [Landmark]) -> Bool {
+  (every position in positions { position < landmarks.size }) and every i in 0..positions.size {
+    every j in 0..i { landmarks[positions[j]].is_before(landmarks[positions[i]]) }
+  }
+}
+
+pub spec fn is_timeline_of(events: [Event], landmarks: [Landmark]) -> Bool {
+  (every event in events { event.position < landmarks.size }) and every i in 0..events.size {
+    every j in 0..i {
+      landmarks[events[j].position].is_before(landmarks[events[i].position])
+    }
+  }
+}
+
 // Returns the landmarks in order of time and then label. Of equal ones, only the first is kept. An
 // event's index in such a timeline is called its rank.
 pub fn timeline(landmarks: [Landmark], origin: Time) -> List<Event> {
+  claim is_timeline_of(result, landmarks)
+
   var events = List.filled_by(landmarks.size, position => {
     landmark = landmarks[position]
     Event { time: landmark.time - origin, label: landmark.label, position }

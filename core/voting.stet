@@ -1,7 +1,7 @@
 // Lets a query's pairs vote for places, each of which is a recording and an offset.
 
 import ./pair_table { PairTable, Posting }
-import ./peaks { Vote, find_peaks, separate }
+import ./peaks { Vote, find_peaks, is_rising, separate }
 import ./timeline { Event, pairs }
 
 // The ranks are those of the query's events that support the place, in order, and each only once.
@@ -20,6 +20,7 @@ type Hit { recording: Size, rank: Size, gap: Int, is_second: Bool, postings: [Po
 // Returns the places with enough support, strongest first. Ties are in order of recording, and then
 // of offset.
 pub fn find_places(table: PairTable, events: [Event], search: Search) -> List<Place> {
+  claim every place in result { is_rising(place.ranks) }
   claim every i in 0..result.size {
     every j in 0..i { result[j].ranks.size >= result[i].ranks.size }
   }
