@@ -83,27 +83,54 @@ pub fn Index.locate(self, query: [Landmark], rules: Rules = Rules {}) -> Verdict
 // recording explains is left out, unless it's inside a segment.
 pub fn Index.split(self, query: [Landmark], rules: Rules = Rules {}) -> List<Segment> {
   claim every segment in result { counts_each_once(segment.verdict, query) }
+  claim every segment in result { holds_its_winner(segment, query) }
   claim every segment in result {
     if segment.verdict is :found(winner) { winner.landmarks.size >= rules.min_support }
   }
 
-  origin = start_of(query)
-  events = timeline.timeline(query, origin)
-  places = @places_of(events, rules.min_support, none)
-
-  var segments = List<Segment>()
-  for stretch in splice.divide(places, events.size, rules.min_support) {
-    part = events[stretch.start..stretch.end]
-    decided = @verdict_on(part, origin, rules)
-    if decided is :not_found { continue }
-    segments.push(Segment {
-      first: part[0].position,
-      last: part[part.size - 1].position,
-      verdict: decided,
-    })
+  claim every i in 0..result.size {
+    every j in 0..i { query[result[j].last].is_before(query[result[i].first]) }
   }
 
-  segments
+  origin = start_of(query)
+  @segments_of(timeline.timeline(query, origin), origin, rules)
+}
+
+fn Index.segments_of(self, events: [Event], origin: Time, rules: Rules) -> List<Segment> {
+  claim every query: List<Landmark> {
+    if timeline.is_timeline_of(events, query) {
+      every segment in result {
+        counts_each_once(segment.verdict, query) and holds_its_winner(segment, query)
+      }
+    }
+  }
+
+  stretches =
+    splice.divide(@places_of(events, rules.min_support, none), events.size, rules.min_support)
+  segments =
+    stretches.map(stretch => @segment_of(events[stretch.start..stretch.end], origin, rules))
+  segments.filter(segment => segment.verdict is not :not_found)
+}
+
+fn Index.segment_of(self, part: [Event], origin: Time, rules: Rules) -> Segment {
+  require not part.is_empty()
+  claim every query: List<Landmark> {
+    if timeline.is_timeline_of(part, query) {
+      counts_each_once(result.verdict, query) and holds_its_winner(result, query)
+    }
+  }
+
+  claim verdict.is_fair(
+    result.verdict,
+    @matches_of(part, origin, 0, contenders_per_recording(rules)),
+    rules,
+  )
+
+  Segment {
+    first: part[0].position,
+    last: part[part.size - 1].position,
+    verdict: @verdict_on(part, origin, rules),
+  }
 }
 
 fn Index.verdict_on(self, events: [Event], origin: Time, rules: Rules) -> Verdict {
@@ -157,4 +184,19 @@ spec fn counts_each_once(decided: Verdict, query: [Landmark]) -> Bool {
       timeline.are_in_order(best.landmarks, query) and timeline.are_in_order(rival.landmarks, query)
     :not_found => true
   }
+}
+
+// Whether all of the winner's landmarks lie between the segment's first and last.
+spec fn holds_its_winner(segment: Segment, query: [Landmark]) -> Bool {
+  segment.first < query.size
+    and segment.last < query.size
+    and if segment.verdict is :found(winner) {
+      every position in winner.landmarks {
+        position < query.size
+          and not query[position].is_before(query[segment.first])
+          and not query[segment.last].is_before(query[position])
+      }
+    } else {
+      true
+    }
 }

@@ -21,10 +21,22 @@ const event_worth = 2
 // Returns stretches, in order, that don't overlap, and that each hold at least min_support events
 // of one place. They're chosen to explain as many events as they can, less a cost for each stretch.
 pub fn divide(places: [Place], event_count: Size, min_support: Threshold) -> List<Stretch> {
+  claim every stretch in result { stretch.end <= event_count }
+  claim every i in 0..result.size {
+    every j in 0..i { result[j].end <= result[i].start }
+  }
+
   plans = best_plans(places, event_count, min_support)
 
   var stretches = List<Stretch>(), end = event_count
   while plans[end].last is some(stretch) {
+    decreases end
+    invariant 0 <= end <= event_count
+    invariant every later in stretches { end <= later.start and later.end <= event_count }
+    invariant every i in 0..stretches.size {
+      every j in 0..i { stretches[i].end <= stretches[j].start }
+    }
+
     stretches.push(stretch)
     end = stretch.start
   }
@@ -35,6 +47,11 @@ pub fn divide(places: [Place], event_count: Size, min_support: Threshold) -> Lis
 
 // Returns the best plan for the first n events, for each n from 0 to event_count.
 fn best_plans(places: [Place], event_count: Size, min_support: Threshold) -> List<Plan> {
+  claim result.size == event_count + 1
+  claim every n, plan in result {
+    if plan.last is some(stretch) { stretch.end <= n }
+  }
+
   // The cost keeps a few lucky votes from cutting a source in two. An insert adds two stretches, so
   // this is the most that still lets one with just min_support events pay for itself.
   stretch_cost = min_support - 1
@@ -47,8 +64,15 @@ fn best_plans(places: [Place], event_count: Size, min_support: Threshold) -> Lis
   var plans: List<Plan> = [Plan { score: 0, last: none }]
   var tracks = List.filled(places.size, Track {})
   for rank, numbers in places_by_rank {
+    invariant plans.size == rank + 1
+    invariant every n, plan in plans {
+      if plan.last is some(stretch) { stretch.end <= n }
+    }
+
     var best = plans[rank]
     for number in numbers {
+      invariant if best.last is some(stretch) { stretch.end <= rank + 1 }
+
       edit track = tracks[number]
       track.pass_event(places[number].ranks, plans, min_support)
       opening = track.opening else continue
