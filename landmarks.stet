@@ -2,6 +2,8 @@
 
 pub module
 
+part proofs/shift
+
 import ./core/pair_table { PairTable }
 import ./core/splice
 import ./core/timeline { Event }
@@ -93,7 +95,12 @@ pub fn Index.split(self, query: [Landmark], rules: Rules = Rules {}) -> List<Seg
   }
 
   origin = start_of(query)
-  @segments_of(timeline.timeline(query, origin), origin, rules)
+  without_unknown(@segments_of(timeline.timeline(query, origin), origin, rules))
+}
+
+// A stretch can lose its support when it's judged alone, if its pairs reached outside it.
+fn without_unknown(segments: [Segment]) -> List<Segment> {
+  segments.filter(segment => segment.verdict is not :not_found)
 }
 
 fn Index.segments_of(self, events: [Event], origin: Time, rules: Rules) -> List<Segment> {
@@ -107,9 +114,7 @@ fn Index.segments_of(self, events: [Event], origin: Time, rules: Rules) -> List<
 
   stretches =
     splice.divide(@places_of(events, rules.min_support, none), events.size, rules.min_support)
-  segments =
-    stretches.map(stretch => @segment_of(events[stretch.start..stretch.end], origin, rules))
-  segments.filter(segment => segment.verdict is not :not_found)
+  stretches.map(stretch => @segment_of(events[stretch.start..stretch.end], origin, rules))
 }
 
 fn Index.segment_of(self, part: [Event], origin: Time, rules: Rules) -> Segment {
@@ -167,7 +172,12 @@ fn contenders_per_recording(rules: Rules) -> Size {
 
 // A query is searched with its times measured from its start, so that its clock can't affect what's
 // found. The start is only used again to report offsets.
-fn start_of(query: [Landmark]) -> Time { query.min_by(landmark => landmark.time)?.time else 0 }
+fn start_of(query: [Landmark]) -> Time {
+  claim every landmark in query { result <= landmark.time }
+  claim query.is_empty() or any landmark in query { result == landmark.time }
+
+  query.min_by(landmark => landmark.time)?.time else 0
+}
 
 fn Index.match_at(self, place: Place, events: [Event], origin: Time) -> Match {
   Match {

@@ -38,11 +38,17 @@ pub spec fn is_timeline_of(events: [Event], landmarks: [Landmark]) -> Bool {
 pub fn timeline(landmarks: [Landmark], origin: Time) -> List<Event> {
   claim is_timeline_of(result, landmarks)
 
-  var events = List.filled_by(landmarks.size, position => {
+  in_order(measured_from(origin, landmarks))
+}
+
+pub fn measured_from(origin: Time, landmarks: [Landmark]) -> List<Event> {
+  List.filled_by(landmarks.size, position => {
     landmark = landmarks[position]
     Event { time: landmark.time - origin, label: landmark.label, position }
   })
+}
 
+fn in_order(take events: List<Event>) -> List<Event> {
   events.sort_by(event => (event.time, event.label))
   events.dedup_by(event => (event.time, event.label))
   events

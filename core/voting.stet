@@ -20,6 +20,7 @@ type Hit { recording: Size, rank: Size, gap: Int, is_second: Bool, postings: [Po
 // Returns the places with enough support, strongest first. Ties are in order of recording, and then
 // of offset.
 pub fn find_places(table: PairTable, events: [Event], search: Search) -> List<Place> {
+  claim if events.is_empty() { result.is_empty() }
   claim every place in result { is_rising(place.ranks) }
   claim every i in 0..result.size {
     every j in 0..i { result[j].ranks.size >= result[i].ranks.size }

@@ -1,0 +1,116 @@
+// Shifting all of a query's times changes only the reported offsets, by exactly that amount.
+
+part of landmarks
+
+spec fn is_shifted(query: [Landmark], later: [Landmark], shift: Int) -> Bool {
+  later.size == query.size and every at in 0..query.size {
+    later[at].time == query[at].time + shift and later[at].label == query[at].label
+  }
+}
+
+spec fn match_moved(before: Match, after: Match, shift: Int) -> Bool {
+  after.offset == before.offset - shift
+    and after.recording == before.recording
+    and after.landmarks == before.landmarks
+}
+
+spec fn matches_moved(before: [Match], after: [Match], shift: Int) -> Bool {
+  after.size == before.size
+    and every at in 0..before.size { match_moved(before[at], after[at], shift) }
+}
+
+spec fn verdict_moved(before: Verdict, after: Verdict, shift: Int) -> Bool {
+  match before {
+    :found(winner) => after is :found(moved) and match_moved(winner, moved, shift)
+    :ambiguous(best, rival) => after is :ambiguous(moved_best, moved_rival)
+      and match_moved(best, moved_best, shift)
+      and match_moved(rival, moved_rival, shift)
+    :not_found => after is :not_found
+  }
+}
+
+spec fn segments_moved(before: [Segment], after: [Segment], shift: Int) -> Bool {
+  after.size == before.size and every at in 0..before.size {
+    after[at].first == before[at].first
+      and after[at].last == before[at].last
+      and verdict_moved(before[at].verdict, after[at].verdict, shift)
+  }
+}
+
+pub proof fn matches_follow_a_shift(
+  index: Index,
+  query: [Landmark],
+  later: [Landmark],
+  shift: Int,
+  min_support: Size,
+  per_recording: Size?,
+) {
+  require is_shifted(query, later, shift)
+  claim if index.matches(query, min_support, per_recording) returns before {
+    if index.matches(later, min_support, per_recording) returns after {
+      matches_moved(before, after, shift)
+    }
+  }
+
+  timeline_ignores_a_shift(query, later, shift)
+}
+
+pub proof fn locate_follows_a_shift(
+  index: Index,
+  query: [Landmark],
+  later: [Landmark],
+  shift: Int,
+  rules: Rules,
+) {
+  require is_shifted(query, later, shift)
+  claim if index.locate(query, rules) returns before {
+    if index.locate(later, rules) returns after { verdict_moved(before, after, shift) }
+  }
+
+  timeline_ignores_a_shift(query, later, shift)
+}
+
+pub proof fn split_follows_a_shift(
+  index: Index,
+  query: [Landmark],
+  later: [Landmark],
+  shift: Int,
+  rules: Rules,
+) {
+  require is_shifted(query, later, shift)
+  claim if index.split(query, rules) returns before {
+    if index.split(later, rules) returns after { segments_moved(before, after, shift) }
+  }
+
+  timeline_ignores_a_shift(query, later, shift)
+  events = timeline.timeline(query, start_of(query))
+  if index.segments_of(events, start_of(query), rules) returns all_before {
+    if index.segments_of(events, start_of(later), rules) returns all_after {
+      prove segments_moved(all_before, all_after, shift)
+      the_same_segments_are_kept(all_before, all_after, shift)
+    }
+  }
+}
+
+proof fn the_same_segments_are_kept(before: [Segment], after: [Segment], shift: Int) {
+  require segments_moved(before, after, shift)
+  claim segments_moved(
+    before.filter(segment => segment.verdict is not :not_found),
+    after.filter(segment => segment.verdict is not :not_found),
+    shift,
+  )
+
+  if before.size > 0 {
+    the_same_segments_are_kept(before[..before.size - 1], after[..after.size - 1], shift)
+  }
+}
+
+proof fn timeline_ignores_a_shift(query: [Landmark], later: [Landmark], shift: Int) {
+  require is_shifted(query, later, shift)
+  claim query.is_empty() or start_of(later) == start_of(query) + shift
+  claim timeline.timeline(later, start_of(later)) == timeline.timeline(query, start_of(query))
+
+  prove query.is_empty() or start_of(later) == start_of(query) + shift
+  prove timeline.measured_from(start_of(later), later)
+    == timeline.measured_from(start_of(query), query)
+}
