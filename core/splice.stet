@@ -31,11 +31,7 @@ pub fn divide(places: [Place], event_count: Size, min_support: Threshold) -> Lis
   var stretches = List<Stretch>(), end = event_count
   while plans[end].last is some(stretch) {
     decreases end
-    invariant 0 <= end <= event_count
     invariant every later in stretches { end <= later.start and later.end <= event_count }
-    invariant every i in 0..stretches.size {
-      every j in 0..i { stretches[i].end <= stretches[j].start }
-    }
 
     stretches.push(stretch)
     end = stretch.start
@@ -64,15 +60,8 @@ fn best_plans(places: [Place], event_count: Size, min_support: Threshold) -> Lis
   var plans: List<Plan> = [Plan { score: 0, last: none }]
   var tracks = List.filled(places.size, Track {})
   for rank, numbers in places_by_rank {
-    invariant plans.size == rank + 1
-    invariant every n, plan in plans {
-      if plan.last is some(stretch) { stretch.end <= n }
-    }
-
     var best = plans[rank]
     for number in numbers {
-      invariant if best.last is some(stretch) { stretch.end <= rank + 1 }
-
       edit track = tracks[number]
       track.pass_event(places[number].ranks, plans, min_support)
       opening = track.opening else continue

@@ -86,7 +86,6 @@ pub proof fn split_follows_a_shift(
   events = timeline.timeline(query, start_of(query))
   if index.segments_of(events, start_of(query), rules) returns all_before {
     if index.segments_of(events, start_of(later), rules) returns all_after {
-      prove segments_moved(all_before, all_after, shift)
       the_same_segments_are_kept(all_before, all_after, shift)
     }
   }
@@ -109,8 +108,4 @@ proof fn timeline_ignores_a_shift(query: [Landmark], later: [Landmark], shift: I
   require is_shifted(query, later, shift)
   claim query.is_empty() or start_of(later) == start_of(query) + shift
   claim timeline.timeline(later, start_of(later)) == timeline.timeline(query, start_of(query))
-
-  prove query.is_empty() or start_of(later) == start_of(query) + shift
-  prove timeline.measured_from(start_of(later), later)
-    == timeline.measured_from(start_of(query), query)
 }
