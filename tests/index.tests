@@ -7,3 +7,5 @@ test "a name can only be used once" {
   expect index.has("tide")
   expect index.add("tide", []) fails NameTaken { name: "tide" }
 }
+
+expect "{NameTaken { name: "tide" }}" == "the index already has a recording named tide"
