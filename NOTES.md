@@ -18,3 +18,23 @@
 5. When my query is divided, no landmark goes to two segments, and each winner obeys rule 3 within
    its own segment.
 6. The order in which I list landmarks doesn't change what's found.
+
+## Other rules
+- Landmarks at the same time aren't paired with each other, and there's no limit on a pair's gap.
+- A landmark only votes as one end of a matching pair. Two pairs match if their labels are equal and
+  their gaps differ by at most twice the tolerance.
+- A match's offset is one that some landmark voted for exactly. Its support is the landmarks that
+  voted within the tolerance of that.
+- Offsets in one recording that are within twice the tolerance are one place, and aren't rivals. The
+  strongest is reported, or of equals the one whose votes are most evenly on either side, and then
+  the earliest.
+- Matches with equal support are listed in the order that their recordings were added, and then by
+  offset.
+- Of equal landmarks in a query, a match gives the position of the first.
+- A rival needn't have the minimum support. With no rival at all, the margin is counted from 0, and
+  a match that's short of it is not found.
+- `split` chooses stretches that each hold the minimum support for one place, so as to explain the
+  most landmarks, less (min_support - 1) / 2 for each stretch. It judges each as `locate` would
+  judge those landmarks alone, and leaves out any that's then not found.
+- A segment runs from the first to the last landmark of the place that it was cut for, so there can
+  be gaps between segments. Two sources that play at once aren't separated.
