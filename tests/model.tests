@@ -1,12 +1,12 @@
 // Compares the package with a slow, plain version that has no index and shares none of its code.
 
-import landmarks { Landmark, Match, Rules, Settings, Verdict }
+import landmarks { Landmark, Match, Rules, Segment, Settings, Verdict }
 import random
 import ./signals { index_of, shifted }
 
-fn distinct_in_order(list: [Landmark]) -> List<Landmark> {
-  Set.of(list).keys().sorted_by(landmark => (landmark.time, landmark.label))
-}
+pub fn order_of(landmark: Landmark) -> (Int, Int) { (landmark.time, landmark.label) }
+
+fn distinct_in_order(list: [Landmark]) -> List<Landmark> { Set.of(list).keys().sorted_by(order_of) }
 
 fn plain_pairs(list: [Landmark], fan_out: Int) -> List<(Landmark, Landmark)> {
   ordered = distinct_in_order(list)
@@ -78,6 +78,59 @@ fn plain_verdict(found: [Match], rules: Rules) -> Verdict {
   if rivals.first() is some(rival) { :ambiguous(best, rival) } else { :not_found }
 }
 
+// The best way to divide a query's first few landmarks.
+data Division { score: Int, stretches: List<(Landmark, Landmark)> }
+
+// Tries each run of each match's landmarks as the last stretch. Of equally good ones, it keeps the
+// stronger match's, and then the longer.
+fn plain_stretches(
+  found: [Match],
+  query: [Landmark],
+  min_support: Int,
+) -> List<(Landmark, Landmark)> {
+  ordered = distinct_in_order(query)
+  var divisions: List<Division> = [Division { score: 0, stretches: [] }]
+  for rank, last in ordered {
+    var best = divisions[rank]
+    for candidate in found {
+      voters = candidate.landmarks.map(position => query[position])
+      end = voters.find(last) else continue
+      for start, first in voters {
+        held = end + 1 - start
+        if held < min_support { break }
+        earlier = divisions[ordered.find(first) else panic("it's from the query")]
+        score = earlier.score + 2 * held - (min_support - 1)
+        if score > best.score {
+          best = Division { score, stretches: earlier.stretches + [(first, last)] }
+        }
+      }
+    }
+
+    divisions.push(best)
+  }
+
+  divisions[ordered.size].stretches
+}
+
+fn plain_segments(world: World) -> List<Segment> {
+  World { recordings, query, settings, rules } = world
+  position_of = Map.of(query, each => (each, query.find(each) else panic("it's from the query")))
+  found = plain_matches(recordings, query, settings)
+
+  var segments = List<Segment>()
+  for (first, last) in plain_stretches(found, query, rules.min_support) {
+    part = query.filter(each => order_of(first) <= order_of(each) <= order_of(last))
+    in_part = plain_matches(recordings, part, settings)
+      .map(each => Match { ..each, landmarks: each.landmarks.map(at => position_of[part[at]]) })
+
+    verdict = plain_verdict(in_part, rules)
+    if verdict is :not_found { continue }
+    segments.push(Segment { first: position_of[first], last: position_of[last], verdict })
+  }
+
+  segments
+}
+
 // With so few times and labels, there are many chords, repeats, coincidences and ties.
 pub data World {
   recordings: List<List<Landmark>>,
@@ -121,6 +174,35 @@ fn scatter(edit rng: random.Rng, most: Int, labels: Int) -> List<Landmark> {
   list.sorted_by(landmark => landmark.time)
 }
 
+// The query has many pieces of a few recordings. Their sizes are on both sides of a minimum support
+// that may be well above the default, and a piece often carries on where an earlier one left off.
+fn spliced_world(seed: Int) -> World {
+  var rng = random.new(seed)
+  rules = Rules {
+    min_support: 2 + rng.below(15),
+    min_margin: 1 + rng.below(12),
+    rivals: if rng.chance(0.5) { :other_places } else { :other_recordings },
+  }
+
+  labels = 10 + rng.below(100)
+  recordings = List.filled_by(1 + rng.below(2), _ => {
+    List.filled_by(40, step => Landmark { time: step * 10, label: rng.below(labels) })
+  })
+
+  var query = List<Landmark>(), reached = 0
+  for _ in 0..rng.below(8) {
+    recording = recordings[rng.below(recordings.size)]
+    from = if rng.chance(0.5) { reached % 40 } else { rng.below(25) }
+    piece = recording[from..].first_items(1 + rng.below(rules.min_support + 6))
+    query.append(shifted(piece.filter(_ => rng.chance(0.9)), 10 * (reached - from)))
+    reached += piece.size
+  }
+
+  rng.shuffle(edit query)
+  settings = Settings { tolerance: rng.below(2), fan_out: 2, query_fan_out: 2 }
+  World { recordings, query, settings, rules }
+}
+
 test "the matches are those of the plain version" (seed: Int) {
   World { recordings, query, settings, .. } = crowded_world(seed)
   index = index_of(recordings, settings)
@@ -143,6 +225,13 @@ test "the verdict is that of the plain version" (seed: Int) {
   World { recordings, query, settings, rules } = crowded_world(seed)
   expected = plain_verdict(plain_matches(recordings, query, settings), rules)
   expect index_of(recordings, settings).locate(query, rules) == expected
+}
+
+test "the segments are those of the plain version" (seed: Int) {
+  for world in [crowded_world(seed), spliced_world(seed)] {
+    index = index_of(world.recordings, world.settings)
+    expect index.split(world.query, world.rules) == plain_segments(world)
+  }
 }
 
 test "the two versions also agree on any times and labels" (

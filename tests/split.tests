@@ -1,6 +1,6 @@
-import landmarks { Landmark, Segment, Settings, Verdict }
+import landmarks { Landmark, Rules, Segment, Settings, Verdict }
 import random
-import ./model { World, crowded_world }
+import ./model { World, crowded_world, order_of }
 import ./signals { index_of, outcome, shifted, tune }
 
 // Landmarks from..from + size of a tune, moved so that they're landmarks at..at + size of a query.
@@ -39,6 +39,39 @@ test "a cut within one recording makes two segments" {
     == ["0-9: 0 at 2000 x10", "10-19: 0 at 100 x10"]
 }
 
+test "every source is found, however many there are and whatever the minimum support" {
+  min_support: Size = each(2, 7, 8, 9, 25)
+  count = each(1, 3, 100)
+
+  // No label comes twice, so nothing matches by chance.
+  recordings = List.filled_by(each(1, 2, 40), number => {
+    List.filled_by(200, step => Landmark { time: step * 10, label: number * 200 + step })
+  })
+
+  var query = List<Landmark>(), expected = List<Text>()
+  for number in 0..count {
+    (source, from, size) = (number % recordings.size, 150 - number, min_support + number % 3)
+    offset = 10 * (from - query.size)
+    expected.push("{query.size}-{query.size + size - 1}: {source} at {offset} x{size}")
+    query.append(shifted(recordings[source][from..from + size], -offset))
+  }
+
+  rules = Rules { min_support, min_margin: 1, rivals: each(:other_places, :other_recordings) }
+  expect described(index_of(recordings).split(query, rules)) == expected
+}
+
+test "a source isn't cut by two short inserts that only together have the minimum support" {
+  query = piece(0, 0, 30, 0) + piece(1, 30, 11, 30) + piece(0, 41, 30, 41) + piece(1, 71, 11, 71)
+  expect described(index_of(three_tunes()).split(query, Rules { min_support: 12 }))
+    == ["0-70: 0 at 0 x60"]
+}
+
+test "a segment's winner needs the margin, even over a rival that's short of the minimum support" {
+  index = index_of(three_tunes() + [tune(0, 7), tune(1, 6)])
+  expect described(index.split(piece(0, 0, 10, 0) + piece(1, 0, 10, 10)))
+    == ["0-9: 0 at 0 x10 or 3 at 0 x7", "10-19: 1 at -100 x10"]
+}
+
 test "a part that two recordings share is ambiguous, and the rest is still found" {
   index = index_of(three_tunes() + [tune(1, 300)])
   expect described(index.split(piece(0, 0, 10, 0) + piece(1, 10, 10, 10)))
@@ -73,8 +106,6 @@ test "a noisy splice is divided at its cut" {
   last = query[segments[0].last]
   expect if seed == 1 { last == Landmark { time: 501, label: 341 } } else { last.time < 495 }
 }
-
-fn order_of(landmark: Landmark) -> (Int, Int) { (landmark.time, landmark.label) }
 
 test "segments don't overlap, and each has the verdict that its landmarks get alone" (seed: Int) {
   World { recordings, query, settings, rules } = crowded_world(seed)
