@@ -51,7 +51,8 @@ pub fn Index.add(edit self, name: Str, landmarks: [Landmark]) fails NameTaken {
   claim if succeeds { @has(name) } else { identical(self, old self) }
 
   if @has(name) { fail NameTaken { name } }
-  @table.add_recording(timeline.timeline(landmarks, 0), @settings.fan_out)
+  events = timeline.measured_from(0, landmarks, timeline.in_order(landmarks))
+  @table.add_recording(events, @settings.fan_out)
   @names.add(name)
 }
 
@@ -68,8 +69,7 @@ pub fn Index.matches(
   claim every found in result { timeline.are_in_order(found.landmarks, query) }
   claim verdict.is_strongest_first(result)
 
-  origin = start_of(query)
-  @matches_of(timeline.timeline(query, origin), origin, min_support, per_recording)
+  @matches_among(query, timeline.in_order(query), min_support, per_recording)
 }
 
 // Says which recording the query came from, and where, if one place is clearly the best.
@@ -77,8 +77,7 @@ pub fn Index.locate(self, query: [Landmark], rules: Rules = Rules {}) -> Verdict
   claim counts_each_once(result, query)
   claim verdict.is_fair(result, @matches(query, 0, contenders_per_recording(rules)), rules)
 
-  origin = start_of(query)
-  @verdict_on(timeline.timeline(query, origin), origin, rules)
+  @verdict_on(query, timeline.in_order(query), rules)
 }
 
 // Divides a query that was spliced from several sources into segments, in time order. What no
@@ -94,8 +93,7 @@ pub fn Index.split(self, query: [Landmark], rules: Rules = Rules {}) -> List<Seg
     every j in 0..i { query[result[j].last].is_before(query[result[i].first]) }
   }
 
-  origin = start_of(query)
-  without_unknown(@segments_of(timeline.timeline(query, origin), origin, rules))
+  without_unknown(@segments_of(query, timeline.in_order(query), rules))
 }
 
 // A stretch can lose its support when it's judged alone, if its pairs reached outside it.
@@ -103,55 +101,59 @@ fn without_unknown(segments: [Segment]) -> List<Segment> {
   segments.filter(segment => segment.verdict is not :not_found)
 }
 
-fn Index.segments_of(self, events: [Event], origin: Time, rules: Rules) -> List<Segment> {
-  claim every query: List<Landmark> {
-    if timeline.is_timeline_of(events, query) {
-      every segment in result {
-        counts_each_once(segment.verdict, query) and holds_its_winner(segment, query)
-      }
-    }
+// Each function below searches the query's landmarks at some positions, which are in time order.
+
+fn Index.segments_of(self, query: [Landmark], positions: [Size], rules: Rules) -> List<Segment> {
+  proved require timeline.are_in_order(positions, query)
+  claim every segment in result {
+    counts_each_once(segment.verdict, query) and holds_its_winner(segment, query)
   }
 
-  stretches =
-    splice.divide(@places_of(events, rules.min_support, none), events.size, rules.min_support)
-  stretches.map(stretch => @segment_of(events[stretch.start..stretch.end], origin, rules))
+  claim every i in 0..result.size {
+    every j in 0..i { query[result[j].last].is_before(query[result[i].first]) }
+  }
+
+  places = @places_of(events_of(query, positions), rules.min_support, none)
+  stretches = splice.divide(places, positions.size, rules.min_support)
+  stretches.map(stretch => @segment_of(query, positions[stretch.start..stretch.end], rules))
 }
 
-fn Index.segment_of(self, part: [Event], origin: Time, rules: Rules) -> Segment {
-  require not part.is_empty()
-  claim every query: List<Landmark> {
-    if timeline.is_timeline_of(part, query) {
-      counts_each_once(result.verdict, query) and holds_its_winner(result, query)
-    }
-  }
-
+fn Index.segment_of(self, query: [Landmark], positions: [Size], rules: Rules) -> Segment {
+  require not positions.is_empty()
+  proved require timeline.are_in_order(positions, query)
+  claim counts_each_once(result.verdict, query) and holds_its_winner(result, query)
   claim verdict.is_fair(
     result.verdict,
-    @matches_of(part, origin, 0, contenders_per_recording(rules)),
+    @matches_among(query, positions, 0, contenders_per_recording(rules)),
     rules,
   )
 
   Segment {
-    first: part[0].position,
-    last: part[part.size - 1].position,
-    verdict: @verdict_on(part, origin, rules),
+    first: positions[0],
+    last: positions[positions.size - 1],
+    verdict: @verdict_on(query, positions, rules),
   }
 }
 
-fn Index.verdict_on(self, events: [Event], origin: Time, rules: Rules) -> Verdict {
-  verdict.judge(@matches_of(events, origin, 0, contenders_per_recording(rules)), rules)
+fn Index.verdict_on(self, query: [Landmark], positions: [Size], rules: Rules) -> Verdict {
+  proved require timeline.are_in_order(positions, query)
+
+  verdict.judge(@matches_among(query, positions, 0, contenders_per_recording(rules)), rules)
 }
 
-fn Index.matches_of(
+fn Index.matches_among(
   self,
-  events: [Event],
-  origin: Time,
+  query: [Landmark],
+  positions: [Size],
   min_support: Size,
   per_recording: Size?,
 ) -> List<Match> {
+  proved require timeline.are_in_order(positions, query)
+  claim every found in result { timeline.are_in_order(found.landmarks, query) }
   claim verdict.is_strongest_first(result)
 
-  @places_of(events, min_support, per_recording).map(place => @match_at(place, events, origin))
+  places = @places_of(events_of(query, positions), min_support, per_recording)
+  places.map(place => @match_at(place, positions, start_of(query, positions)))
 }
 
 fn Index.places_of(self, events: [Event], min_support: Size, per_recording: Size?) -> List<Place> {
@@ -172,18 +174,22 @@ fn contenders_per_recording(rules: Rules) -> Size {
 
 // A query is searched with its times measured from its start, so that its clock can't affect what's
 // found. The start is only used again to report offsets.
-fn start_of(query: [Landmark]) -> Time {
-  claim every landmark in query { result <= landmark.time }
-  claim query.is_empty() or any landmark in query { result == landmark.time }
+fn events_of(query: [Landmark], positions: [Size]) -> List<Event> {
+  proved require timeline.are_in_order(positions, query)
+  claim never panics
 
-  query.min_by(landmark => landmark.time)?.time else 0
+  timeline.measured_from(start_of(query, positions), query, positions)
 }
 
-fn Index.match_at(self, place: Place, events: [Event], origin: Time) -> Match {
+fn start_of(query: [Landmark], positions: [Size]) -> Time {
+  if positions.first() is some(first) { query[first].time } else { 0 }
+}
+
+fn Index.match_at(self, place: Place, positions: [Size], origin: Time) -> Match {
   Match {
     recording: @names.key_at(place.recording),
     offset: place.offset - origin,
-    landmarks: place.ranks.map(rank => events[rank].position),
+    landmarks: place.ranks.map(rank => positions[rank]),
   }
 }
 

@@ -1,4 +1,4 @@
-fn event(time: Int, label: Int) -> Event { Event { time, label, position: 0 } }
+fn event(time: Int, label: Int) -> Event { Event { time, label } }
 
 test "a pair is found by its labels and spacing, in every recording that has it" {
   var table = PairTable(0)

@@ -11,8 +11,9 @@ pub type Tolerance = Int where 0 <= it < 1 << 59
 // Something that happened in a signal. The label says what, such as the frequency bin of a peak.
 pub data Landmark { time: Time, label: Int }
 
-// A landmark whose time is measured from an origin, and its position in the caller's list.
-pub data Event { time: Int, label: Int, position: Size }
+// A landmark whose time is measured from an origin. It doesn't say where the caller listed it, so a
+// search can't depend on that.
+pub data Event { time: Int, label: Int }
 
 pub spec fn Landmark.is_before(self, other: Landmark) -> Bool {
   @time < other.time or (@time == other.time and @label < other.label)
@@ -25,33 +26,45 @@ pub spec fn are_in_order(positions: [Size], landmarks: [Landmark]) -> Bool {
   }
 }
 
-pub spec fn is_timeline_of(events: [Event], landmarks: [Landmark]) -> Bool {
-  (every event in events { event.position < landmarks.size }) and every i in 0..events.size {
-    every j in 0..i {
-      landmarks[events[j].position].is_before(landmarks[events[i].position])
-    }
+// Whether the positions are in order, and have the first copy of each landmark.
+pub spec fn is_order_of(positions: [Size], landmarks: [Landmark]) -> Bool {
+  are_in_order(positions, landmarks) and every at in 0..landmarks.size {
+    any position in positions { position <= at and landmarks[position] == landmarks[at] }
   }
 }
 
-// Returns the landmarks in order of time and then label. Of equal ones, only the first is kept. An
-// event's index in such a timeline is called its rank.
-pub fn timeline(landmarks: [Landmark], origin: Time) -> List<Event> {
-  claim is_timeline_of(result, landmarks)
+// Returns the landmarks' positions in order of time and then label. Of equal ones, only the first
+// is kept. A landmark's index in this order is called its rank.
+pub fn in_order(landmarks: [Landmark]) -> List<Size> {
+  claim is_order_of(result, landmarks)
+  claim never panics
+  claim terminates
 
-  in_order(measured_from(origin, landmarks))
+  var positions: List<Size> = List.filled_by(landmarks.size, position => position)
+  positions.sort_by(position => (landmarks[position].time, landmarks[position].label))
+  positions.dedup_by(position => landmarks[position])
+  positions
 }
 
-pub fn measured_from(origin: Time, landmarks: [Landmark]) -> List<Event> {
-  List.filled_by(landmarks.size, position => {
-    landmark = landmarks[position]
-    Event { time: landmark.time - origin, label: landmark.label, position }
+pub proof fn there_is_one_order(a: [Size], b: [Size], landmarks: [Landmark]) {
+  require is_order_of(a, landmarks), is_order_of(b, landmarks)
+  claim a == b
+
+  prove every position in a { b.has(position) }
+  prove every position in b { a.has(position) }
+
+  same_members_sorted(a, b, (i, j) => {
+    i < landmarks.size and j < landmarks.size and landmarks[i].is_before(landmarks[j])
   })
 }
 
-fn in_order(take events: List<Event>) -> List<Event> {
-  events.sort_by(event => (event.time, event.label))
-  events.dedup_by(event => (event.time, event.label))
-  events
+// Returns the landmarks at these positions, with their times measured from the origin.
+pub fn measured_from(origin: Time, landmarks: [Landmark], positions: [Size]) -> List<Event> {
+  proved require every position in positions { position < landmarks.size }
+  claim never panics
+  claim terminates
+
+  positions.map(at => Event { time: landmarks[at].time - origin, label: landmarks[at].label })
 }
 
 // Two events of a timeline, by rank.

@@ -1,5 +1,5 @@
 fn events_at(times: [Time]) -> List<Event> {
-  timeline(List.filled_by(times.size, label => Landmark { time: times[label], label }), 0)
+  List.filled_by(times.size, label => Event { time: times[label], label })
 }
 
 fn ranks(found: [Pair]) -> List<(Int, Int)> {
@@ -14,11 +14,9 @@ test "a timeline is in order, and keeps the first of equal landmarks" {
     Landmark { time: 10, label: -2 },
   ]
 
-  expect timeline(landmarks, 10) == [
-    Event { time: 0, label: -2, position: 3 },
-    Event { time: 0, label: 7, position: 1 },
-    Event { time: 5, label: 1, position: 0 },
-  ]
+  expect in_order(landmarks) == [3, 1, 0]
+  expect measured_from(10, landmarks, in_order(landmarks))
+    == [Event { time: 0, label: -2 }, Event { time: 0, label: 7 }, Event { time: 5, label: 1 }]
 }
 
 test "each event is paired with the next few" {

@@ -53,6 +53,7 @@ pub proof fn matches_follow_a_shift(
   }
 
   timeline_ignores_a_shift(query, later, shift)
+  events_ignore_a_shift(query, later, timeline.in_order(query), shift)
 }
 
 pub proof fn locate_follows_a_shift(
@@ -68,6 +69,7 @@ pub proof fn locate_follows_a_shift(
   }
 
   timeline_ignores_a_shift(query, later, shift)
+  events_ignore_a_shift(query, later, timeline.in_order(query), shift)
 }
 
 pub proof fn split_follows_a_shift(
@@ -83,11 +85,41 @@ pub proof fn split_follows_a_shift(
   }
 
   timeline_ignores_a_shift(query, later, shift)
-  events = timeline.timeline(query, start_of(query))
-  if index.segments_of(events, start_of(query), rules) returns all_before {
-    if index.segments_of(events, start_of(later), rules) returns all_after {
+  positions = timeline.in_order(query)
+  if index.segments_of(query, positions, rules) returns all_before {
+    if index.segments_of(later, positions, rules) returns all_after {
+      segments_follow_a_shift(index, query, later, positions, shift, rules)
       the_same_segments_are_kept(all_before, all_after, shift)
     }
+  }
+}
+
+proof fn segments_follow_a_shift(
+  index: Index,
+  query: [Landmark],
+  later: [Landmark],
+  positions: [Size],
+  shift: Int,
+  rules: Rules,
+) {
+  require is_shifted(query, later, shift), timeline.are_in_order(positions, query)
+  claim if index.segments_of(query, positions, rules) returns before {
+    if index.segments_of(later, positions, rules) returns after {
+      segments_moved(before, after, shift)
+    }
+  }
+
+  events_ignore_a_shift(query, later, positions, shift)
+  prove every end in 0..=positions.size {
+    every start in 0..end {
+      if index.segment_of(query, positions[start..end], rules) returns before {
+        if index.segment_of(later, positions[start..end], rules) returns after {
+          verdict_moved(before.verdict, after.verdict, shift)
+        }
+      }
+    }
+  } by {
+    events_ignore_a_shift(query, later, positions[start..end], shift)
   }
 }
 
@@ -106,6 +138,20 @@ proof fn the_same_segments_are_kept(before: [Segment], after: [Segment], shift: 
 
 proof fn timeline_ignores_a_shift(query: [Landmark], later: [Landmark], shift: Int) {
   require is_shifted(query, later, shift)
-  claim query.is_empty() or start_of(later) == start_of(query) + shift
-  claim timeline.timeline(later, start_of(later)) == timeline.timeline(query, start_of(query))
+  claim timeline.in_order(later) == timeline.in_order(query)
+
+  order = timeline.in_order(query)
+  prove timeline.is_order_of(order, later)
+  timeline.there_is_one_order(order, timeline.in_order(later), later)
+}
+
+proof fn events_ignore_a_shift(
+  query: [Landmark],
+  later: [Landmark],
+  positions: [Size],
+  shift: Int,
+) {
+  require is_shifted(query, later, shift), timeline.are_in_order(positions, query)
+  claim positions.is_empty() or start_of(later, positions) == start_of(query, positions) + shift
+  claim events_of(later, positions) == events_of(query, positions)
 }
