@@ -2,10 +2,13 @@
 
 pub module
 
+must not panic
+must terminate
+
 part proofs/shift
 
 import ./core/pair_table { PairTable }
-import ./core/splice
+import ./core/splice { Stretch }
 import ./core/timeline { Event }
 import ./core/verdict
 import ./core/voting { Place, Search }
@@ -34,6 +37,7 @@ pub data Settings {
 
 // A library of recordings that can be searched.
 pub type Index { pub readonly settings: Settings, names: Set<Text>, table: PairTable }
+  claim @names.size == @table.recording_count
 
 pub data NameTaken { name: Text }
 
@@ -105,6 +109,13 @@ fn without_unknown(segments: [Segment]) -> List<Segment> {
 
 fn Index.segments_of(self, query: [Landmark], positions: [Size], rules: Rules) -> List<Segment> {
   proved require timeline.are_in_order(positions, query)
+  spec cuts = @stretches_of(events_of(query, positions), rules)
+  claim result.size == cuts.size
+  claim every at, cut in cuts {
+    @segment_of(query, positions[cut.start..cut.end], rules) returns _
+      and result[at] == @segment_of(query, positions[cut.start..cut.end], rules)
+  }
+
   claim every segment in result {
     counts_each_once(segment.verdict, query) and holds_its_winner(segment, query)
   }
@@ -113,8 +124,7 @@ fn Index.segments_of(self, query: [Landmark], positions: [Size], rules: Rules) -
     every j in 0..i { query[result[j].last].is_before(query[result[i].first]) }
   }
 
-  places = @places_of(events_of(query, positions), rules.min_support, none)
-  stretches = splice.divide(places, positions.size, rules.min_support)
+  stretches = @stretches_of(events_of(query, positions), rules)
   stretches.map(stretch => @segment_of(query, positions[stretch.start..stretch.end], rules))
 }
 
@@ -151,12 +161,26 @@ fn Index.matches_among(
   proved require timeline.are_in_order(positions, query)
   claim every found in result { timeline.are_in_order(found.landmarks, query) }
   claim verdict.is_strongest_first(result)
+  claim @reports(
+    result,
+    @places_of(events_of(query, positions), min_support, per_recording),
+    positions,
+    start_of(query, positions),
+  )
 
   places = @places_of(events_of(query, positions), min_support, per_recording)
   places.map(place => @match_at(place, positions, start_of(query, positions)))
 }
 
+fn Index.stretches_of(self, events: [Event], rules: Rules) -> List<Stretch> {
+  proved require timeline.is_in_time_order(events)
+
+  splice.divide(@places_of(events, rules.min_support, none), events.size, rules.min_support)
+}
+
 fn Index.places_of(self, events: [Event], min_support: Size, per_recording: Size?) -> List<Place> {
+  proved require timeline.is_in_time_order(events)
+
   voting.find_places(@table, events, Search {
     fan_out: @settings.query_fan_out,
     min_support,
@@ -177,19 +201,44 @@ fn contenders_per_recording(rules: Rules) -> Size {
 fn events_of(query: [Landmark], positions: [Size]) -> List<Event> {
   proved require timeline.are_in_order(positions, query)
   claim never panics
+  claim terminates
 
   timeline.measured_from(start_of(query, positions), query, positions)
 }
 
 fn start_of(query: [Landmark], positions: [Size]) -> Time {
+  proved require timeline.are_in_order(positions, query)
+  claim if positions.size > 0 { result == query[positions[0]].time }
+  claim never panics
+
   if positions.first() is some(first) { query[first].time } else { 0 }
 }
 
 fn Index.match_at(self, place: Place, positions: [Size], origin: Time) -> Match {
+  proved require place.recording < @names.size, place.is_among(positions.size)
+
   Match {
     recording: @names.key_at(place.recording),
     offset: place.offset - origin,
     landmarks: place.ranks.map(rank => positions[rank]),
+  }
+}
+
+// Whether the matches are these places, put in the caller's terms.
+spec fn Index.reports(
+  self,
+  matches: [Match],
+  places: [Place],
+  positions: [Size],
+  origin: Int,
+) -> Bool {
+  matches.size == places.size and every at, place in places {
+    place.recording < @names.size
+      and place.is_among(positions.size)
+      and matches[at].recording == @names.key_at(place.recording)
+      and matches[at].offset == place.offset - origin
+      and matches[at].landmarks.size == place.ranks.size
+      and every nth, rank in place.ranks { matches[at].landmarks[nth] == positions[rank] }
   }
 }
 

@@ -2,11 +2,14 @@
 
 import ./timeline { Tolerance }
 
+// The difference between two events' times.
+pub type Offset = Int where -(3 << 61) < it < 3 << 61
+
 // Says that the query's event of this rank is in the recording at this offset.
-pub data Vote { offset: Int, rank: Size }
+pub data Vote { offset: Offset, rank: Size }
 
 pub data Peak {
-  offset: Int,
+  offset: Offset,
   // The votes within the tolerance of the offset.
   votes: [Vote],
   // How many different events cast them.
@@ -24,20 +27,43 @@ pub fn find_peaks(
   min_support: Size,
   edit ballots: [Int],
 ) -> List<Peak> {
+  proved require is_in_offset_order(votes), every vote in votes { vote.rank < ballots.size }
+  proved require every ballot in ballots { ballot == 0 }
+  claim ballots == old ballots
+  claim every peak in result {
+    every vote in peak.votes {
+      votes.has(vote) and (vote.offset - peak.offset).abs() <= tolerance
+    }
+  }
+
   // The window is votes[low..high], and ballots counts each event's votes in it.
   var peaks = List<Peak>(), low = 0, high = 0, support = 0, start = 0
   while start < votes.size {
+    decreases votes.size - start
+    invariant 0 <= low <= start <= high <= votes.size
+    invariant is_tally(ballots, votes[low..high]) and support == ballots.count(n => n != 0)
+    invariant start == votes.size
+      or high == 0
+      or votes[high - 1].offset <= votes[start].offset + tolerance
+
     offset = votes[start].offset
     var end = start + 1
     while end < votes.size and votes[end].offset == offset { end += 1 }
 
     while high < votes.size and votes[high].offset <= offset + tolerance {
+      invariant start <= high <= votes.size
+      invariant high == 0 or votes[high - 1].offset <= offset + tolerance
+      invariant is_tally(ballots, votes[low..high]) and support == ballots.count(n => n != 0)
+
       if ballots[votes[high].rank] == 0 { support += 1 }
       ballots[votes[high].rank] += 1
       high += 1
     }
 
     while votes[low].offset < offset - tolerance {
+      invariant 0 <= low <= start
+      invariant is_tally(ballots, votes[low..high]) and support == ballots.count(n => n != 0)
+
       ballots[votes[low].rank] -= 1
       if ballots[votes[low].rank] == 0 { support -= 1 }
       low += 1
@@ -51,7 +77,14 @@ pub fn find_peaks(
     start = end
   }
 
-  for vote in votes[low..high] { ballots[vote.rank] = 0 }
+  for at in low..high {
+    invariant every rank, ballot in ballots {
+      ballot == 0 or any later in at..high { votes[later].rank == rank }
+    }
+
+    ballots[votes[at].rank] = 0
+  }
+
   peaks
 }
 
@@ -59,6 +92,8 @@ pub fn find_peaks(
 // mustn't be its own rival. This keeps the strongest, or of equals the most central. It takes peaks
 // in order of offset, and returns them in that order.
 pub fn separate(peaks: [Peak], tolerance: Tolerance) -> List<Peak> {
+  claim every peak in result { peaks.has(peak) }
+
   var by_strength = List.filled_by(peaks.size, at => at)
   by_strength.sort_by(at => (-peaks[at].support, peaks[at].skew))
 
@@ -87,6 +122,7 @@ pub fn separate(peaks: [Peak], tolerance: Tolerance) -> List<Peak> {
 // Returns the events that support a peak, in order, and each only once.
 pub fn Peak.ranks(self) -> List<Size> {
   claim is_rising(result)
+  claim every rank in result { @votes.any(vote => vote.rank == rank) }
 
   var ranks = @votes.map(vote => vote.rank)
   ranks.sort()
@@ -94,8 +130,27 @@ pub fn Peak.ranks(self) -> List<Size> {
   ranks
 }
 
+// Whether ballots says how many of the votes each event cast.
+spec fn is_tally(ballots: [Int], votes: [Vote]) -> Bool {
+  every rank, ballot in ballots { ballot == votes.count(vote => vote.rank == rank) }
+}
+
+pub spec fn is_in_offset_order(votes: [Vote]) -> Bool {
+  every i in 0..votes.size {
+    every j in 0..i { votes[j].offset <= votes[i].offset }
+  }
+}
+
 pub spec fn is_rising(ranks: [Size]) -> Bool {
   every i in 0..ranks.size {
     every j in 0..i { ranks[j] < ranks[i] }
   }
+}
+
+pub proof fn rises_by_one_or_more(ranks: [Size], from: Int, to: Int) {
+  require is_rising(ranks), 0 <= from <= to < ranks.size
+  decreases to
+  claim ranks[to] - ranks[from] >= to - from
+
+  if from < to { rises_by_one_or_more(ranks, from, to - 1) }
 }

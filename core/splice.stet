@@ -1,5 +1,6 @@
 // Finds where a query changes from one source to another.
 
+import ./peaks { is_rising, rises_by_one_or_more }
 import ./verdict { Threshold }
 import ./voting { Place }
 
@@ -21,6 +22,7 @@ const event_worth = 2
 // Returns stretches, in order, that don't overlap, and that each hold at least min_support events
 // of one place. They're chosen to explain as many events as they can, less a cost for each stretch.
 pub fn divide(places: [Place], event_count: Size, min_support: Threshold) -> List<Stretch> {
+  proved require event_count <= 1 << 48, every place in places { place.is_among(event_count) }
   claim every stretch in result { stretch.end <= event_count }
   claim every i in 0..result.size {
     every j in 0..i { result[j].end <= result[i].start }
@@ -43,6 +45,7 @@ pub fn divide(places: [Place], event_count: Size, min_support: Threshold) -> Lis
 
 // Returns the best plan for the first n events, for each n from 0 to event_count.
 fn best_plans(places: [Place], event_count: Size, min_support: Threshold) -> List<Plan> {
+  proved require event_count <= 1 << 48, every place in places { place.is_among(event_count) }
   claim result.size == event_count + 1
   claim every n, plan in result {
     if plan.last is some(stretch) { stretch.end <= n }
@@ -52,16 +55,21 @@ fn best_plans(places: [Place], event_count: Size, min_support: Threshold) -> Lis
   // this is the most that still lets one with just min_support events pay for itself.
   stretch_cost = min_support - 1
 
-  var places_by_rank = List.filled(event_count, List<Size>())
-  for number, place in places {
-    for rank in place.ranks { places_by_rank[rank].push(number) }
-  }
-
   var plans: List<Plan> = [Plan { score: 0, last: none }]
   var tracks = List.filled(places.size, Track {})
-  for rank, numbers in places_by_rank {
+  for rank, numbers in places_by_rank(places, event_count) {
+    invariant plans.size == rank + 1 and every n, plan in plans { plan.is_for(n) }
+    invariant every number, track in tracks { track.is_within(places[number].ranks, rank) }
+
     var best = plans[rank]
-    for number in numbers {
+    for at, number in numbers {
+      invariant best.is_for(rank + 1)
+      invariant every other, track in tracks { track.is_within(places[other].ranks, rank + 1) }
+
+      invariant every later in at..numbers.size {
+        tracks[numbers[later]].is_within(places[numbers[later]].ranks, rank)
+      }
+
       edit track = tracks[number]
       track.pass_event(places[number].ranks, plans, min_support)
       opening = track.opening else continue
@@ -77,14 +85,69 @@ fn best_plans(places: [Place], event_count: Size, min_support: Threshold) -> Lis
   plans
 }
 
+// Returns the numbers of the places that each event supports.
+fn places_by_rank(places: [Place], event_count: Size) -> List<List<Size>> {
+  proved require event_count <= 1 << 48, every place in places { place.is_among(event_count) }
+  claim result.size == event_count
+  claim every rank, numbers in result {
+    is_rising(numbers)
+      and every number in numbers { number < places.size and places[number].ranks.has(rank) }
+  }
+
+  var by_rank = List.filled(event_count, List<Size>())
+  for number, place in places {
+    invariant every rank, numbers in by_rank {
+      is_rising(numbers)
+        and every other in numbers { other < number and places[other].ranks.has(rank) }
+    }
+
+    for at, rank in place.ranks {
+      invariant every other_rank, numbers in by_rank {
+        is_rising(numbers)
+          and every other in numbers { other <= number and places[other].ranks.has(other_rank) }
+      }
+
+      invariant every later in at..place.ranks.size {
+        every other in by_rank[place.ranks[later]] { other < number }
+      }
+
+      by_rank[rank].push(number)
+    }
+  }
+
+  by_rank
+}
+
 // Each event that's passed lets a stretch start one event later and still hold min_support.
 fn Track.pass_event(edit self, ranks: [Size], plans: [Plan], min_support: Threshold) {
+  proved require is_rising(ranks), plans.size > 0, ranks.has(plans.size - 1)
+  proved require @is_within(ranks, plans.size - 1), every n, plan in plans { plan.is_for(n) }
+  claim @is_within(ranks, plans.size)
+
+  prove @passed < ranks.size and ranks[@passed] < plans.size
   @passed += 1
   if @passed < min_support { return }
 
   skipped = @passed - min_support
+  proof rises_by_one_or_more(ranks, skipped, @passed - 1)
   start = ranks[skipped]
   score = plans[start].score - event_worth * skipped
   if @opening is some(earlier) and earlier.score >= score { return }
   @opening = Opening { start, score }
+}
+
+// Whether this could be a plan for the first event_count events.
+spec fn Plan.is_for(self, event_count: Int) -> Bool {
+  0 <= @score <= event_worth * event_count
+    and if @last is some(stretch) { stretch.end <= event_count } else { true }
+}
+
+// Whether the track has only passed events before end, and scores no more than those are worth.
+spec fn Track.is_within(self, ranks: [Size], end: Int) -> Bool {
+  if @passed == 0 { return @opening is none }
+  if @passed > ranks.size or ranks[@passed - 1] >= end { return false }
+
+  reached = ranks[@passed - 1] + 1
+  opening = @opening else return true
+  opening.start < reached and 0 <= opening.score + event_worth * @passed <= event_worth * reached
 }

@@ -11,9 +11,12 @@ pub type Tolerance = Int where 0 <= it < 1 << 59
 // Something that happened in a signal. The label says what, such as the frequency bin of a peak.
 pub data Landmark { time: Time, label: Int }
 
+// A recording's times are measured from 0, and a query's from its earliest landmark.
+pub type EventTime = Int where -(1 << 61) < it < 1 << 62
+
 // A landmark whose time is measured from an origin. It doesn't say where the caller listed it, so a
 // search can't depend on that.
-pub data Event { time: Int, label: Int }
+pub data Event { time: EventTime, label: Int }
 
 pub spec fn Landmark.is_before(self, other: Landmark) -> Bool {
   @time < other.time or (@time == other.time and @label < other.label)
@@ -23,6 +26,12 @@ pub spec fn Landmark.is_before(self, other: Landmark) -> Bool {
 pub spec fn are_in_order(positions: [Size], landmarks: [Landmark]) -> Bool {
   (every position in positions { position < landmarks.size }) and every i in 0..positions.size {
     every j in 0..i { landmarks[positions[j]].is_before(landmarks[positions[i]]) }
+  }
+}
+
+pub spec fn is_in_time_order(events: [Event]) -> Bool {
+  every i in 0..events.size {
+    every j in 0..i { events[j].time <= events[i].time }
   }
 }
 
@@ -60,7 +69,9 @@ pub proof fn there_is_one_order(a: [Size], b: [Size], landmarks: [Landmark]) {
 
 // Returns the landmarks at these positions, with their times measured from the origin.
 pub fn measured_from(origin: Time, landmarks: [Landmark], positions: [Size]) -> List<Event> {
-  proved require every position in positions { position < landmarks.size }
+  proved require are_in_order(positions, landmarks)
+  proved require origin == 0 or every at in positions { origin <= landmarks[at].time }
+  claim is_in_time_order(result)
   claim never panics
   claim terminates
 
@@ -73,6 +84,13 @@ pub data Pair { first: Size, second: Size }
 // Pairs each event with the next fan_out that come later. Events at its own time are passed over,
 // since a chord would otherwise use up all of its pairs and say nothing about timing.
 pub fn pairs(events: [Event], fan_out: Size) -> List<Pair> {
+  proved require is_in_time_order(events)
+  claim every pair in result {
+    pair.first < events.size
+      and pair.second < events.size
+      and events[pair.first].time < events[pair.second].time
+  }
+
   var found = List<Pair>(), later = 0
   for first, event in events {
     while later < events.size and events[later].time <= event.time { later += 1 }

@@ -1,11 +1,15 @@
 // Lets a query's pairs vote for places, each of which is a recording and an offset.
 
-import ./pair_table { PairTable, Posting }
-import ./peaks { Vote, find_peaks, is_rising, separate }
-import ./timeline { Event, pairs }
+import ./pair_table { Gap, PairTable, Posting }
+import ./peaks { Offset, Vote, find_peaks, is_in_offset_order, is_rising, separate }
+import ./timeline { Event, EventTime, is_in_time_order, pairs }
 
 // The ranks are those of the query's events that support the place, in order, and each only once.
-pub data Place { recording: Size, offset: Int, ranks: List<Size> }
+pub data Place { recording: Size, offset: Offset, ranks: List<Size> }
+
+pub spec fn Place.is_among(self, event_count: Int) -> Bool {
+  is_rising(@ranks) and every rank in @ranks { rank < event_count }
+}
 
 pub data Search {
   fan_out: Size,
@@ -15,13 +19,17 @@ pub data Search {
 }
 
 // One end of a query's pair, with the pairs in one recording that may be like it.
-type Hit { recording: Size, rank: Size, gap: Int, is_second: Bool, postings: [Posting] }
+type Hit { recording: Size, rank: Size, gap: Gap, is_second: Bool, postings: [Posting] }
 
 // Returns the places with enough support, strongest first. Ties are in order of recording, and then
 // of offset.
 pub fn find_places(table: PairTable, events: [Event], search: Search) -> List<Place> {
+  proved require is_in_time_order(events)
   claim if events.is_empty() { result.is_empty() }
-  claim every place in result { is_rising(place.ranks) }
+  claim every place in result {
+    place.recording < table.recording_count and place.is_among(events.size)
+  }
+
   claim every i in 0..result.size {
     every j in 0..i { result[j].ranks.size >= result[i].ranks.size }
   }
@@ -47,8 +55,11 @@ pub fn find_places(table: PairTable, events: [Event], search: Search) -> List<Pl
   places
 }
 
-// Returns the hits in order of recording, and then of rank.
+// Returns the hits in order of recording.
 fn find_hits(table: PairTable, events: [Event], fan_out: Size) -> List<Hit> {
+  proved require is_in_time_order(events)
+  claim every hit in result { is_sound(hit, table, events) }
+
   var hits = List<Hit>()
   for pair in pairs(events, fan_out) {
     gap = events[pair.second].time - events[pair.first].time
@@ -61,15 +72,22 @@ fn find_hits(table: PairTable, events: [Event], fan_out: Size) -> List<Hit> {
     }
   }
 
-  hits.sort_by_int(hit => hit.recording * events.size + hit.rank)
+  hits.sort_by_int(hit => hit.recording)
   hits
 }
 
 // Each end of a matching pair votes for its time in the recording less its time in the query. An
 // event gets one vote for an offset, however many pairs it's in. Returns them in order of offset.
 fn cast_votes(table: PairTable, events: [Event], hits: [Hit]) -> List<Vote> {
-  var votes = List<Vote>(), times = List<Int>()
-  for event_hits in hits.chunks_by(hit => hit.rank) {
+  proved require every hit in hits { is_sound(hit, table, events) }
+  claim is_in_offset_order(result)
+  claim every vote in result { vote.rank < events.size }
+
+  var by_rank = copy hits
+  by_rank.sort_by_int(hit => hit.rank)
+
+  var votes = List<Vote>(), times = List<EventTime>()
+  for event_hits in by_rank.chunks_by(hit => hit.rank) {
     times.clear()
     for hit in event_hits {
       for posting in hit.postings {
@@ -86,4 +104,8 @@ fn cast_votes(table: PairTable, events: [Event], hits: [Hit]) -> List<Vote> {
 
   votes.sort_by_int(vote => vote.offset)
   votes
+}
+
+spec fn is_sound(hit: Hit, table: PairTable, events: [Event]) -> Bool {
+  hit.recording < table.recording_count and hit.rank < events.size
 }

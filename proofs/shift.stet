@@ -53,7 +53,15 @@ pub proof fn matches_follow_a_shift(
   }
 
   timeline_ignores_a_shift(query, later, shift)
-  events_ignore_a_shift(query, later, timeline.in_order(query), shift)
+  search_follows_a_shift(
+    index,
+    query,
+    later,
+    timeline.in_order(query),
+    shift,
+    min_support,
+    per_recording,
+  )
 }
 
 pub proof fn locate_follows_a_shift(
@@ -69,7 +77,7 @@ pub proof fn locate_follows_a_shift(
   }
 
   timeline_ignores_a_shift(query, later, shift)
-  events_ignore_a_shift(query, later, timeline.in_order(query), shift)
+  verdict_follows_a_shift(index, query, later, timeline.in_order(query), shift, rules)
 }
 
 pub proof fn split_follows_a_shift(
@@ -110,17 +118,61 @@ proof fn segments_follow_a_shift(
   }
 
   events_ignore_a_shift(query, later, positions, shift)
-  prove every end in 0..=positions.size {
-    every start in 0..end {
-      if index.segment_of(query, positions[start..end], rules) returns before {
-        if index.segment_of(later, positions[start..end], rules) returns after {
+  if index.stretches_of(events_of(query, positions), rules) returns stretches {
+    prove every stretch in stretches {
+      if index.segment_of(query, positions[stretch.start..stretch.end], rules) returns before {
+        if index.segment_of(later, positions[stretch.start..stretch.end], rules) returns after {
           verdict_moved(before.verdict, after.verdict, shift)
         }
       }
+    } by {
+      verdict_follows_a_shift(
+        index,
+        query,
+        later,
+        positions[stretch.start..stretch.end],
+        shift,
+        rules,
+      )
     }
-  } by {
-    events_ignore_a_shift(query, later, positions[start..end], shift)
   }
+}
+
+proof fn verdict_follows_a_shift(
+  index: Index,
+  query: [Landmark],
+  later: [Landmark],
+  positions: [Size],
+  shift: Int,
+  rules: Rules,
+) {
+  require is_shifted(query, later, shift), timeline.are_in_order(positions, query)
+  claim if index.verdict_on(query, positions, rules) returns before {
+    if index.verdict_on(later, positions, rules) returns after {
+      verdict_moved(before, after, shift)
+    }
+  }
+
+  search_follows_a_shift(index, query, later, positions, shift, 0, contenders_per_recording(rules))
+}
+
+proof fn search_follows_a_shift(
+  index: Index,
+  query: [Landmark],
+  later: [Landmark],
+  positions: [Size],
+  shift: Int,
+  min_support: Size,
+  per_recording: Size?,
+) {
+  require is_shifted(query, later, shift), timeline.are_in_order(positions, query)
+  claim if index.matches_among(query, positions, min_support, per_recording) returns before {
+    if index.matches_among(later, positions, min_support, per_recording) returns after {
+      matches_moved(before, after, shift)
+    }
+  }
+
+  events_ignore_a_shift(query, later, positions, shift)
 }
 
 proof fn the_same_segments_are_kept(before: [Segment], after: [Segment], shift: Int) {
