@@ -5,7 +5,7 @@ pub module
 must not panic
 must terminate
 
-part proofs/shift
+part proofs/order, proofs/shift
 
 import ./core/pair_table { PairTable }
 import ./core/splice { Stretch }
