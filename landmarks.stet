@@ -37,7 +37,7 @@ pub data Settings {
 
 // A library of recordings that can be searched.
 pub type Index { pub readonly settings: Settings, names: Set<Text>, table: PairTable }
-  claim @names.size == @table.recording_count
+  claim @names.size == @table.recording_count and @table.tolerance == @settings.tolerance
 
 pub data NameTaken { name: Text }
 
@@ -46,6 +46,8 @@ NameTaken is Shown {
 }
 
 pub fn Index.new(settings: Settings = Settings {}) -> Index {
+  claim result.settings == settings and every name: Text { not result.has(name) }
+
   Index { settings, names: Set(), table: PairTable(settings.tolerance) }
 }
 
@@ -53,6 +55,11 @@ pub fn Index.new(settings: Settings = Settings {}) -> Index {
 pub fn Index.add(edit self, name: Str, landmarks: [Landmark]) fails NameTaken {
   claim fails == (old self).has(name)
   claim if succeeds { @has(name) } else { identical(self, old self) }
+  claim if succeeds { is_copy_of(@recording(name), landmarks) }
+  claim @settings == old @settings and every other: Text {
+    other == name
+      or (@has(other) == (old self).has(other) and @recording(other) == (old self).recording(other))
+  }
 
   if @has(name) { fail NameTaken { name } }
   events = timeline.measured_from(0, landmarks, timeline.in_order(landmarks))
@@ -70,7 +77,7 @@ pub fn Index.matches(
   min_support: Size,
   per_recording: Size? = none,
 ) -> List<Match> {
-  claim every found in result { timeline.are_in_order(found.landmarks, query) }
+  claim every found in result { @counts_fairly(found, query) }
   claim verdict.is_strongest_first(result)
 
   @matches_among(query, timeline.in_order(query), min_support, per_recording)
@@ -78,7 +85,7 @@ pub fn Index.matches(
 
 // Says which recording the query came from, and where, if one place is clearly the best.
 pub fn Index.locate(self, query: [Landmark], rules: Rules = Rules {}) -> Verdict {
-  claim counts_each_once(result, query)
+  claim @all_count_fairly(result, query)
   claim verdict.is_fair(result, @matches(query, 0, contenders_per_recording(rules)), rules)
 
   @verdict_on(query, timeline.in_order(query), rules)
@@ -87,7 +94,7 @@ pub fn Index.locate(self, query: [Landmark], rules: Rules = Rules {}) -> Verdict
 // Divides a query that was spliced from several sources into segments, in time order. What no
 // recording explains is left out, unless it's inside a segment.
 pub fn Index.split(self, query: [Landmark], rules: Rules = Rules {}) -> List<Segment> {
-  claim every segment in result { counts_each_once(segment.verdict, query) }
+  claim every segment in result { @all_count_fairly(segment.verdict, query) }
   claim every segment in result { holds_its_winner(segment, query) }
   claim every segment in result {
     if segment.verdict is :found(winner) { winner.landmarks.size >= rules.min_support }
@@ -117,7 +124,7 @@ fn Index.segments_of(self, query: [Landmark], positions: [Size], rules: Rules) -
   }
 
   claim every segment in result {
-    counts_each_once(segment.verdict, query) and holds_its_winner(segment, query)
+    @all_count_fairly(segment.verdict, query) and holds_its_winner(segment, query)
   }
 
   claim every i in 0..result.size {
@@ -131,7 +138,7 @@ fn Index.segments_of(self, query: [Landmark], positions: [Size], rules: Rules) -
 fn Index.segment_of(self, query: [Landmark], positions: [Size], rules: Rules) -> Segment {
   require not positions.is_empty()
   proved require timeline.are_in_order(positions, query)
-  claim counts_each_once(result.verdict, query) and holds_its_winner(result, query)
+  claim @all_count_fairly(result.verdict, query) and holds_its_winner(result, query)
   claim verdict.is_fair(
     result.verdict,
     @matches_among(query, positions, 0, contenders_per_recording(rules)),
@@ -159,7 +166,7 @@ fn Index.matches_among(
   per_recording: Size?,
 ) -> List<Match> {
   proved require timeline.are_in_order(positions, query)
-  claim every found in result { timeline.are_in_order(found.landmarks, query) }
+  claim every found in result { @counts_fairly(found, query) }
   claim verdict.is_strongest_first(result)
   claim @reports(
     result,
@@ -242,11 +249,37 @@ spec fn Index.reports(
   }
 }
 
-spec fn counts_each_once(decided: Verdict, query: [Landmark]) -> Bool {
+// The landmarks that were added under this name.
+spec fn Index.recording(self, name: Str) -> [Event] {
+  if @names.position(name) is some(number) { @table.recordings[number] } else { [] }
+}
+
+spec fn is_copy_of(events: [Event], landmarks: [Landmark]) -> Bool {
+  (every landmark in landmarks { timeline.has_event(events, landmark.label, landmark.time, 0) })
+    and every event in events {
+      any landmark in landmarks {
+        landmark.time == event.time and landmark.label == event.label
+      }
+    }
+}
+
+// Whether the match counts no landmark twice, and only those that its recording has at that place.
+spec fn Index.counts_fairly(self, found: Match, query: [Landmark]) -> Bool {
+  timeline.are_in_order(found.landmarks, query) and every position in found.landmarks {
+    heard = query[position]
+    timeline.has_event(
+      @recording(found.recording),
+      heard.label,
+      heard.time + found.offset,
+      @settings.tolerance,
+    )
+  }
+}
+
+spec fn Index.all_count_fairly(self, decided: Verdict, query: [Landmark]) -> Bool {
   match decided {
-    :found(winner) => timeline.are_in_order(winner.landmarks, query)
-    :ambiguous(best, rival) =>
-      timeline.are_in_order(best.landmarks, query) and timeline.are_in_order(rival.landmarks, query)
+    :found(winner) => @counts_fairly(winner, query)
+    :ambiguous(best, rival) => @counts_fairly(best, query) and @counts_fairly(rival, query)
     :not_found => true
   }
 }

@@ -1,6 +1,6 @@
 // Finds the library's pairs of landmarks by their labels and spacing.
 
-import ./timeline { Event, EventTime, Tolerance, is_in_time_order, pairs }
+import ./timeline { Event, EventTime, Tolerance, has_event, is_in_time_order, pairs }
 
 // The time from a pair's first landmark to its second.
 pub type Gap = Int where 0 < it < 3 << 61
@@ -17,21 +17,39 @@ pub type PairTable {
   pub readonly tolerance: Tolerance,
   postings: Map<PairKey, List<Posting>>,
   pub readonly recording_count: Size,
+  // The events that each recording was added with.
+  pub readonly recordings: ProofOnly<List<List<Event>>>,
 }
-  claim every _, list in @postings {
-    every posting in list { posting.recording < @recording_count }
+  claim @recordings.size == @recording_count
+  claim every key, list in @postings {
+    every posting in list {
+      posting.is_real(key.first_label, key.second_label, @recordings)
+    }
   }
 
+// Whether the posting's recording has these labels at its two times.
+pub spec fn Posting.is_real(
+  self,
+  first_label: Int,
+  second_label: Int,
+  recordings: [List<Event>],
+) -> Bool {
+  @recording < recordings.size
+    and has_event(recordings[@recording], first_label, @time, 0)
+    and has_event(recordings[@recording], second_label, @time + @gap, 0)
+}
+
 pub fn PairTable.new(tolerance: Tolerance) -> PairTable {
-  PairTable { tolerance, postings: Map(), recording_count: 0 }
+  PairTable { tolerance, postings: Map(), recording_count: 0, recordings: proof_only([]) }
 }
 
 pub fn PairTable.add_recording(edit self, events: [Event], fan_out: Size) {
   proved require is_in_time_order(events), @recording_count < 1 << 48
-  claim @recording_count == old @recording_count + 1
+  claim @recordings == old @recordings + [events] and @tolerance == old @tolerance
 
   recording = @recording_count
   @recording_count += 1
+  @recordings = proof_only(@recordings + [events])
   for pair in pairs(events, fan_out) {
     first = events[pair.first]
     second = events[pair.second]
@@ -47,7 +65,7 @@ pub fn PairTable.add_recording(edit self, events: [Event], fan_out: Size) {
 pub fn PairTable.lookup(self, first: Event, second: Event) -> List<[Posting]> {
   proved require first.time < second.time
   claim every list in result {
-    every posting in list { posting.recording < @recording_count }
+    every posting in list { posting.is_real(first.label, second.label, @recordings) }
   }
 
   gap = second.time - first.time

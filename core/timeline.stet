@@ -29,6 +29,13 @@ pub spec fn are_in_order(positions: [Size], landmarks: [Landmark]) -> Bool {
   }
 }
 
+// Whether one of the events has this label, and is within the tolerance of this time.
+pub spec fn has_event(events: [Event], label: Int, time: Int, tolerance: Int) -> Bool {
+  any event in events {
+    event.label == label and (event.time - time).abs() <= tolerance
+  }
+}
+
 pub spec fn is_in_time_order(events: [Event]) -> Bool {
   every i in 0..events.size {
     every j in 0..i { events[j].time <= events[i].time }

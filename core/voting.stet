@@ -2,13 +2,26 @@
 
 import ./pair_table { Gap, PairTable, Posting }
 import ./peaks { Offset, Vote, find_peaks, is_in_offset_order, is_rising, separate }
-import ./timeline { Event, EventTime, is_in_time_order, pairs }
+import ./timeline { Event, EventTime, has_event, is_in_time_order, pairs }
 
 // The ranks are those of the query's events that support the place, in order, and each only once.
 pub data Place { recording: Size, offset: Offset, ranks: List<Size> }
 
 pub spec fn Place.is_among(self, event_count: Int) -> Bool {
   is_rising(@ranks) and every rank in @ranks { rank < event_count }
+}
+
+// Whether the place's recording has each event that supports it, at the place's offset.
+pub spec fn Place.is_real(self, table: PairTable, events: [Event]) -> Bool {
+  @recording < table.recordings.size and every rank in @ranks {
+    rank < events.size
+      and has_event(
+        table.recordings[@recording],
+        events[rank].label,
+        events[rank].time + @offset,
+        table.tolerance,
+      )
+  }
 }
 
 pub data Search {
@@ -26,9 +39,7 @@ type Hit { recording: Size, rank: Size, gap: Gap, is_second: Bool, postings: [Po
 pub fn find_places(table: PairTable, events: [Event], search: Search) -> List<Place> {
   proved require is_in_time_order(events)
   claim if events.is_empty() { result.is_empty() }
-  claim every place in result {
-    place.recording < table.recording_count and place.is_among(events.size)
-  }
+  claim every place in result { place.is_among(events.size) and place.is_real(table, events) }
 
   claim every i in 0..result.size {
     every j in 0..i { result[j].ranks.size >= result[i].ranks.size }
@@ -39,26 +50,41 @@ pub fn find_places(table: PairTable, events: [Event], search: Search) -> List<Pl
   // A repetitive signal casts a great many votes, so only one recording's are held at a time.
   var places = List<Place>(), ballots = List.filled(events.size, 0)
   for recording_hits in hits.chunks_by(hit => hit.recording) {
-    recording = recording_hits[0].recording
-    votes = cast_votes(table, events, recording_hits)
-    peaks = find_peaks(votes, table.tolerance, search.min_support, edit ballots)
+    invariant ballots == List.filled(events.size, 0)
+    invariant every place in places { place.is_among(events.size) and place.is_real(table, events) }
 
-    var best = separate(peaks, table.tolerance)
-    best.sort_by_int(peak => -peak.support)
-    if search.per_recording is some(limit) { best.truncate(limit) }
-    for peak in best {
-      places.push(Place { recording, offset: peak.offset, ranks: peak.ranks() })
-    }
+    places.append(places_in(table, events, recording_hits, search, edit ballots))
   }
 
   places.sort_by_int(place => -place.ranks.size)
   places
 }
 
+// Returns the places in one recording, given its hits, strongest first.
+fn places_in(
+  table: PairTable,
+  events: [Event],
+  hits: [Hit],
+  search: Search,
+  edit ballots: [Int],
+) -> List<Place> {
+  proved require are_one_recordings(hits, table, events), ballots == List.filled(events.size, 0)
+  claim ballots == old ballots
+  claim every place in result { place.is_among(events.size) and place.is_real(table, events) }
+
+  votes = cast_votes(table, events, hits)
+  peaks = find_peaks(votes, table.tolerance, search.min_support, edit ballots)
+
+  var best = separate(peaks, table.tolerance)
+  best.sort_by_int(peak => -peak.support)
+  if search.per_recording is some(limit) { best.truncate(limit) }
+  best.map(peak => Place { recording: hits[0].recording, offset: peak.offset, ranks: peak.ranks() })
+}
+
 // Returns the hits in order of recording.
 fn find_hits(table: PairTable, events: [Event], fan_out: Size) -> List<Hit> {
   proved require is_in_time_order(events)
-  claim every hit in result { is_sound(hit, table, events) }
+  claim every hit in result { hit.is_real(table, events) }
 
   var hits = List<Hit>()
   for pair in pairs(events, fan_out) {
@@ -79,18 +105,32 @@ fn find_hits(table: PairTable, events: [Event], fan_out: Size) -> List<Hit> {
 // Each end of a matching pair votes for its time in the recording less its time in the query. An
 // event gets one vote for an offset, however many pairs it's in. Returns them in order of offset.
 fn cast_votes(table: PairTable, events: [Event], hits: [Hit]) -> List<Vote> {
-  proved require every hit in hits { is_sound(hit, table, events) }
+  proved require are_one_recordings(hits, table, events)
   claim is_in_offset_order(result)
-  claim every vote in result { vote.rank < events.size }
+  claim every vote in result {
+    is_real_vote(vote, table.recordings[hits[0].recording], events)
+  }
 
   var by_rank = copy hits
   by_rank.sort_by_int(hit => hit.rank)
 
   var votes = List<Vote>(), times = List<EventTime>()
+  spec recording = table.recordings[hits[0].recording]
   for event_hits in by_rank.chunks_by(hit => hit.rank) {
+    invariant every vote in votes { is_real_vote(vote, recording, events) }
+
+    rank = event_hits[0].rank
+    prove every hit in event_hits {
+      hit.rank == rank and hit.recording == hits[0].recording and hit.is_real(table, events)
+    }
+
     times.clear()
     for hit in event_hits {
+      invariant every time in times { has_event(recording, events[rank].label, time, 0) }
+
       for posting in hit.postings {
+        invariant every time in times { has_event(recording, events[rank].label, time, 0) }
+
         if not table.gaps_agree(posting.gap, hit.gap) { continue }
         times.push(if hit.is_second { posting.time + posting.gap } else { posting.time })
       }
@@ -98,7 +138,6 @@ fn cast_votes(table: PairTable, events: [Event], hits: [Hit]) -> List<Vote> {
 
     times.sort_by_int(time => time)
     times.dedup()
-    rank = event_hits[0].rank
     for time in times { votes.push(Vote { offset: time - events[rank].time, rank }) }
   }
 
@@ -106,6 +145,21 @@ fn cast_votes(table: PairTable, events: [Event], hits: [Hit]) -> List<Vote> {
   votes
 }
 
-spec fn is_sound(hit: Hit, table: PairTable, events: [Event]) -> Bool {
-  hit.recording < table.recording_count and hit.rank < events.size
+// Whether the hit's recording has its event's label at that end of each of its postings.
+spec fn Hit.is_real(self, table: PairTable, events: [Event]) -> Bool {
+  @recording < table.recordings.size and @rank < events.size and every posting in @postings {
+    time = if @is_second { posting.time + posting.gap } else { posting.time }
+    has_event(table.recordings[@recording], events[@rank].label, time, 0)
+  }
+}
+
+spec fn are_one_recordings(hits: [Hit], table: PairTable, events: [Event]) -> Bool {
+  hits.size > 0 and every hit in hits {
+    hit.recording == hits[0].recording and hit.is_real(table, events)
+  }
+}
+
+spec fn is_real_vote(vote: Vote, recording: [Event], events: [Event]) -> Bool {
+  vote.rank < events.size
+    and has_event(recording, events[vote.rank].label, events[vote.rank].time + vote.offset, 0)
 }
