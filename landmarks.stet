@@ -5,7 +5,7 @@ pub module
 must not panic
 must terminate
 
-part proofs/order, proofs/shift
+part proofs/order, proofs/rivals, proofs/shift
 
 import ./core/pair_table { PairTable }
 import ./core/splice { Stretch }
@@ -86,7 +86,7 @@ pub fn Index.matches(
 // Says which recording the query came from, and where, if one place is clearly the best.
 pub fn Index.locate(self, query: [Landmark], rules: Rules = Rules {}) -> Verdict {
   claim @all_count_fairly(result, query)
-  claim verdict.is_fair(result, @matches(query, 0, contenders_per_recording(rules)), rules)
+  claim if @matches(query, 0) returns all { verdict.is_fair(result, all, rules) }
 
   @verdict_on(query, timeline.in_order(query), rules)
 }
@@ -139,11 +139,9 @@ fn Index.segment_of(self, query: [Landmark], positions: [Size], rules: Rules) ->
   require not positions.is_empty()
   proved require timeline.are_in_order(positions, query)
   claim @all_count_fairly(result.verdict, query) and holds_its_winner(result, query)
-  claim verdict.is_fair(
-    result.verdict,
-    @matches_among(query, positions, 0, contenders_per_recording(rules)),
-    rules,
-  )
+  claim if @matches_among(query, positions, 0, none) returns all {
+    verdict.is_fair(result.verdict, all, rules)
+  }
 
   Segment {
     first: positions[0],
@@ -154,6 +152,12 @@ fn Index.segment_of(self, query: [Landmark], positions: [Size], rules: Rules) ->
 
 fn Index.verdict_on(self, query: [Landmark], positions: [Size], rules: Rules) -> Verdict {
   proved require timeline.are_in_order(positions, query)
+  claim @all_count_fairly(result, query)
+  claim if @matches_among(query, positions, 0, none) returns all {
+    verdict.is_fair(result, all, rules)
+  } by {
+    the_contenders_decide(self, query, positions, result, rules)
+  }
 
   verdict.judge(@matches_among(query, positions, 0, contenders_per_recording(rules)), rules)
 }
@@ -168,6 +172,9 @@ fn Index.matches_among(
   proved require timeline.are_in_order(positions, query)
   claim every found in result { @counts_fairly(found, query) }
   claim verdict.is_strongest_first(result)
+  claim result.all_distinct(found => (found.recording[..], found.offset))
+  claim if per_recording == 1 { result.all_distinct(found => found.recording[..]) }
+  claim @places_of(events_of(query, positions), min_support, per_recording) returns _
   claim @reports(
     result,
     @places_of(events_of(query, positions), min_support, per_recording),
@@ -176,6 +183,7 @@ fn Index.matches_among(
   )
 
   places = @places_of(events_of(query, positions), min_support, per_recording)
+  proof names_are_distinct(self)
   places.map(place => @match_at(place, positions, start_of(query, positions)))
 }
 
@@ -207,6 +215,12 @@ fn contenders_per_recording(rules: Rules) -> Size {
 // found. The start is only used again to report offsets.
 fn events_of(query: [Landmark], positions: [Size]) -> List<Event> {
   proved require timeline.are_in_order(positions, query)
+  claim result.size == positions.size and timeline.is_in_time_order(result)
+  claim every rank, event in result {
+    event.label == query[positions[rank]].label
+      and event.time == query[positions[rank]].time - start_of(query, positions)
+  }
+
   claim never panics
   claim terminates
 

@@ -30,6 +30,8 @@ pub fn find_peaks(
   proved require is_in_offset_order(votes), every vote in votes { vote.rank < ballots.size }
   proved require every ballot in ballots { ballot == 0 }
   claim ballots == old ballots
+  claim is_distinct(result)
+  claim every peak in result { peak.support == voters(peak.votes, ballots.size).size }
   claim every peak in result {
     every vote in peak.votes {
       votes.has(vote) and (vote.offset - peak.offset).abs() <= tolerance
@@ -42,6 +44,9 @@ pub fn find_peaks(
     decreases votes.size - start
     invariant 0 <= low <= start <= high <= votes.size
     invariant is_tally(ballots, votes[low..high]) and support == ballots.count(n => n != 0)
+    invariant every peak in peaks { peak.support == voters(peak.votes, ballots.size).size }
+    invariant is_distinct(peaks)
+      and every peak in peaks { start == votes.size or peak.offset < votes[start].offset }
     invariant start == votes.size
       or high == 0
       or votes[high - 1].offset <= votes[start].offset + tolerance
@@ -70,6 +75,7 @@ pub fn find_peaks(
     }
 
     if support >= min_support {
+      proof tally_counts_voters(ballots, votes[low..high])
       skew = ((start - low) - (high - end)).abs()
       peaks.push(Peak { offset, votes: votes[low..high], support, skew })
     }
@@ -93,6 +99,7 @@ pub fn find_peaks(
 // in order of offset, and returns them in that order.
 pub fn separate(peaks: [Peak], tolerance: Tolerance) -> List<Peak> {
   claim every peak in result { peaks.has(peak) }
+  claim if is_distinct(peaks) { is_distinct(result) }
 
   var by_strength = List.filled_by(peaks.size, at => at)
   by_strength.sort_by(at => (-peaks[at].support, peaks[at].skew))
@@ -123,6 +130,7 @@ pub fn separate(peaks: [Peak], tolerance: Tolerance) -> List<Peak> {
 pub fn Peak.ranks(self) -> List<Size> {
   claim is_rising(result)
   claim every rank in result { @votes.any(vote => vote.rank == rank) }
+  claim every vote in @votes { result.has(vote.rank) }
 
   var ranks = @votes.map(vote => vote.rank)
   ranks.sort()
@@ -134,6 +142,33 @@ pub fn Peak.ranks(self) -> List<Size> {
 spec fn is_tally(ballots: [Int], votes: [Vote]) -> Bool {
   every rank, ballot in ballots { ballot == votes.count(vote => vote.rank == rank) }
 }
+
+// The events that cast any of the votes, in order.
+pub spec fn voters(votes: [Vote], event_count: Int) -> [Int] {
+  range_list(0, event_count).filter(rank => votes.any(vote => vote.rank == rank))
+}
+
+proof fn tally_counts_voters(ballots: [Int], votes: [Vote]) {
+  require is_tally(ballots, votes)
+  claim ballots.count(n => n != 0) == voters(votes, ballots.size).size
+
+  if ballots.size > 0 { tally_counts_voters(ballots[..ballots.size - 1], votes) }
+}
+
+pub proof fn ranks_are_the_voters(peak: Peak, event_count: Int) {
+  require event_count >= 0, every vote in peak.votes { vote.rank < event_count }
+  claim if peak.ranks() returns ranks { ranks.size == voters(peak.votes, event_count).size }
+
+  if peak.ranks() returns ranks {
+    listed = ranks.map(rank => Int(rank))
+    all = voters(peak.votes, event_count)
+    prove every rank in listed { range_list(0, event_count)[rank] == rank and all.has(rank) }
+    prove every rank in all { listed.has(rank) }
+    same_members_sorted(listed, all, (a, b) => a < b)
+  }
+}
+
+pub spec fn is_distinct(peaks: [Peak]) -> Bool { peaks.all_distinct(peak => peak.offset) }
 
 pub spec fn is_in_offset_order(votes: [Vote]) -> Bool {
   every i in 0..votes.size {

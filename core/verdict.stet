@@ -36,7 +36,7 @@ pub fn Verdict.winner(self) -> Match? {
 
 // Decides among matches that are all rivals of each other, and are listed strongest first.
 pub fn judge(matches: [Match], rules: Rules) -> Verdict {
-  proved require is_strongest_first(matches)
+  proved require is_strongest_first(matches), are_all_rivals(matches, rules)
   claim is_fair(result, matches, rules)
 
   best = matches.first() else return :not_found
@@ -68,20 +68,44 @@ pub spec fn is_strongest_first(matches: [Match]) -> Bool {
   }
 }
 
-// Whether one of the matches has the minimum support, and the margin over all of the others.
-pub spec fn deserves_to_win(matches: [Match], at: Int, rules: Rules) -> Bool {
-  0 <= at < matches.size
-    and matches[at].landmarks.size >= max(rules.min_support, rules.min_margin)
-    and every other in 0..matches.size {
-      other == at or matches[at].landmarks.size >= matches[other].landmarks.size + rules.min_margin
-    }
+pub spec fn are_rivals(a: Match, b: Match, rules: Rules) -> Bool {
+  a.recording != b.recording or (rules.rivals is :other_places and a.offset != b.offset)
 }
 
-// A winner is named exactly when a match deserves it, and is that match.
-pub spec fn is_fair(verdict: Verdict, matches: [Match], rules: Rules) -> Bool {
-  if verdict is :found(winner) {
-    deserves_to_win(matches, 0, rules) and winner == matches[0]
-  } else {
-    every at in 0..matches.size { not deserves_to_win(matches, at, rules) }
+pub spec fn are_all_rivals(matches: [Match], rules: Rules) -> Bool {
+  every i in 0..matches.size {
+    every j in 0..i { are_rivals(matches[i], matches[j], rules) }
+  }
+}
+
+// Whether the match has the minimum support, and the margin over 0 and over each of its rivals.
+pub spec fn deserves_to_win(found: Match, all: [Match], rules: Rules) -> Bool {
+  found.landmarks.size >= max(rules.min_support, rules.min_margin) and every other in all {
+    not are_rivals(found, other, rules)
+      or found.landmarks.size >= other.landmarks.size + rules.min_margin
+  }
+}
+
+pub spec fn is_strongest(found: Match, all: [Match]) -> Bool {
+  all.has(found) and every other in all { found.landmarks.size >= other.landmarks.size }
+}
+
+// A winner is named exactly when a match deserves it, and is the strongest. Failing that, the
+// verdict is ambiguous if the strongest has the minimum support and a rival, which is then too
+// close.
+pub spec fn is_fair(verdict: Verdict, all: [Match], rules: Rules) -> Bool {
+  match verdict {
+    :found(winner) => is_strongest(winner, all) and deserves_to_win(winner, all, rules)
+    :ambiguous(best, rival) => is_strongest(best, all)
+      and best.landmarks.size >= rules.min_support
+      and all.has(rival)
+      and are_rivals(best, rival, rules)
+      and best.landmarks.size < rival.landmarks.size + rules.min_margin
+      and every found in all { not deserves_to_win(found, all, rules) }
+    :not_found => every found in all {
+      found.landmarks.size < rules.min_support
+        or (found.landmarks.size < rules.min_margin
+          and every other in all { not are_rivals(found, other, rules) })
+    }
   }
 }

@@ -1,7 +1,11 @@
 // Lets a query's pairs vote for places, each of which is a recording and an offset.
 
+part proofs/shortlist
+
 import ./pair_table { Gap, PairTable, Posting }
-import ./peaks { Offset, Vote, find_peaks, is_in_offset_order, is_rising, separate }
+import ./peaks {
+  Offset, Vote, find_peaks, is_in_offset_order, is_rising, ranks_are_the_voters, separate,
+}
 import ./timeline { Event, EventTime, has_event, is_in_time_order, pairs }
 
 // The ranks are those of the query's events that support the place, in order, and each only once.
@@ -41,15 +45,30 @@ pub fn find_places(table: PairTable, events: [Event], search: Search) -> List<Pl
   claim if events.is_empty() { result.is_empty() }
   claim every place in result { place.is_among(events.size) and place.is_real(table, events) }
 
-  claim every i in 0..result.size {
-    every j in 0..i { result[j].ranks.size >= result[i].ranks.size }
-  }
+  claim is_strongest_first(result) and are_distinct(result)
+  claim if search.per_recording == 1 { result.all_distinct(place => place.recording) }
+  claim find_hits(table, events, search.fan_out) returns _
+  claim are_gathered(
+    result,
+    table,
+    events,
+    find_hits(table, events, search.fan_out).chunks_by(hit => hit.recording),
+    search,
+  )
 
   hits = find_hits(table, events, search.fan_out)
 
   // A repetitive signal casts a great many votes, so only one recording's are held at a time.
   var places = List<Place>(), ballots = List.filled(events.size, 0)
-  for recording_hits in hits.chunks_by(hit => hit.recording) {
+  groups = hits.chunks_by(hit => hit.recording)
+  proof recordings_rise(hits)
+  for at, recording_hits in groups {
+    invariant if search.per_recording == 1 { places.all_distinct(place => place.recording) }
+    invariant are_distinct(places) and are_gathered(places, table, events, groups[..at], search)
+    invariant every place in places {
+      at == groups.size or place.recording < groups[at][0].recording
+    }
+
     invariant ballots == List.filled(events.size, 0)
     invariant every place in places { place.is_among(events.size) and place.is_real(table, events) }
 
@@ -70,6 +89,9 @@ fn places_in(
 ) -> List<Place> {
   proved require are_one_recordings(hits, table, events), ballots == List.filled(events.size, 0)
   claim ballots == old ballots
+  claim is_strongest_first(result) and are_distinct(result)
+  claim every place in result { place.recording == hits[0].recording }
+  claim if search.per_recording is some(limit) { result.size <= limit }
   claim every place in result { place.is_among(events.size) and place.is_real(table, events) }
 
   votes = cast_votes(table, events, hits)
@@ -77,6 +99,12 @@ fn places_in(
 
   var best = separate(peaks, table.tolerance)
   best.sort_by_int(peak => -peak.support)
+  prove every peak in best {
+    if peak.ranks() returns ranks { ranks.size == peak.support }
+  } by {
+    ranks_are_the_voters(peak, events.size)
+  }
+
   if search.per_recording is some(limit) { best.truncate(limit) }
   best.map(peak => Place { recording: hits[0].recording, offset: peak.offset, ranks: peak.ranks() })
 }
@@ -85,12 +113,19 @@ fn places_in(
 fn find_hits(table: PairTable, events: [Event], fan_out: Size) -> List<Hit> {
   proved require is_in_time_order(events)
   claim every hit in result { hit.is_real(table, events) }
+  claim result.sorted((a, b) => a.recording < b.recording)
 
   var hits = List<Hit>()
   for pair in pairs(events, fan_out) {
+    invariant every hit in hits { hit.is_real(table, events) }
+
     gap = events[pair.second].time - events[pair.first].time
     for list in table.lookup(events[pair.first], events[pair.second]) {
+      invariant every hit in hits { hit.is_real(table, events) }
+
       for postings in list.chunks_by(posting => posting.recording) {
+        invariant every hit in hits { hit.is_real(table, events) }
+
         recording = postings[0].recording
         hits.push(Hit { recording, rank: pair.first, gap, is_second: false, postings })
         hits.push(Hit { recording, rank: pair.second, gap, is_second: true, postings })
@@ -162,4 +197,23 @@ spec fn are_one_recordings(hits: [Hit], table: PairTable, events: [Event]) -> Bo
 spec fn is_real_vote(vote: Vote, recording: [Event], events: [Event]) -> Bool {
   vote.rank < events.size
     and has_event(recording, events[vote.rank].label, events[vote.rank].time + vote.offset, 0)
+}
+
+pub spec fn is_strongest_first(places: [Place]) -> Bool {
+  every i in 0..places.size {
+    every j in 0..i { places[j].ranks.size >= places[i].ranks.size }
+  }
+}
+
+pub spec fn are_distinct(places: [Place]) -> Bool {
+  places.all_distinct(place => (place.recording, place.offset))
+}
+
+proof fn recordings_rise(hits: [Hit]) {
+  require hits.sorted((a, b) => a.recording < b.recording)
+
+  spec groups = hits.chunks_by(hit => hit.recording)
+  claim every i in 0..groups.size {
+    every j in 0..i { groups[j][0].recording < groups[i][0].recording }
+  }
 }

@@ -1,0 +1,88 @@
+// A verdict is reached on one or two matches from each recording, and is just as fair to the rest.
+
+part of landmarks
+
+// Whether `few` has a match that's as strong as each of `all`, and the same for each one's rivals.
+spec fn are_contenders(few: [Match], all: [Match], rules: Rules) -> Bool {
+  (every kept in few { all.has(kept) })
+    and (every found in all {
+      any kept in few { kept.landmarks.size >= found.landmarks.size }
+    })
+    and every found in all {
+      every best in few {
+        not verdict.are_rivals(best, found, rules) or any kept in few {
+          verdict.are_rivals(best, kept, rules) and kept.landmarks.size >= found.landmarks.size
+        }
+      }
+    }
+}
+
+proof fn the_contenders_decide(
+  index: Index,
+  query: [Landmark],
+  positions: [Size],
+  decided: Verdict,
+  rules: Rules,
+) {
+  require timeline.are_in_order(positions, query)
+
+  spec limit = contenders_per_recording(rules)
+  claim if index.matches_among(query, positions, 0, limit) returns few {
+    if index.matches_among(query, positions, 0, none) returns all {
+      not verdict.is_fair(decided, few, rules) or verdict.is_fair(decided, all, rules)
+    }
+  }
+
+  if index.matches_among(query, positions, 0, limit) returns few {
+    if index.matches_among(query, positions, 0, none) returns all {
+      events = events_of(query, positions)
+      search = Search { fan_out: index.settings.query_fan_out, min_support: 0, per_recording: none }
+      voting.a_limit_leaves_a_shortlist(index.table, events, search, limit)
+      a_shortlist_has_the_contenders(
+        index,
+        few,
+        index.places_of(events, 0, limit),
+        all,
+        index.places_of(events, 0, none),
+        positions,
+        start_of(query, positions),
+        rules,
+      )
+      if verdict.is_fair(decided, few, rules) {
+        fair_to_the_contenders_is_fair(decided, few, all, rules)
+      }
+    }
+  }
+}
+
+proof fn a_shortlist_has_the_contenders(
+  index: Index,
+  few: [Match],
+  few_places: [Place],
+  all: [Match],
+  all_places: [Place],
+  positions: [Size],
+  origin: Int,
+  rules: Rules,
+) {
+  require index.reports(few, few_places, positions, origin)
+  require index.reports(all, all_places, positions, origin)
+  require voting.is_shortlist(few_places, all_places, contenders_per_recording(rules))
+  claim are_contenders(few, all, rules)
+}
+
+proof fn fair_to_the_contenders_is_fair(
+  decided: Verdict,
+  few: [Match],
+  all: [Match],
+  rules: Rules,
+) {
+  require are_contenders(few, all, rules), verdict.is_fair(decided, few, rules)
+  claim verdict.is_fair(decided, all, rules)
+}
+
+proof fn names_are_distinct(index: Index) {
+  claim every i in 0..index.names.size {
+    every j in 0..i { index.names.key_at(i) != index.names.key_at(j) }
+  }
+}
