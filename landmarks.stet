@@ -5,7 +5,7 @@ pub module
 must not panic
 must terminate
 
-part proofs/order, proofs/rivals, proofs/shift
+part proofs/order, proofs/rivals, proofs/segments, proofs/shift
 
 import ./core/pair_table { PairTable }
 import ./core/splice { Stretch }
@@ -92,10 +92,14 @@ pub fn Index.locate(self, query: [Landmark], rules: Rules = Rules {}) -> Verdict
 }
 
 // Divides a query that was spliced from several sources into segments, in time order. What no
-// recording explains is left out, unless it's inside a segment.
+// recording explains is left out, unless it's inside a segment. proofs/segments.stet claims that
+// each gets the verdict that `locate` gives its landmarks, and so that each winner has the margin.
 pub fn Index.split(self, query: [Landmark], rules: Rules = Rules {}) -> List<Segment> {
   claim every segment in result { @all_count_fairly(segment.verdict, query) }
-  claim every segment in result { holds_its_winner(segment, query) }
+  claim every segment in result {
+    holds_its_winner(segment, query) and segment.verdict is not :not_found
+  }
+
   claim every segment in result {
     if segment.verdict is :found(winner) { winner.landmarks.size >= rules.min_support }
   }

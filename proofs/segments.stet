@@ -1,0 +1,124 @@
+// A segment is judged just as its landmarks would be if they were a query of their own.
+
+part of landmarks
+
+// Whether `alone` lists the query's landmarks from first to last, and no others.
+spec fn is_part(alone: [Landmark], query: [Landmark], first: Landmark, last: Landmark) -> Bool {
+  (every landmark in alone { query.has(landmark) and lies_between(landmark, first, last) })
+    and every landmark in query {
+      alone.has(landmark) or not lies_between(landmark, first, last)
+    }
+}
+
+spec fn lies_between(landmark: Landmark, first: Landmark, last: Landmark) -> Bool {
+  not landmark.is_before(first) and not last.is_before(landmark)
+}
+
+// Whether the segment has the verdict that `locate` gives `alone`, if that lists its landmarks.
+spec fn is_judged_as(
+  segment: Segment,
+  query: [Landmark],
+  alone: [Landmark],
+  located: Verdict,
+) -> Bool {
+  segment.first < query.size
+    and segment.last < query.size
+    and (not is_part(alone, query, query[segment.first], query[segment.last])
+      or same_verdict(query, segment.verdict, alone, located))
+}
+
+pub proof fn a_segment_is_located_alone(
+  index: Index,
+  query: [Landmark],
+  alone: [Landmark],
+  rules: Rules,
+) {
+  claim if index.split(query, rules) returns segments {
+    if index.locate(alone, rules) returns located {
+      every segment in segments { is_judged_as(segment, query, alone, located) }
+    }
+  }
+
+  if index.locate(alone, rules) returns located {
+    order = timeline.in_order(query)
+    if index.segments_of(query, order, rules) returns segments {
+      cuts = index.stretches_of(events_of(query, order), rules)
+      prove every at, segment in segments { is_judged_as(segment, query, alone, located) } by {
+        a_stretch_is_located_alone(index, query, order, cuts[at], alone, rules)
+      }
+    }
+  }
+}
+
+// A segment's winner has the minimum support, and the margin over every rival that its own
+// landmarks support.
+pub proof fn a_segments_winner_has_the_margin(
+  index: Index,
+  query: [Landmark],
+  alone: [Landmark],
+  rules: Rules,
+) {
+  claim if index.split(query, rules) returns segments {
+    if index.locate(alone, rules) returns _ {
+      if index.matches(alone, 0) returns all {
+        every segment in segments {
+          if segment.verdict is :found(winner)
+              and is_part(alone, query, query[segment.first], query[segment.last]) {
+            verdict.deserves_to_win(winner, all, rules)
+          }
+        }
+      }
+    }
+  }
+
+  a_segment_is_located_alone(index, query, alone, rules)
+}
+
+proof fn a_stretch_is_located_alone(
+  index: Index,
+  query: [Landmark],
+  order: [Size],
+  cut: Stretch,
+  alone: [Landmark],
+  rules: Rules,
+) {
+  require timeline.is_order_of(order, query), cut.end <= order.size
+
+  spec positions = order[cut.start..cut.end]
+  claim if index.segment_of(query, positions, rules) returns segment {
+    if index.locate(alone, rules) returns located { is_judged_as(segment, query, alone, located) }
+  }
+
+  if is_part(alone, query, query[order[cut.start]], query[order[cut.end - 1]]) {
+    if timeline.in_order(alone) returns others {
+      a_stretch_lines_up(query, order, cut, alone, others)
+      verdict_ignores_positions(index, query, positions, alone, others, rules)
+    }
+  }
+}
+
+proof fn a_stretch_lines_up(
+  query: [Landmark],
+  order: [Size],
+  cut: Stretch,
+  alone: [Landmark],
+  others: [Size],
+) {
+  require timeline.is_order_of(order, query),
+    timeline.is_order_of(others, alone),
+    cut.end <= order.size
+  require is_part(alone, query, query[order[cut.start]], query[order[cut.end - 1]])
+  claim lines_up(query, order[cut.start..cut.end], alone, others)
+
+  a = order[cut.start..cut.end].map(at => query[at])
+  b = others.map(at => alone[at])
+  prove every rank, at in order {
+    if lies_between(query[at], a[0], a[a.size - 1]) {
+      cut.start <= rank < cut.end and a[rank - cut.start] == query[at]
+    }
+  }
+
+  prove every landmark in alone { a.has(landmark) and b.has(landmark) }
+  prove every landmark in a { alone.has(landmark) }
+  same_members_sorted(a, b, (x, y) => x.is_before(y))
+}
