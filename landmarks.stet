@@ -77,7 +77,10 @@ pub fn Index.matches(
   min_support: Size,
   per_recording: Size? = none,
 ) -> List<Match> {
-  claim every found in result { @counts_fairly(found, query) }
+  claim every found in result {
+    found.landmarks.size >= min_support and @counts_fairly(found, query)
+  }
+
   claim verdict.is_strongest_first(result)
 
   @matches_among(query, timeline.in_order(query), min_support, per_recording)
@@ -174,7 +177,10 @@ fn Index.matches_among(
   per_recording: Size?,
 ) -> List<Match> {
   proved require timeline.are_in_order(positions, query)
-  claim every found in result { @counts_fairly(found, query) }
+  claim every found in result {
+    found.landmarks.size >= min_support and @counts_fairly(found, query)
+  }
+
   claim verdict.is_strongest_first(result)
   claim result.all_distinct(found => (found.recording[..], found.offset))
   claim if per_recording == 1 { result.all_distinct(found => found.recording[..]) }

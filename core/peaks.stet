@@ -31,7 +31,10 @@ pub fn find_peaks(
   proved require every ballot in ballots { ballot == 0 }
   claim ballots == old ballots
   claim is_distinct(result)
-  claim every peak in result { peak.support == voters(peak.votes, ballots.size).size }
+  claim every peak in result {
+    min_support <= peak.support and peak.support == voters(peak.votes, ballots.size).size
+  }
+
   claim every peak in result {
     every vote in peak.votes {
       votes.has(vote) and (vote.offset - peak.offset).abs() <= tolerance

@@ -45,6 +45,7 @@ pub fn find_places(table: PairTable, events: [Event], search: Search) -> List<Pl
   claim if events.is_empty() { result.is_empty() }
   claim every place in result { place.is_among(events.size) and place.is_real(table, events) }
 
+  claim every place in result { place.ranks.size >= search.min_support }
   claim is_strongest_first(result) and are_distinct(result)
   claim if search.per_recording == 1 { result.all_distinct(place => place.recording) }
   claim find_hits(table, events, search.fan_out) returns _
@@ -90,7 +91,10 @@ fn places_in(
   proved require are_one_recordings(hits, table, events), ballots == List.filled(events.size, 0)
   claim ballots == old ballots
   claim is_strongest_first(result) and are_distinct(result)
-  claim every place in result { place.recording == hits[0].recording }
+  claim every place in result {
+    place.recording == hits[0].recording and place.ranks.size >= search.min_support
+  }
+
   claim if search.per_recording is some(limit) { result.size <= limit }
   claim every place in result { place.is_among(events.size) and place.is_real(table, events) }
 
