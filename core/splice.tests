@@ -30,8 +30,8 @@ fn score_of(places: [Place], start: Int, end: Int, min_support: Int) -> Int? {
 
 test "no other division scores more" (seed: Int) {
   var rng = random.new(seed)
-  size = rng.below(20)
-  min_support = 1 + rng.below(4)
+  size = rng.below(50)
+  min_support = 1 + rng.below(if size < 20 { 4 } else { 14 })
   every_rank: List<Size> = List.filled_by(size, rank => rank)
   places = List.filled_by(rng.below(4), _ => {
     Place { recording: 0, offset: 0, ranks: every_rank.filter(_ => rng.chance(0.4)) }

@@ -207,7 +207,7 @@ test "the matches are those of the plain version" (seed: Int) {
   World { recordings, query, settings, .. } = crowded_world(seed)
   index = index_of(recordings, settings)
   expected = plain_matches(recordings, query, settings)
-  for min_support in [0, 2, 3, 5] {
+  for min_support in [0, 2, 3, 5, 10] {
     expect index.matches(query, min_support)
       == expected.filter(found => found.landmarks.size >= min_support)
   }

@@ -60,6 +60,21 @@ test "every source is found, however many there are and whatever the minimum sup
   expect described(index_of(recordings).split(query, rules)) == expected
 }
 
+test "two long sources are only cut apart if that explains enough more landmarks to pay for it" {
+  // The second recording has all of the query, but for some of its first 30 landmarks.
+  missing = each(12, 13)
+  query = tune(0, 60)
+  index = index_of([tune(0, 30), tune(0, 60)[missing..].list()])
+  rules = Rules { min_support: 25 }
+  expected: List<Text> = if missing == 12 {
+    ["12-59: 1 at 0 x48"]
+  } else {
+    ["0-24: 0 at 0 x25", "25-59: 1 at 0 x35"]
+  }
+
+  expect described(index.split(query, rules)) == expected
+}
+
 test "a source isn't cut by two short inserts that only together have the minimum support" {
   query = piece(0, 0, 30, 0) + piece(1, 30, 11, 30) + piece(0, 41, 30, 41) + piece(1, 71, 11, 71)
   expect described(index_of(three_tunes()).split(query, Rules { min_support: 12 }))
