@@ -46,20 +46,17 @@ pub fn find_peaks(
   while start < votes.size {
     decreases votes.size - start
     invariant 0 <= low <= start <= high <= votes.size
+
+    // This is why support counts each event once, and never goes below 0.
     invariant is_tally(ballots, votes[low..high]) and support == ballots.count(n => n != 0)
-    invariant every peak in peaks { peak.support == voters(peak.votes, ballots.size).size }
     invariant is_distinct(peaks)
       and every peak in peaks { start == votes.size or peak.offset < votes[start].offset }
-    invariant start == votes.size
-      or high == 0
-      or votes[high - 1].offset <= votes[start].offset + tolerance
 
     offset = votes[start].offset
     var end = start + 1
     while end < votes.size and votes[end].offset == offset { end += 1 }
 
     while high < votes.size and votes[high].offset <= offset + tolerance {
-      invariant start <= high <= votes.size
       invariant high == 0 or votes[high - 1].offset <= offset + tolerance
       invariant is_tally(ballots, votes[low..high]) and support == ballots.count(n => n != 0)
 

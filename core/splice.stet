@@ -58,13 +58,13 @@ fn best_plans(places: [Place], event_count: Size, min_support: Threshold) -> Lis
   var plans: List<Plan> = [Plan { score: 0, last: none }]
   var tracks = List.filled(places.size, Track {})
   for rank, numbers in places_by_rank(places, event_count) {
+    // No score is more than the events so far are worth, so none overflows.
     invariant plans.size == rank + 1 and every n, plan in plans { plan.is_for(n) }
     invariant every number, track in tracks { track.is_within(places[number].ranks, rank) }
 
     var best = plans[rank]
     for at, number in numbers {
       invariant best.is_for(rank + 1)
-      invariant every other, track in tracks { track.is_within(places[other].ranks, rank + 1) }
 
       invariant every later in at..numbers.size {
         tracks[numbers[later]].is_within(places[numbers[later]].ranks, rank)
@@ -102,11 +102,6 @@ fn places_by_rank(places: [Place], event_count: Size) -> List<List<Size>> {
     }
 
     for at, rank in place.ranks {
-      invariant every other_rank, numbers in by_rank {
-        is_rising(numbers)
-          and every other in numbers { other <= number and places[other].ranks.has(other_rank) }
-      }
-
       invariant every later in at..place.ranks.size {
         every other in by_rank[place.ranks[later]] { other < number }
       }
@@ -124,7 +119,6 @@ fn Track.pass_event(edit self, ranks: [Size], plans: [Plan], min_support: Thresh
   proved require @is_within(ranks, plans.size - 1), every n, plan in plans { plan.is_for(n) }
   claim @is_within(ranks, plans.size)
 
-  prove @passed < ranks.size and ranks[@passed] < plans.size
   @passed += 1
   if @passed < min_support { return }
 

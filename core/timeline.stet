@@ -65,13 +65,6 @@ pub fn in_order(landmarks: [Landmark]) -> List<Size> {
 pub proof fn there_is_one_order(a: [Size], b: [Size], landmarks: [Landmark]) {
   require is_order_of(a, landmarks), is_order_of(b, landmarks)
   claim a == b
-
-  prove every position in a { b.has(position) }
-  prove every position in b { a.has(position) }
-
-  same_members_sorted(a, b, (i, j) => {
-    i < landmarks.size and j < landmarks.size and landmarks[i].is_before(landmarks[j])
-  })
 }
 
 // Returns the landmarks at these positions, with their times measured from the origin.

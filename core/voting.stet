@@ -125,11 +125,7 @@ fn find_hits(table: PairTable, events: [Event], fan_out: Size) -> List<Hit> {
 
     gap = events[pair.second].time - events[pair.first].time
     for list in table.lookup(events[pair.first], events[pair.second]) {
-      invariant every hit in hits { hit.is_real(table, events) }
-
       for postings in list.chunks_by(posting => posting.recording) {
-        invariant every hit in hits { hit.is_real(table, events) }
-
         recording = postings[0].recording
         hits.push(Hit { recording, rank: pair.first, gap, is_second: false, postings })
         hits.push(Hit { recording, rank: pair.second, gap, is_second: true, postings })

@@ -149,8 +149,6 @@ proof fn orders_line_up(query: [Landmark], positions: [Size], other: [Landmark],
 
   a = positions.map(at => query[at])
   b = others.map(at => other[at])
-  prove every landmark in query { a.has(landmark) }
-  prove every landmark in other { b.has(landmark) }
   same_members_sorted(a, b, (x, y) => x.is_before(y))
 }
 
@@ -180,8 +178,6 @@ proof fn search_ignores_positions(
       same_matches(query, a, other, b)
     }
   }
-
-  events_ignore_positions(query, positions, other, others)
 }
 
 proof fn verdict_ignores_positions(

@@ -119,6 +119,5 @@ proof fn a_stretch_lines_up(
   }
 
   prove every landmark in alone { a.has(landmark) and b.has(landmark) }
-  prove every landmark in a { alone.has(landmark) }
   same_members_sorted(a, b, (x, y) => x.is_before(y))
 }

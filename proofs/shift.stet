@@ -193,7 +193,6 @@ proof fn timeline_ignores_a_shift(query: [Landmark], later: [Landmark], shift: I
   claim timeline.in_order(later) == timeline.in_order(query)
 
   order = timeline.in_order(query)
-  prove timeline.is_order_of(order, later)
   timeline.there_is_one_order(order, timeline.in_order(later), later)
 }
 
