@@ -14,10 +14,12 @@
 1. If I shift all of my query's times, only the offsets change, and by exactly that amount.
 2. One landmark of my query counts at most once toward a match, even if I list it twice.
 3. No winner is named unless it has the minimum support, and leads its rival by the margin.
-4. A match only counts landmarks that the recording really has at that place.
+4. A match only counts landmarks that the recording really has at that place, within the
+   tolerance.
 5. When my query is divided, no landmark goes to two segments, and each winner obeys rule 3 within
    its own segment.
-6. The order in which I list landmarks doesn't change what's found.
+6. The order in which I list landmarks doesn't change what's found, and nor does repeating one.
+7. No call panics or runs forever, whatever landmarks, settings and rules I give it.
 
 ## Other rules
 - Landmarks at the same time aren't paired with each other, and there's no limit on a pair's gap.
@@ -36,5 +38,7 @@
 - `split` chooses stretches that each hold the minimum support for one place, so as to explain the
   most landmarks, less (min_support - 1) / 2 for each stretch. It judges each as `locate` would
   judge those landmarks alone, and leaves out any that's then not found.
+- Of equally good divisions, `split` takes the one whose last stretch ends earliest, then the one
+  where that's the stronger match's, and then the one where it's longest.
 - A segment runs from the first to the last landmark of the place that it was cut for, so there can
   be gaps between segments. Two sources that play at once aren't separated.

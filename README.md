@@ -56,17 +56,23 @@ Chance matches get stronger with longer queries, larger libraries, fewer labels 
 bench/main.stet indexes 1,000 made-up recordings, with 3.6 million landmarks, in about 3 s and 1.2 GB. It then locates a noisy excerpt of 200 landmarks in about 17 ms. A query's time and memory grow with the number of matching pairs, so a steady hum is the worst case: 400 landmarks of it take about 2 s against 7,200, and a minute and 2 GB against 144,000. Have your peak picker report a held note once.
 
 ## What's proved
-These hold for every call that returns.
+- No call panics or runs forever, for any arguments that fit their types. It can still run out of memory, or take very long, as a hum does. The rest of this list is about the calls that return, which is all the others.
 - Shifting all of a query's times changes only the offsets that `matches`, `locate` and `split` report, and by exactly that amount.
+- Listing a query's landmarks in another order, or repeating some, gives the same answers, whose positions point to the same landmarks. Doing so to a recording gives the same index.
 - A match never counts a query's landmark twice, even one that's listed twice.
-- `locate` names a winner exactly when one of the matches that were found has the minimum support, and leads all the others by the margin (or leads 0, if it's alone). A segment's winner has the minimum support too.
-- Matches are listed strongest first.
+- A match only counts a landmark if the recording that was added under that name has one with its label, within the tolerance of its time plus the offset. With a tolerance, two of the query's may be counted for the same one.
+- `matches` lists them strongest first, and none with less support than you asked for.
+- `locate` names a winner exactly when one of all the matches that `matches(query, 0)` lists has the minimum support, and leads each of its rivals by the margin (or leads 0, if it has none). The winner is the strongest. Its rivals are the matches in other recordings, and with `:other_places`, those at other offsets in its own. If there's no winner, the verdict is ambiguous exactly when the strongest has the minimum support and a rival.
+- Each segment has the verdict that `locate` gives the query's landmarks from its first to its last, which is never `:not_found`. So its winner has the minimum support, and the margin over every rival that `matches` lists for those landmarks.
 - Segments are in time order and don't overlap, and a winner's landmarks lie inside its segment.
 
-## What's only tested
-- Finding the matches: that the right votes are cast, that no rival is missed, and that the recording really has each landmark that's counted. `matches` and `locate` are compared with a slow, plain version on generated libraries.
-- That `split` cuts in the right places, and gives each segment the verdict that `locate` gives its landmarks, margin included.
-- That the order of the landmarks doesn't matter.
-- How well noise is withstood. All the test signals are made up, and none is real audio.
+The proofs take Stet's own library, such as its sorts, to work as it says. They don't say that anything is ever found, which is left to the tests.
 
-Indexes and arithmetic that aren't proved safe are checked at run time.
+## What's only tested
+`matches`, `locate` and `split` are compared with a slow, plain version on small generated libraries, and tried on a few large ones. That covers:
+- That `matches` misses no place, and no landmark that voted for one. So it's only tested that every rival in the library is among those that a winner is proved to lead, and with its full support.
+- That offsets within twice the tolerance are merged into one place, and which of them is reported.
+- That `split` finds every source, and cuts in the right places.
+- The order of equally strong matches, which rival an ambiguous verdict names, and what `per_recording` keeps.
+- The defaults in the tables above.
+- How well noise is withstood. All the test signals are made up, and none is real audio.
