@@ -56,7 +56,7 @@ Chance matches get stronger with longer queries, larger libraries, fewer labels 
 bench/main.stet indexes 1,000 made-up recordings, with 3.6 million landmarks, in about 3 s and 1.2 GB. It then locates a noisy excerpt of 200 landmarks in about 17 ms. A query's time and memory grow with the number of matching pairs, so a steady hum is the worst case: 400 landmarks of it take about 2 s against 7,200, and a minute and 2 GB against 144,000. Have your peak picker report a held note once.
 
 ## What's proved
-- No call panics or runs forever, for any arguments that fit their types. It can still run out of memory, or take very long, as a hum does. The rest of this list is about the calls that return, which is all the others.
+- No call panics or runs forever, for any arguments that fit their types. It can still run out of memory, or take very long, as a hum does. The rest of this list holds for every call that doesn't run out of memory.
 - Shifting all of a query's times changes only the offsets that `matches`, `locate` and `split` report, and by exactly that amount.
 - Listing a query's landmarks in another order, or repeating some, gives the same answers, whose positions point to the same landmarks. Doing so to a recording gives the same index.
 - A match never counts a query's landmark twice, even one that's listed twice.
