@@ -1,5 +1,5 @@
 import landmarks { Landmark, Settings }
-import ./signals { index_of, marks, summary, tune }
+import ./signals { index_of, marks, outcome, summary, tune }
 
 // Moves the landmarks early, nowhere and late in turn.
 fn jittered(query: [Landmark], by: Int) -> List<Landmark> {
@@ -12,6 +12,25 @@ fn jittered(query: [Landmark], by: Int) -> List<Landmark> {
 test "landmarks that are within the tolerance make one match" {
   index = index_of([tune(1, 100)], Settings { tolerance: 2 })
   expect index.matches(jittered(tune(1, 100)[30..45], 2), 1).map(summary) == ["0 at 0 x15"]
+}
+
+// Moves the landmarks early and late in turn, as rounding them to frames can.
+fn straddling(query: [Landmark], by: Int) -> List<Landmark> {
+  List.filled_by(query.size, at => Landmark {
+    ..query[at],
+    time: query[at].time + if at % 2 == 0 { -by } else { by },
+  })
+}
+
+test "landmarks that are within the tolerance all count, even if none is on time" {
+  index = index_of([tune(1, 100)], Settings { tolerance: 2 })
+  expect outcome(index.locate(straddling(tune(1, 14), 2))) == "0 at 0 x14"
+}
+
+test "a recording doesn't lose to one that has fewer of the landmarks, but has them on time" {
+  query = straddling(tune(1, 16), 1)
+  index = index_of([tune(1, 100), query[..12].list()], Settings { tolerance: 1 })
+  expect outcome(index.locate(query)) == "0 at 0 x16"
 }
 
 test "a landmark that's beyond the tolerance doesn't count" {
