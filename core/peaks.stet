@@ -41,6 +41,13 @@ pub fn find_peaks(
     }
   }
 
+  // No offset at all, whether it was voted for or not, has support that the peaks miss.
+  claim every offset: Int {
+    support_at(offset, votes, tolerance, ballots.size) < max(min_support, 1) or any peak in result {
+      peak.support >= support_at(offset, votes, tolerance, ballots.size)
+    }
+  }
+
   // The window is votes[low..high], and ballots counts each event's votes in it.
   var peaks = List<Peak>(), low = 0, high = 0, support = 0, start = 0
   while start < votes.size {
@@ -146,6 +153,11 @@ spec fn is_tally(ballots: [Int], votes: [Vote]) -> Bool {
 // The events that cast any of the votes, in order.
 pub spec fn voters(votes: [Vote], event_count: Int) -> [Int] {
   range_list(0, event_count).filter(rank => votes.any(vote => vote.rank == rank))
+}
+
+// How many events cast a vote within the tolerance of this offset.
+spec fn support_at(offset: Int, votes: [Vote], tolerance: Int, event_count: Int) -> Int {
+  voters(votes.filter(vote => (vote.offset - offset).abs() <= tolerance), event_count).size
 }
 
 proof fn tally_counts_voters(ballots: [Int], votes: [Vote]) {

@@ -221,6 +221,22 @@ test "the matches are those of the plain version" (seed: Int) {
   expect index.matches(query, 0, per_recording: 2) == top_two
 }
 
+test "each recording's best match is as strong as any offset in it" (seed: Int) {
+  World { recordings, query, settings, .. } = crowded_world(seed)
+  best = index_of(recordings, settings).matches(query, 0, per_recording: 1)
+  for number, recording in recordings {
+    votes = plain_votes(recording, query, settings)
+    offsets = votes.map(vote => vote.1)
+    var most = 0
+    for offset in (offsets.min() else 0)..=(offsets.max() else 0) {
+      near = votes.filter(vote => (vote.1 - offset).abs() <= settings.tolerance)
+      most = max(most, Set.of(near.map(vote => vote.0)).size)
+    }
+
+    expect (best.first_where(found => found.recording == "{number}")?.support() else 0) == most
+  }
+}
+
 test "the verdict is that of the plain version" (seed: Int) {
   World { recordings, query, settings, rules } = crowded_world(seed)
   expected = plain_verdict(plain_matches(recordings, query, settings), rules)

@@ -1,4 +1,5 @@
 import landmarks { Landmark, Settings }
+import random
 import ./signals { index_of, marks, outcome, summary, tune }
 
 // Moves the landmarks early, nowhere and late in turn.
@@ -31,6 +32,24 @@ test "a recording doesn't lose to one that has fewer of the landmarks, but has t
   query = straddling(tune(1, 16), 1)
   index = index_of([tune(1, 100), query[..12].list()], Settings { tolerance: 1 })
   expect outcome(index.locate(query)) == "0 at 0 x16"
+}
+
+test "however its landmarks stray within the tolerance, an excerpt has all of them" (seed: Int) {
+  var rng = random.new(seed)
+  tolerance = rng.below(1 << rng.below(20))
+  recording = List.filled_by(2 + rng.below(20), step => Landmark {
+    time: step * (2 * tolerance + 1),
+    label: step,
+  })
+
+  // The errors take a few values, as after rounding, or as many as there are landmarks.
+  errors =
+    List.filled_by(1 + rng.below(recording.size), _ => { rng.below(2 * tolerance + 1) - tolerance })
+
+  query =
+    recording.map(each => Landmark { ..each, time: each.time + errors[rng.below(errors.size)] })
+  found = index_of([recording], Settings { tolerance }).matches(query, 0)
+  expect found.map(each => each.support()) == [query.size]
 }
 
 test "a landmark that's beyond the tolerance doesn't count" {
