@@ -25,8 +25,9 @@
 - Landmarks at the same time aren't paired with each other, and there's no limit on a pair's gap.
 - A landmark only votes as one end of a matching pair. Two pairs match if their labels are equal and
   their gaps differ by at most twice the tolerance.
-- A match's offset is one that some landmark voted for exactly. Its support is the landmarks that
-  voted within the tolerance of that.
+- A match's support is the landmarks that voted within the tolerance of its offset. That's an offset
+  that one of them voted for, or else the nearest to their median that gathers them all. So one
+  stray landmark can move it by up to the tolerance.
 - Offsets in one recording that are within twice the tolerance are one place, and aren't rivals. The
   strongest is reported, or of equals the one whose votes are most evenly on either side, and then
   the earliest.

@@ -18,9 +18,9 @@ pub data Peak {
   skew: Int,
 }
 
-// Returns a peak for each offset that was voted for and has enough support, in order of offset. The
-// votes have to be in that order too. ballots is scratch space with a 0 for each rank, and is left
-// that way.
+// Returns a peak for each candidate offset that has enough support, in order of offset. The votes
+// have to be in that order too. ballots is scratch space with a 0 for each rank, and is left that
+// way.
 pub fn find_peaks(
   votes: [Vote],
   tolerance: Tolerance,
@@ -43,25 +43,36 @@ pub fn find_peaks(
 
   // No offset at all, whether it was voted for or not, has support that the peaks miss.
   claim every offset: Int {
-    support_at(offset, votes, tolerance, ballots.size) < max(min_support, 1) or any peak in result {
-      peak.support >= support_at(offset, votes, tolerance, ballots.size)
-    }
+    is_matched(support_at(offset, votes, tolerance, ballots.size), result, min_support)
+  } by {
+    a_candidate_is_as_strong(
+      offset,
+      candidate_offsets(votes, tolerance),
+      votes,
+      tolerance,
+      ballots.size,
+    )
   }
 
   // The window is votes[low..high], and ballots counts each event's votes in it.
-  var peaks = List<Peak>(), low = 0, high = 0, support = 0, start = 0
-  while start < votes.size {
-    decreases votes.size - start
-    invariant 0 <= low <= start <= high <= votes.size
+  var peaks = List<Peak>(), low = 0, high = 0, support = 0
+  offsets = candidate_offsets(votes, tolerance)
+  for at, offset in offsets {
+    invariant 0 <= low <= high <= votes.size
+    invariant if at == 0 {
+      high == 0
+    } else {
+      is_window(votes, low, high, offsets[at - 1], tolerance)
+    }
 
     // This is why support counts each event once, and never goes below 0.
     invariant is_tally(ballots, votes[low..high]) and support == ballots.count(n => n != 0)
     invariant is_distinct(peaks)
-      and every peak in peaks { start == votes.size or peak.offset < votes[start].offset }
+      and every peak in peaks { at == offsets.size or peak.offset < offsets[at] }
 
-    offset = votes[start].offset
-    var end = start + 1
-    while end < votes.size and votes[end].offset == offset { end += 1 }
+    invariant every done in offsets[..at] {
+      is_matched(support_at(done, votes, tolerance, ballots.size), peaks, min_support)
+    }
 
     while high < votes.size and votes[high].offset <= offset + tolerance {
       invariant high == 0 or votes[high - 1].offset <= offset + tolerance
@@ -72,8 +83,9 @@ pub fn find_peaks(
       high += 1
     }
 
-    while votes[low].offset < offset - tolerance {
-      invariant 0 <= low <= start
+    while low < high and votes[low].offset < offset - tolerance {
+      invariant 0 <= low <= high
+      invariant low == 0 or votes[low - 1].offset < offset - tolerance
       invariant is_tally(ballots, votes[low..high]) and support == ballots.count(n => n != 0)
 
       ballots[votes[low].rank] -= 1
@@ -81,13 +93,12 @@ pub fn find_peaks(
       low += 1
     }
 
+    proof tally_counts_voters(ballots, votes[low..high])
+    proof a_window_has_the_support(votes, low, high, offset, tolerance, ballots.size)
     if support >= min_support {
-      proof tally_counts_voters(ballots, votes[low..high])
-      skew = ((start - low) - (high - end)).abs()
-      peaks.push(Peak { offset, votes: votes[low..high], support, skew })
+      window = votes[low..high]
+      peaks.push(Peak { offset, votes: window, support, skew: skew_of(window, offset) })
     }
-
-    start = end
   }
 
   for at in low..high {
@@ -99,6 +110,43 @@ pub fn find_peaks(
   }
 
   peaks
+}
+
+// Returns the offsets that are worth counting, in order. Those that were voted for aren't enough,
+// since every event may be early or late. So for each run of votes that one offset could gather,
+// this adds the offset that does so and is nearest their median.
+fn candidate_offsets(votes: [Vote], tolerance: Tolerance) -> List<Offset> {
+  proved require is_in_offset_order(votes)
+  claim every i in 0..result.size {
+    every j in 0..i { result[j] < result[i] }
+  }
+
+  claim gather_every_run(result, votes, tolerance)
+
+  var offsets = List<Offset>(), end = 0
+  for start, vote in votes {
+    invariant 0 <= end <= votes.size
+    invariant end == 0 or votes[end - 1].offset <= votes[start - 1].offset + 2 * tolerance
+    invariant every done in votes[..start] {
+      any offset in offsets { gathers_run(offset, done.offset, votes, tolerance) }
+    }
+
+    if start > 0 and votes[start - 1].offset == vote.offset { continue }
+    while end < votes.size and votes[end].offset <= vote.offset + 2 * tolerance { end += 1 }
+    median = votes[(start + end) / 2].offset
+    offsets.push(vote.offset)
+    offsets.push(median.clamp(votes[end - 1].offset - tolerance, vote.offset + tolerance))
+  }
+
+  offsets.sort_by_int(offset => offset)
+  offsets.dedup()
+  offsets
+}
+
+fn skew_of(votes: [Vote], offset: Offset) -> Int {
+  below = votes.partition_point(vote => vote.offset < offset)
+  above = votes.size - votes.partition_point(vote => vote.offset <= offset)
+  (below - above).abs()
 }
 
 // Peaks within twice the tolerance of each other can share votes, so they're one place, which
@@ -157,7 +205,87 @@ pub spec fn voters(votes: [Vote], event_count: Int) -> [Int] {
 
 // How many events cast a vote within the tolerance of this offset.
 spec fn support_at(offset: Int, votes: [Vote], tolerance: Int, event_count: Int) -> Int {
-  voters(votes.filter(vote => (vote.offset - offset).abs() <= tolerance), event_count).size
+  voters(near(offset, votes, tolerance), event_count).size
+}
+
+spec fn near(offset: Int, votes: [Vote], tolerance: Int) -> [Vote] {
+  votes.filter(vote => (vote.offset - offset).abs() <= tolerance)
+}
+
+// Whether a peak has at least this much support, if it's enough to be listed.
+spec fn is_matched(support: Int, peaks: [Peak], min_support: Int) -> Bool {
+  support < max(min_support, 1) or any peak in peaks { peak.support >= support }
+}
+
+// Whether votes[low..high] are just those within the tolerance of the offset.
+spec fn is_window(votes: [Vote], low: Int, high: Int, offset: Int, tolerance: Int) -> Bool {
+  0 <= low <= high <= votes.size
+    and (every at in 0..low { votes[at].offset < offset - tolerance })
+    and (every at in low..high { (votes[at].offset - offset).abs() <= tolerance })
+    and every at in high..votes.size { votes[at].offset > offset + tolerance }
+}
+
+// Whether the offset is within the tolerance of each vote from start to twice the tolerance later.
+spec fn gathers_run(offset: Int, start: Int, votes: [Vote], tolerance: Int) -> Bool {
+  every vote in votes {
+    not start <= vote.offset <= start + 2 * tolerance or (vote.offset - offset).abs() <= tolerance
+  }
+}
+
+spec fn gather_every_run(offsets: [Offset], votes: [Vote], tolerance: Int) -> Bool {
+  every vote in votes {
+    any offset in offsets { gathers_run(offset, vote.offset, votes, tolerance) }
+  }
+}
+
+// The votes near any offset are in the run that starts at the lowest of them.
+proof fn a_candidate_is_as_strong(
+  offset: Int,
+  candidates: [Offset],
+  votes: [Vote],
+  tolerance: Int,
+  event_count: Int,
+) {
+  require is_in_offset_order(votes),
+    gather_every_run(candidates, votes, tolerance),
+    event_count >= 0
+
+  spec support = support_at(offset, votes, tolerance, event_count)
+  claim support == 0 or any candidate in candidates {
+    support_at(candidate, votes, tolerance, event_count) >= support
+  }
+
+  if votes.first_where(vote => (vote.offset - offset).abs() <= tolerance) is some(lowest) {
+    if candidates.first_where(each => gathers_run(each, lowest.offset, votes, tolerance))
+        is some(candidate) {
+      more_votes_lose_no_voter(
+        near(offset, votes, tolerance),
+        near(candidate, votes, tolerance),
+        event_count,
+      )
+    }
+  }
+}
+
+proof fn more_votes_lose_no_voter(few: [Vote], more: [Vote], event_count: Int) {
+  require event_count >= 0, every vote in few { more.has(vote) }
+  decreases event_count
+  claim voters(few, event_count).size <= voters(more, event_count).size
+
+  if event_count > 0 { more_votes_lose_no_voter(few, more, event_count - 1) }
+}
+
+proof fn a_window_has_the_support(
+  votes: [Vote],
+  low: Int,
+  high: Int,
+  offset: Int,
+  tolerance: Int,
+  event_count: Int,
+) {
+  require is_window(votes, low, high, offset, tolerance), event_count >= 0
+  claim voters(votes[low..high], event_count).size
+    == support_at(offset, votes, tolerance, event_count)
 }
 
 proof fn tally_counts_voters(ballots: [Int], votes: [Vote]) {

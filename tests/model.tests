@@ -37,6 +37,18 @@ fn plain_votes(
   votes.keys()
 }
 
+// Each offset that was voted for, and for each run of votes, the nearest to their median that's
+// within the tolerance of them all.
+fn plain_offsets(voted: [Int], tolerance: Int) -> Set<Int> {
+  var offsets = Set.of(voted)
+  for lowest in voted {
+    run = voted.filter(other => lowest <= other <= lowest + 2 * tolerance).sorted()
+    offsets.add(min(max(run[run.size / 2], run[run.size - 1] - tolerance), lowest + tolerance))
+  }
+
+  offsets
+}
+
 fn plain_matches(
   recordings: [List<Landmark>],
   query: [Landmark],
@@ -46,7 +58,7 @@ fn plain_matches(
   for number, recording in recordings {
     votes = plain_votes(recording, query, settings)
     var candidates = List<(Match, Int)>()
-    for offset in Set.of(votes.map(vote => vote.1)) {
+    for offset in plain_offsets(votes.map(vote => vote.1), settings.tolerance) {
       near = votes.filter(vote => (vote.1 - offset).abs() <= settings.tolerance)
       voters = distinct_in_order(near.map(vote => vote.0))
       positions: List<Size> =

@@ -62,6 +62,13 @@ test "the offset is the middle one of those that have the same support" {
   expect index.matches(jittered(tune(1, 100)[30..45], 1), 1).map(summary) == ["0 at 0 x15"]
 }
 
+test "a stray landmark moves the offset no further than it takes to count it" {
+  index = index_of([marks([(0, 1), (100, 2), (200, 3), (300, 4)])], Settings { tolerance: 10 })
+  error = each(-12, 12)
+  query = marks([(0, 1), (100, 2), (200 + error, 3), (300, 4)])
+  expect index.matches(query, 1).map(summary) == ["0 at {-2 * error.sign()} x4"]
+}
+
 test "a landmark that's near several of the recording's still counts once" {
   held_notes = marks([(0, 1), (1, 1), (2, 1), (20, 2), (21, 2), (22, 2)])
   index = index_of([held_notes], Settings { tolerance: 1 })
