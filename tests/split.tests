@@ -33,6 +33,29 @@ test "an insert that's short of the minimum support doesn't cut its source" {
   expect described(index_of(three_tunes()).split(query)) == ["0-66: 0 at 0 x60"]
 }
 
+test "a source is found each time that it comes back, even if its clock has slipped a little" {
+  query = piece(0, 0, 30, 0)
+    + piece(1, 0, 10, 30)
+    + shifted(piece(0, 40, 30, 40), 2)
+    + piece(2, 0, 10, 70)
+    + shifted(piece(0, 80, 30, 80), 3)
+
+  expect described(index_of(three_tunes(), Settings { tolerance: 1 }).split(query)) == [
+    "0-29: 0 at 0 x30",
+    "30-39: 1 at -300 x10",
+    "40-69: 0 at -2 x30",
+    "70-79: 2 at -700 x10",
+    "80-109: 0 at -3 x30",
+  ]
+}
+
+test "a source whose clock drifts is followed from start to end" {
+  query =
+    List.filled_by(4, lag => shifted(piece(0, 50 * lag, 50, 50 * lag), lag)).flat_map(each => each)
+  expect described(index_of(three_tunes(), Settings { tolerance: 1 }).split(query))
+    == ["0-49: 0 at 0 x50", "50-199: 0 at -2 x150"]
+}
+
 test "a cut within one recording makes two segments" {
   query = piece(0, 200, 10, 0) + piece(0, 20, 10, 10)
   expect described(index_of(three_tunes()).split(query))
