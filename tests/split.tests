@@ -83,6 +83,34 @@ test "every source is found, however many there are and whatever the minimum sup
   expect described(index_of(recordings).split(query, rules)) == expected
 }
 
+test "nothing that's left out could have been located by itself" (seed: Int) {
+  var rng = random.new(seed)
+  tolerance = rng.below(8)
+  recordings = List.filled_by(1 + rng.below(3), number => {
+    List.filled_by(600, step => Landmark { time: step * 100, label: number * 600 + step })
+  })
+
+  // The recordings run side by side, and each piece has a lag and a jitter of its own.
+  var query = List<Landmark>()
+  for _ in 0..rng.below(20) {
+    source = recordings[rng.below(recordings.size)]
+    lag = rng.below(4 * tolerance + 2)
+    jitter = if rng.chance(0.5) { 0 } else { rng.below(tolerance + 1) }
+    for heard in source[query.size..].first_items(1 + rng.below(30)) {
+      query.push(Landmark { ..heard, time: heard.time + lag + rng.below(2 * jitter + 1) - jitter })
+    }
+  }
+
+  index = index_of(recordings, Settings { tolerance })
+  var reached = 0
+  for segment in index.split(query) {
+    expect index.locate(query[reached..segment.first]) is :not_found
+    reached = segment.last + 1
+  }
+
+  expect index.locate(query[reached..]) is :not_found
+}
+
 test "two long sources are only cut apart if that explains enough more landmarks to pay for it" {
   // The second recording has all of the query, but for some of its first 30 landmarks.
   missing = each(12, 13)
