@@ -37,8 +37,9 @@
 - A rival needn't have the minimum support. With no rival at all, the margin is counted from 0, and
   a match that's short of it is not found.
 - `split` chooses stretches that each hold the minimum support for one place, so as to explain the
-  most landmarks, less (min_support - 1) / 2 for each stretch. It judges each as `locate` would
-  judge those landmarks alone, and leaves out any that's then not found.
+  most landmarks, less (min_support - 1) / 2 for each stretch. It divides each gap between them in
+  the same way, as a query of its own. It judges each stretch as `locate` would judge those
+  landmarks alone, and leaves out any that's then not found.
 - Of equally good divisions, `split` takes the one whose last stretch ends earliest, then the one
   where that's the stronger match's, and then the one where it's longest.
 - A segment runs from the first to the last landmark of the place that it was cut for, so there can

@@ -197,10 +197,45 @@ fn Index.matches_among(
   places.map(place => @match_at(place, positions, start_of(query, positions)))
 }
 
+// A place hides weaker ones at nearby offsets, even those in another part of the query, as when a
+// source comes back with its clock a little late. So each gap is searched again by itself.
 fn Index.stretches_of(self, events: [Event], rules: Rules) -> List<Stretch> {
   proved require timeline.is_in_time_order(events)
+  claim splice.are_in_order(result, 0, events.size)
 
-  splice.divide(@places_of(events, rules.min_support, none), events.size, rules.min_support)
+  // The earliest stretch that's waiting is the last in its list.
+  var done = List<Stretch>(), waiting = List<Stretch>(), reached = 0
+  loop {
+    decreases (events.size - reached, gap_end(waiting, events.size))
+    invariant 0 <= reached <= events.size and splice.are_in_order(done, 0, reached)
+    invariant splice.are_in_order(waiting.reversed(), reached, events.size)
+
+    found = @stretches_between(events, reached, gap_end(waiting, events.size), rules)
+    if found.is_empty() {
+      next = waiting.pop() else return done
+      done.push(next)
+      reached = next.end
+    } else {
+      waiting.append(found.reversed())
+    }
+  }
+}
+
+fn gap_end(waiting: [Stretch], event_count: Size) -> Size { waiting.last()?.start else event_count }
+
+fn Index.stretches_between(
+  self,
+  events: [Event],
+  start: Size,
+  end: Size,
+  rules: Rules,
+) -> List<Stretch> {
+  proved require timeline.is_in_time_order(events), start <= end <= events.size
+  claim splice.are_in_order(result, start, end)
+
+  places = @places_of(events[start..end], rules.min_support, none)
+  splice.divide(places, end - start, rules.min_support)
+    .map(stretch => Stretch { start: start + stretch.start, end: start + stretch.end })
 }
 
 fn Index.places_of(self, events: [Event], min_support: Size, per_recording: Size?) -> List<Place> {

@@ -7,6 +7,14 @@ import ./voting { Place }
 // The query's events with ranks in start..end.
 pub data Stretch { start: Size, end: Size } where start < end
 
+// Whether the stretches lie in start..end, in order, and don't overlap.
+pub spec fn are_in_order(stretches: [Stretch], start: Int, end: Int) -> Bool {
+  (every stretch in stretches { start <= stretch.start and stretch.end <= end })
+    and every i in 0..stretches.size {
+      every j in 0..i { stretches[j].end <= stretches[i].start }
+    }
+}
+
 // The best division of the query's first few events, by its score and its last stretch.
 type Plan { score: Int, last: Stretch? }
 
@@ -23,10 +31,7 @@ const event_worth = 2
 // of one place. They're chosen to explain as many events as they can, less a cost for each stretch.
 pub fn divide(places: [Place], event_count: Size, min_support: Threshold) -> List<Stretch> {
   proved require event_count <= 1 << 48, every place in places { place.is_among(event_count) }
-  claim every stretch in result { stretch.end <= event_count }
-  claim every i in 0..result.size {
-    every j in 0..i { result[j].end <= result[i].start }
-  }
+  claim are_in_order(result, 0, event_count)
 
   plans = best_plans(places, event_count, min_support)
 

@@ -124,13 +124,28 @@ fn plain_stretches(
   divisions[ordered.size].stretches
 }
 
+// Divides a part of the query, and then each gap that this leaves.
+fn plain_cuts(world: World, part: [Landmark]) -> List<(Landmark, Landmark)> {
+  found = plain_matches(world.recordings, part, world.settings)
+  stretches = plain_stretches(found, part, world.rules.min_support)
+  if stretches.is_empty() { return [] }
+
+  var cuts = List<(Landmark, Landmark)>(), rest = copy part
+  for (first, last) in stretches {
+    cuts.append(plain_cuts(world, rest.filter(each => order_of(each) < order_of(first))))
+    cuts.push((first, last))
+    rest.retain(each => order_of(each) > order_of(last))
+  }
+
+  cuts + plain_cuts(world, rest)
+}
+
 fn plain_segments(world: World) -> List<Segment> {
   World { recordings, query, settings, rules } = world
   position_of = Map.of(query, each => (each, query.find(each) else panic("it's from the query")))
-  found = plain_matches(recordings, query, settings)
 
   var segments = List<Segment>()
-  for (first, last) in plain_stretches(found, query, rules.min_support) {
+  for (first, last) in plain_cuts(world, query) {
     part = query.filter(each => order_of(first) <= order_of(each) <= order_of(last))
     in_part = plain_matches(recordings, part, settings)
       .map(each => Match { ..each, landmarks: each.landmarks.map(at => position_of[part[at]]) })
