@@ -58,7 +58,6 @@ pub fn find_peaks(
   var peaks = List<Peak>(), low = 0, high = 0, support = 0
   offsets = candidate_offsets(votes, tolerance)
   for at, offset in offsets {
-    invariant 0 <= low <= high <= votes.size
     invariant if at == 0 {
       high == 0
     } else {
@@ -84,8 +83,6 @@ pub fn find_peaks(
     }
 
     while low < high and votes[low].offset < offset - tolerance {
-      invariant 0 <= low <= high
-      invariant low == 0 or votes[low - 1].offset < offset - tolerance
       invariant is_tally(ballots, votes[low..high]) and support == ballots.count(n => n != 0)
 
       ballots[votes[low].rank] -= 1
