@@ -9,6 +9,21 @@
 - **Does "noisy" cover landmarks that are a little early or late?** The spec names only missing and
   extra ones. Times are exact by default, and an index can be given a tolerance. Labels are always
   exact, and so is speed.
+- **Should a recording's landmark count only once, too?** The spec limits only the query's. With a
+  tolerance of 1, three notes that are each reported in three frames have a support of 9, and win.
+  Of 100 unknown excerpts whose peaks lasted five frames, 4 got a winner among 300 recordings, and
+  14 did with a tolerance of 2. Matching one to one should stop that, but changes what support means.
+- **Should a large chord's pairs be spread over its labels?** A landmark is paired with the lowest
+  labels of the next chord. With 13 peaks to a frame, a clean excerpt of 266 landmarks that had lost
+  the lower half of its labels wasn't found. A `fan_out` of 13 finds it, with three times the pairs.
+- **Should a long stretch that nothing explains end a segment?** It doesn't, if the same offset
+  carries on after it. Five landmarks on each side of 1,000 unknown ones make one segment, with a
+  winner. Ending it there needs a limit on the gap, which the spec doesn't give.
+- **Should an insert with the minimum support always be reported?** It's lost if cutting it out would
+  strand too much of its host. By default, 7 landmarks of A, 10 of B and then 30 more of A are one
+  segment of A. A lower cost for each stretch would find B, but lets chance cut sources in two.
+- **Should pairs that are very common be ignored?** They all vote, so a hum can take a minute and
+  gigabytes, as README.md says. Ignoring them would be fast, but could hide a winner's rival.
 
 ## Rules that must always hold
 1. If I shift all of my query's times, only the offsets change, and by exactly that amount.

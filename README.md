@@ -34,14 +34,16 @@ demo/main.stet is a longer example, with jitter, false peaks and a splice.
 | `split(query, rules)` | Returns the `Segment`s of a spliced query, in time order. Each has a `verdict`, and the positions in the query of its `first` and `last` landmarks. |
 | `matches(query, min_support, per_recording)` | Lists every match with that much support, strongest first, and names no winner. `per_recording` is an optional limit. |
 
-A `Match` has the `recording`'s name, an `offset`, and the positions in the query of the `landmarks` that voted for it. Its `support()` is how many there are. **Recording time = query time + offset,** so making a query's times later by 5 lowers its offsets by 5.
+A `Match` has the `recording`'s name, an `offset`, and the positions in the query of the `landmarks` that voted for it. Its `support()` is how many there are. **Recording time = query time + offset,** so making a query's times later by 5 lowers its offsets by 5. With a tolerance, an offset can be out by that much, even for an excerpt whose own landmarks are on time.
+
+A segment can have landmarks inside it that its winner doesn't explain, such as a short insert, or any amount of unknown material if the source carries on after it. The winner's `landmarks` say which it does explain.
 
 Times are whole numbers in any one unit, less than 2^61 from zero. Check one from outside with `Time.of(n)`. A label is any Int. Landmarks may be in any order, and equal ones are taken as one.
 
 | `Settings` | Default | Meaning |
 |-|-|-|
-| `tolerance` | 0 | How early or late a query's landmark may be. Keep it under half the usual time between landmarks of one label, or several in the query may be matched to one in the recording. |
-| `fan_out` | 4 | How many later landmarks each one in a recording is paired with. |
+| `tolerance` | 0 | How early or late a query's landmark may be. Keep it under half the usual time between landmarks of one label, or several in the query may be matched to one in the recording, and a few held notes can then make a false winner. |
+| `fan_out` | 4 | How many later landmarks each one in a recording is paired with. Make it at least the number that share one time, or an excerpt that has lost its low labels won't be found. |
 | `query_fan_out` | 12 | The same for a query. Raise it if most of a query's landmarks are false. |
 
 | `Rules` | Default | Meaning |
@@ -53,7 +55,7 @@ Times are whole numbers in any one unit, less than 2^61 from zero. Check one fro
 Chance matches get stronger with longer queries, larger libraries, fewer labels and more tolerance. Try some excerpts that aren't in your library, and set the rules above the support that they get.
 
 ## Speed
-bench/main.stet indexes 1,000 made-up recordings, with 3.6 million landmarks, in about 3 s and 1.2 GB. It then locates a noisy excerpt of 200 landmarks in about 17 ms. A query's time and memory grow with the number of matching pairs, so a steady hum is the worst case: 400 landmarks of it take about 2 s against 7,200, and a minute and 2 GB against 144,000. Have your peak picker report a held note once.
+bench/main.stet indexes 1,000 made-up recordings, with 3.6 million landmarks, in about 3 s and 1.2 GB. It then locates a noisy excerpt of 200 landmarks in about 17 ms. A query's time and memory grow with the number of matching pairs, so a steady hum is the worst case: 400 landmarks of it take about 2 s against 7,200, and a minute and 2 GB against 144,000. Have your peak picker report a held note once. Give `split` a very long query in parts, since 200,000 landmarks take about 5 GB more against that library.
 
 ## What's proved
 - No call panics or runs forever, for any arguments that fit their types. It can still run out of memory, or take very long, as a hum does. The rest of this list holds for every call that doesn't run out of memory.
@@ -71,8 +73,9 @@ The proofs take Stet's own library, such as its sorts, to work as it says. They 
 ## What's only tested
 `matches`, `locate` and `split` are compared with a slow, plain version on small generated libraries, and tried on a few large ones. That covers:
 - That `matches` misses no place, and no landmark that voted for one. So it's only tested that every rival in the library is among those that a winner is proved to lead, and with its full support.
+- That each recording's best match is as strong as any offset in it, even if all of the landmarks are early or late. This is proved for the step that counts the votes, but not from end to end.
 - That offsets within twice the tolerance are merged into one place, and which of them is reported.
-- That `split` finds every source, and cuts in the right places.
+- That `split` cuts in the right places, and leaves no gap that `locate` would find by itself.
 - The order of equally strong matches, which rival an ambiguous verdict names, and what `per_recording` keeps.
 - The defaults in the tables above.
 - How well noise is withstood. All the test signals are made up, and none is real audio.
