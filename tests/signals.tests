@@ -1,6 +1,6 @@
 // Made-up recordings and queries for the other tests.
 
-import landmarks { Index, Landmark, Match, Settings, Time, Verdict }
+import landmarks { Index, Landmark, Match, Segment, Settings, Time, Verdict }
 import random
 
 pub fn marks(times_and_labels: [(Time, Int)]) -> List<Landmark> {
@@ -11,6 +11,11 @@ pub fn marks(times_and_labels: [(Time, Int)]) -> List<Landmark> {
 pub fn tune(seed: Int, size: Size) -> List<Landmark> {
   var rng = random.new(seed)
   List.filled_by(size, step => Landmark { time: step * 10, label: rng.below(500) })
+}
+
+// Twenty landmarks, 10 ticks apart, whose labels rise from 0.
+pub fn scale() -> List<Landmark> {
+  List.filled_by(20, step => Landmark { time: step * 10, label: step })
 }
 
 pub fn shifted(query: [Landmark], shift: Int) -> List<Landmark> {
@@ -32,4 +37,8 @@ pub fn outcome(verdict: Verdict) -> Text {
     :ambiguous(best, rival) => "{summary(best)} or {summary(rival)}"
     :not_found => "not found"
   }
+}
+
+pub fn described(segments: [Segment]) -> List<Text> {
+  segments.map(segment => "{segment.first}-{segment.last}: {outcome(segment.verdict)}")
 }

@@ -1,15 +1,11 @@
 import landmarks { Landmark, Rules, Segment, Settings, Verdict }
 import random
 import ./model { World, crowded_world, order_of }
-import ./signals { index_of, outcome, shifted, tune }
+import ./signals { described, index_of, outcome, shifted, tune }
 
 // Landmarks from..from + size of a tune, moved so that they're landmarks at..at + size of a query.
 fn piece(seed: Int, from: Int, size: Int, at: Int) -> List<Landmark> {
   shifted(tune(seed, 300)[from..from + size], 10 * (at - from))
-}
-
-fn described(segments: [Segment]) -> List<Text> {
-  segments.map(segment => "{segment.first}-{segment.last}: {outcome(segment.verdict)}")
 }
 
 fn three_tunes() -> List<List<Landmark>> { [tune(0, 300), tune(1, 300), tune(2, 300)] }

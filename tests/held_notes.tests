@@ -1,0 +1,66 @@
+// A note that's reported again and again while it lasts is taken as its first landmark alone.
+
+import landmarks { Landmark, Match, Settings }
+import ./signals { described, index_of, marks, outcome, scale, shifted, summary }
+
+// Reports each landmark at its own time and those that follow, for this many ticks in all.
+fn held(notes: [Landmark], ticks: Size) -> List<Landmark> {
+  notes.flat_map(note => List.filled_by(ticks, tick => Landmark { ..note, time: note.time + tick }))
+}
+
+test "a few held notes don't make a winner" {
+  index = index_of([marks([(100, 1), (200, 2), (300, 3)])], Settings { tolerance: 1 })
+  query = held(marks([(-1, 1), (99, 2), (199, 3)]), 3)
+  expect outcome(index.locate(query)) == "not found"
+  expect index.matches(query, 0) == [Match { recording: "0", offset: 101, landmarks: [0, 3, 6] }]
+}
+
+test "a query's held notes are matched by their first landmarks" {
+  index = index_of([scale()], Settings { tolerance: 1 })
+  firsts: List<Size> = List.filled_by(10, note => 5 * note)
+  expect index.locate(held(shifted(scale()[5..15], -50), 5))
+    == :found(Match { recording: "0", offset: 50, landmarks: firsts })
+}
+
+test "a recording's held notes are matched by their first landmarks" {
+  index = index_of([held(scale(), 5)], Settings { tolerance: 1 })
+  expect outcome(index.locate(shifted(scale()[5..15], -50))) == "0 at 50 x10"
+}
+
+fn interrupted_note() -> List<Landmark> { marks([(0, 1), (1, 2), (2, 1), (4, 1), (7, 1), (20, 3)]) }
+
+test "a note is held past other labels, until it's silent for more than twice the tolerance" {
+  index = index_of([interrupted_note()], Settings { tolerance: 1 })
+  expect index.matches(interrupted_note(), 0)
+    == [Match { recording: "0", offset: 0, landmarks: [0, 1, 4, 5] }]
+}
+
+test "without a tolerance, no note is held" {
+  expect index_of([interrupted_note()]).matches(interrupted_note(), 0)[0]
+    == Match { recording: "0", offset: 0, landmarks: [0, 1, 2, 3, 4, 5] }
+}
+
+test "the rest of a held note uses none of a fan-out, however long it lasts" {
+  notes = marks([(0, 1), (500, 2), (5000, 3)])
+  settings = Settings { tolerance: 1, fan_out: 1, query_fan_out: 1 }
+  index = index_of([held(notes, each(1, 1000))], settings)
+  expect index.matches(held(notes, each(1, 1000)), 0).map(summary) == ["0 at 0 x3"]
+}
+
+test "a splice of held notes is divided at their first landmarks" {
+  other = scale().map(note => Landmark { ..note, label: 100 + note.label })
+  index = index_of([scale(), other], Settings { tolerance: 1 })
+  query = held(scale()[..10], 3) + held(shifted(other[..10], 100), 3)
+  expect described(index.split(query)) == ["0-27: 0 at 0 x10", "30-57: 1 at -100 x10"]
+}
+
+test "a note that a segment's start cuts begins at its first landmark inside the segment" {
+  // Label 99 is held from long before the scale, but the recording only has it at time 1.
+  index = index_of([scale() + marks([(1, 99)])], Settings { tolerance: 1 })
+  query = held(marks([(-20, 99)]), 30) + scale()[..10].list()
+  expect outcome(index.locate(query)) == "0 at 0 x10"
+
+  segments = index.split(query)
+  expect described(segments) == ["30-39: 0 at 0 x11"]
+  expect segments[0].verdict is :found(winner) and winner.landmarks[..3] == [30, 20, 31]
+}
