@@ -81,6 +81,7 @@ pub fn Index.matches(
     found.landmarks.size >= min_support and @counts_fairly(found, query)
   }
 
+  claim every found in result { are_note_starts(found.landmarks, query, @settings.tolerance) }
   claim verdict.is_strongest_first(result)
 
   @matches_among(query, timeline.in_order(query), min_support, per_recording)
@@ -322,16 +323,37 @@ spec fn is_copy_of(events: [Event], landmarks: [Landmark]) -> Bool {
     }
 }
 
-// Whether the match counts no landmark twice, and only those that its recording has at that place.
+// Whether the match counts no landmark twice, of the query or of its recording, and only counts one
+// where the recording starts such a note.
 spec fn Index.counts_fairly(self, found: Match, query: [Landmark]) -> Bool {
-  timeline.are_in_order(found.landmarks, query) and every position in found.landmarks {
-    heard = query[position]
-    timeline.has_event(
-      @recording(found.recording),
-      heard.label,
-      heard.time + found.offset,
-      @settings.tolerance,
-    )
+  timeline.are_in_order(found.landmarks, query)
+    and are_apart(found.landmarks, query, @settings.tolerance)
+    and every position in found.landmarks {
+      heard = query[position]
+      timeline.has_note_near(
+        @recording(found.recording),
+        heard.label,
+        heard.time + found.offset,
+        @settings.tolerance,
+      )
+    }
+}
+
+// Whether no one landmark could be within the tolerance of two of those at these positions.
+spec fn are_apart(positions: [Size], query: [Landmark], tolerance: Int) -> Bool {
+  (every position in positions { position < query.size }) and every i in 0..positions.size {
+    every j in 0..i {
+      query[positions[i]].label != query[positions[j]].label
+        or (query[positions[i]].time - query[positions[j]].time).abs() > 2 * tolerance
+    }
+  }
+}
+
+// Whether none of the landmarks at these positions continues another of the query's.
+spec fn are_note_starts(positions: [Size], query: [Landmark], tolerance: Int) -> Bool {
+  every position in positions {
+    position < query.size
+      and every earlier in query { not query[position].continues(earlier, tolerance) }
   }
 }
 

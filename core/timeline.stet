@@ -36,6 +36,27 @@ pub spec fn has_event(events: [Event], label: Int, time: Int, tolerance: Int) ->
   }
 }
 
+// Whether this is more of the same held note.
+pub spec fn Landmark.continues(self, earlier: Landmark, tolerance: Int) -> Bool {
+  @label == earlier.label and 0 < @time - earlier.time <= 2 * tolerance
+}
+
+// Whether this continues none of the events.
+pub spec fn Event.starts_note(self, events: [Event], tolerance: Int) -> Bool {
+  every earlier in events {
+    not (@label == earlier.label and 0 < @time - earlier.time <= 2 * tolerance)
+  }
+}
+
+// Whether a note with this label starts within the tolerance of this time.
+pub spec fn has_note_near(events: [Event], label: Int, time: Int, tolerance: Int) -> Bool {
+  any event in events {
+    event.label == label
+      and (event.time - time).abs() <= tolerance
+      and event.starts_note(events, tolerance)
+  }
+}
+
 pub spec fn is_in_time_order(events: [Event]) -> Bool {
   every i in 0..events.size {
     every j in 0..i { events[j].time <= events[i].time }

@@ -1,6 +1,7 @@
 // A note that's reported again and again while it lasts is taken as its first landmark alone.
 
 import landmarks { Landmark, Match, Settings }
+import random
 import ./signals { described, index_of, marks, outcome, scale, shifted, summary }
 
 // Reports each landmark at its own time and those that follow, for this many ticks in all.
@@ -63,4 +64,48 @@ test "a note that a segment's start cuts begins at its first landmark inside the
   segments = index.split(query)
   expect described(segments) == ["30-39: 0 at 0 x11"]
   expect segments[0].verdict is :found(winner) and winner.landmarks[..3] == [30, 20, 31]
+}
+
+// A few labels, each of which has time to be held and fall silent before it comes again.
+fn short_notes(edit rng: random.Rng, tolerance: Int) -> List<Landmark> {
+  var notes = List<Landmark>()
+  for label in 0..1 + rng.below(6) {
+    var time = 0
+    for _ in 0..rng.below(6) {
+      time += 10 * tolerance + 1 + rng.below(5 * tolerance)
+      notes.push(Landmark { time, label })
+    }
+  }
+
+  notes
+}
+
+// Lists the notes, and then up to four more reports of each, at uneven times.
+fn sustained(notes: [Landmark], edit rng: random.Rng, tolerance: Int) -> List<Landmark> {
+  var reports = copy notes
+  for note in notes {
+    var time = Int(note.time)
+    for _ in 0..rng.below(5) {
+      time += 1 + rng.below(2 * tolerance)
+      reports.push(Landmark { ..note, time })
+    }
+  }
+
+  reports
+}
+
+test "how long notes are held makes no difference to any match" (seed: Int) {
+  var rng = random.new(seed)
+  tolerance = 1 + rng.below(1 << rng.below(8))
+  settings = Settings { tolerance, fan_out: 1 + rng.below(4), query_fan_out: 1 + rng.below(6) }
+  recording = short_notes(edit rng, tolerance)
+  query = if rng.chance(0.5) {
+    recording.filter(_ => rng.chance(0.7))
+  } else {
+    short_notes(edit rng, tolerance)
+  }
+
+  index = index_of([sustained(recording, edit rng, tolerance)], settings)
+  expect index.matches(sustained(query, edit rng, tolerance), 0)
+    == index_of([recording], settings).matches(query, 0)
 }
