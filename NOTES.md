@@ -13,6 +13,8 @@ None.
    its own segment.
 6. The order in which I list landmarks doesn't change what's found, and nor does repeating one.
 7. No call panics or runs forever, whatever landmarks, settings and rules I give it.
+8. A held note counts at most once toward a match, so no landmark of a recording is counted for two
+   of my query's.
 
 ## Other rules
 - Another place in the same recording is a rival by default, so a chorus that comes twice is
@@ -46,3 +48,4 @@ None.
 - A segment may span any amount of unknown material, if the same offset carries on after it.
 - A short insert near its host's edge may be missed. By default, 7 landmarks of A, 10 of B and then
   30 more of A are one segment of A.
+- If the start of a segment or a gap cuts a held note, the note begins at its first landmark inside.

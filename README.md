@@ -40,9 +40,11 @@ A segment can have landmarks inside it that its winner doesn't explain, such as 
 
 Times are whole numbers in any one unit, less than 2^61 from zero. Check one from outside with `Time.of(n)`. A label is any Int. Landmarks may be in any order, and equal ones are taken as one.
 
+A landmark *continues* an earlier one if it has the same label and is later by no more than twice the tolerance. A chain of these is one *held note*, however long it lasts and whatever other labels come between. In recordings and queries alike, it's taken as its first landmark alone, and a match gives that one's position. The others aren't paired and use none of a fan-out. Without a tolerance, no note is held.
+
 | `Settings` | Default | Meaning |
 |-|-|-|
-| `tolerance` | 0 | How early or late a query's landmark may be. Keep it under half the usual time between landmarks of one label, or several in the query may be matched to one in the recording, and a few held notes can then make a false winner. |
+| `tolerance` | 0 | How early or late a query's landmark may be. Keep it well under half the usual time between separate notes of one label. A tolerance that's large beside that time runs them together into one held note, and leaves little to match. |
 | `fan_out` | 4 | How many later landmarks each one in a recording is paired with. Make it at least the number that share one time, or an excerpt that has lost its low labels won't be found. |
 | `query_fan_out` | 12 | The same for a query. Raise it if most of a query's landmarks are false. |
 
@@ -55,14 +57,15 @@ Times are whole numbers in any one unit, less than 2^61 from zero. Check one fro
 Chance matches get stronger with longer queries, larger libraries, fewer labels and more tolerance. Try some excerpts that aren't in your library, and set the rules above the support that they get.
 
 ## Speed
-bench/main.stet indexes 1,000 made-up recordings, with 3.6 million landmarks, in about 3 s and 1.2 GB. It then locates a noisy excerpt of 200 landmarks in about 17 ms. A query's time and memory grow with the number of matching pairs, so a steady hum is the worst case: 400 landmarks of it take about 2 s against 7,200, and a minute and 2 GB against 144,000. Have your peak picker report a held note once. Give `split` a very long query in parts, since 200,000 landmarks take about 5 GB more against that library.
+bench/main.stet indexes 1,000 made-up recordings, with 3.6 million landmarks, in about 3 s and 1.2 GB. It then locates a noisy excerpt of 200 landmarks in about 17 ms. A query's time and memory grow with the number of matching pairs, so the worst case is a steady beep that's too slow to be one held note: 400 landmarks of it take about 0.3 s against 7,200. Give `split` a very long query in parts, since 200,000 landmarks take about 5 GB more against that library.
 
 ## What's proved
-- No call panics or runs forever, for any arguments that fit their types. It can still run out of memory, or take very long, as a hum does. The rest of this list holds for every call that doesn't run out of memory.
+- No call panics or runs forever, for any arguments that fit their types. It can still run out of memory, or take very long, as a long run of beeps does. The rest of this list holds for every call that doesn't run out of memory.
 - Shifting all of a query's times changes only the offsets that `matches`, `locate` and `split` report, and by exactly that amount.
 - Listing a query's landmarks in another order, or repeating some, gives the same answers, whose positions point to the same landmarks. Doing so to a recording gives the same index.
-- A match never counts a query's landmark twice, even one that's listed twice.
-- A match only counts a landmark if the recording that was added under that name has one with its label, within the tolerance of its time plus the offset. With a tolerance, two of the query's may be counted for the same one.
+- A match never counts a query's landmark twice, even one that's listed twice, and never counts two for one landmark of the recording.
+- A match counts no landmark of a held note but its first. In a segment, that's the first inside the segment.
+- A match only counts a landmark if the recording that was added under that name starts a note with its label, within the tolerance of its time plus the offset.
 - `matches` lists them strongest first, and none with less support than you asked for.
 - `locate` names a winner exactly when one of all the matches that `matches(query, 0)` lists has the minimum support, and leads each of its rivals by the margin (or leads 0, if it has none). The winner is the strongest. Its rivals are the matches in other recordings, and with `:other_places`, those at other offsets in its own. If there's no winner, the verdict is ambiguous exactly when the strongest has the minimum support and a rival.
 - Each segment has the verdict that `locate` gives the query's landmarks from its first to its last, which is never `:not_found`. So its winner has the minimum support, and the margin over every rival that `matches` lists for those landmarks.
@@ -74,6 +77,7 @@ The proofs take Stet's own library, such as its sorts, to work as it says. They 
 `matches`, `locate` and `split` are compared with a slow, plain version on small generated libraries, and tried on a few large ones. That covers:
 - That `matches` misses no place, and no landmark that voted for one. So it's only tested that every rival in the library is among those that a winner is proved to lead, and with its full support.
 - That each recording's best match is as strong as any offset in it, even if all of the landmarks are early or late. This is proved for the step that counts the votes, but not from end to end.
+- That a held note's first landmark does count, and that the rest use none of a fan-out.
 - That offsets within twice the tolerance are merged into one place, and which of them is reported.
 - That `split` cuts in the right places, and leaves no gap that `locate` would find by itself.
 - The order of equally strong matches, which rival an ambiguous verdict names, and what `per_recording` keeps.

@@ -315,7 +315,7 @@ spec fn Index.recording(self, name: Str) -> [Event] {
 }
 
 spec fn is_copy_of(events: [Event], landmarks: [Landmark]) -> Bool {
-  (every landmark in landmarks { timeline.has_event(events, landmark.label, landmark.time, 0) })
+  (every landmark in landmarks { timeline.has_event(events, landmark.label, landmark.time) })
     and every event in events {
       any landmark in landmarks {
         landmark.time == event.time and landmark.label == event.label

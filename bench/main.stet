@@ -62,12 +62,9 @@ fn main() {
     found == sources.map(number => "{number}")
   })
 
-  // This is the worst case: each landmark of the query votes for every offset.
-  hum = List.filled_by(recording_frames, time => Landmark { time, label: -1 })
-  index.add("hum", hum)
-  measure(
-    "steady hums called ambiguous",
-    1,
-    _ => index.locate(hum[..query_frames]) is :ambiguous(_, _),
-  )
+  // This is the worst case. The beeps are just too far apart to be one held note, so each one in
+  // the query votes for each one in the recording.
+  beeps = List.filled_by(7200, step => Landmark { time: 3 * step, label: -1 })
+  index.add("beeps", beeps)
+  measure("steady beeps called ambiguous", 1, _ => index.locate(beeps[..400]) is :ambiguous(_, _))
 }

@@ -1,6 +1,6 @@
 // Finds the library's pairs of landmarks by their labels and spacing.
 
-import ./timeline { Event, EventTime, Tolerance, has_event, is_in_time_order, pairs }
+import ./timeline { Event, EventTime, Tolerance, has_note_at, is_in_time_order, pairs }
 
 // The time from a pair's first landmark to its second.
 pub type Gap = Int where 0 < it < 3 << 61
@@ -23,20 +23,21 @@ pub type PairTable {
   claim @recordings.size == @recording_count
   claim every key, list in @postings {
     every posting in list {
-      posting.is_real(key.first_label, key.second_label, @recordings)
+      posting.is_real(key.first_label, key.second_label, @recordings, @tolerance)
     }
   }
 
-// Whether the posting's recording has these labels at its two times.
+// Whether the posting's recording starts notes with these labels at its two times.
 pub spec fn Posting.is_real(
   self,
   first_label: Int,
   second_label: Int,
   recordings: [List<Event>],
+  tolerance: Int,
 ) -> Bool {
   @recording < recordings.size
-    and has_event(recordings[@recording], first_label, @time, 0)
-    and has_event(recordings[@recording], second_label, @time + @gap, 0)
+    and has_note_at(recordings[@recording], first_label, @time, tolerance)
+    and has_note_at(recordings[@recording], second_label, @time + @gap, tolerance)
 }
 
 pub fn PairTable.new(tolerance: Tolerance) -> PairTable {
@@ -50,7 +51,7 @@ pub fn PairTable.add_recording(edit self, events: [Event], fan_out: Size) {
   recording = @recording_count
   @recording_count += 1
   @recordings = proof_only(@recordings + [events])
-  for pair in pairs(events, fan_out) {
+  for pair in pairs(events, fan_out, @tolerance) {
     first = events[pair.first]
     second = events[pair.second]
     gap = second.time - first.time
@@ -65,7 +66,9 @@ pub fn PairTable.add_recording(edit self, events: [Event], fan_out: Size) {
 pub fn PairTable.lookup(self, first: Event, second: Event) -> List<[Posting]> {
   proved require first.time < second.time
   claim every list in result {
-    every posting in list { posting.is_real(first.label, second.label, @recordings) }
+    every posting in list {
+      posting.is_real(first.label, second.label, @recordings, @tolerance)
+    }
   }
 
   gap = second.time - first.time

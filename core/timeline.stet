@@ -1,4 +1,4 @@
-// Puts landmarks in time order, and pairs each with a few that follow it.
+// Puts landmarks in time order, and pairs the start of each note with a few that follow it.
 
 // A time in the caller's own unit, such as frames or milliseconds. The range keeps the differences
 // between times inside an Int, and has room for nanoseconds since 1970.
@@ -29,11 +29,8 @@ pub spec fn are_in_order(positions: [Size], landmarks: [Landmark]) -> Bool {
   }
 }
 
-// Whether one of the events has this label, and is within the tolerance of this time.
-pub spec fn has_event(events: [Event], label: Int, time: Int, tolerance: Int) -> Bool {
-  any event in events {
-    event.label == label and (event.time - time).abs() <= tolerance
-  }
+pub spec fn has_event(events: [Event], label: Int, time: Int) -> Bool {
+  any event in events { event.label == label and event.time == time }
 }
 
 // Whether this is more of the same held note.
@@ -45,6 +42,13 @@ pub spec fn Landmark.continues(self, earlier: Landmark, tolerance: Int) -> Bool 
 pub spec fn Event.starts_note(self, events: [Event], tolerance: Int) -> Bool {
   every earlier in events {
     not (@label == earlier.label and 0 < @time - earlier.time <= 2 * tolerance)
+  }
+}
+
+// Whether a note with this label starts at this time.
+pub spec fn has_note_at(events: [Event], label: Int, time: Int, tolerance: Int) -> Bool {
+  any event in events {
+    event.label == label and event.time == time and event.starts_note(events, tolerance)
   }
 }
 
@@ -99,23 +103,51 @@ pub fn measured_from(origin: Time, landmarks: [Landmark], positions: [Size]) -> 
   positions.map(at => Event { time: landmarks[at].time - origin, label: landmarks[at].label })
 }
 
+pub spec fn is_note_start(rank: Int, events: [Event], tolerance: Int) -> Bool {
+  0 <= rank < events.size and events[rank].starts_note(events, tolerance)
+}
+
+// Returns the ranks of the events that start a note, in order. Each of the others continues one,
+// since it's no more than twice the tolerance after an event with its label.
+fn note_starts(events: [Event], tolerance: Tolerance) -> List<Size> {
+  proved require is_in_time_order(events)
+  claim every rank in result { is_note_start(rank, events, tolerance) }
+  claim every i in 0..result.size {
+    every j in 0..i { result[j] < result[i] }
+  }
+
+  var starts = List<Size>(), last_heard = Map<Int, EventTime>()
+  for rank, event in events {
+    invariant every earlier in events[..rank] {
+      last_heard.get(earlier.label) is some(time) and earlier.time <= time
+    }
+
+    is_held = last_heard.get(event.label) is some(time) and event.time - time <= 2 * tolerance
+    if not is_held { starts.push(rank) }
+    last_heard[event.label] = event.time
+  }
+
+  starts
+}
+
 // Two events of a timeline, by rank.
 pub data Pair { first: Size, second: Size }
 
-// Pairs each event with the next fan_out that come later. Events at its own time are passed over,
-// since a chord would otherwise use up all of its pairs and say nothing about timing.
-pub fn pairs(events: [Event], fan_out: Size) -> List<Pair> {
+// Pairs the start of each note with the next fan_out that come later. Those at its own time are
+// passed over, since a chord would otherwise use up all of its pairs and say nothing about timing.
+pub fn pairs(events: [Event], fan_out: Size, tolerance: Tolerance) -> List<Pair> {
   proved require is_in_time_order(events)
   claim every pair in result {
-    pair.first < events.size
-      and pair.second < events.size
+    is_note_start(pair.first, events, tolerance)
+      and is_note_start(pair.second, events, tolerance)
       and events[pair.first].time < events[pair.second].time
   }
 
+  starts = note_starts(events, tolerance)
   var found = List<Pair>(), later = 0
-  for first, event in events {
-    while later < events.size and events[later].time <= event.time { later += 1 }
-    for second in later..min(later + fan_out, events.size) { found.push(Pair { first, second }) }
+  for first in starts {
+    while later < starts.size and events[starts[later]].time <= events[first].time { later += 1 }
+    for second in starts[later..].first_items(fan_out) { found.push(Pair { first, second }) }
   }
 
   found

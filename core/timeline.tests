@@ -20,11 +20,11 @@ test "a timeline is in order, and keeps the first of equal landmarks" {
 }
 
 test "each event is paired with the next few" {
-  expect ranks(pairs(events_at([0, 3, 4, 9]), 2)) == [(0, 1), (0, 2), (1, 2), (1, 3), (2, 3)]
+  expect ranks(pairs(events_at([0, 3, 4, 9]), 2, 0)) == [(0, 1), (0, 2), (1, 2), (1, 3), (2, 3)]
 }
 
 test "events at one time aren't paired with each other" {
-  expect ranks(pairs(events_at([0, 0, 0, 5]), 1)) == [(0, 3), (1, 3), (2, 3)]
-  expect pairs(events_at([4, 4]), 3).is_empty()
-  expect pairs(events_at([]), 3).is_empty()
+  expect ranks(pairs(events_at([0, 0, 0, 5]), 1, 0)) == [(0, 3), (1, 3), (2, 3)]
+  expect pairs(events_at([4, 4]), 3, 0).is_empty()
+  expect pairs(events_at([]), 3, 0).is_empty()
 }

@@ -6,7 +6,9 @@ import ./pair_table { Gap, PairTable, Posting }
 import ./peaks {
   Offset, Vote, find_peaks, is_in_offset_order, is_rising, ranks_are_the_voters, separate,
 }
-import ./timeline { Event, EventTime, has_event, is_in_time_order, pairs }
+import ./timeline {
+  Event, EventTime, has_note_at, has_note_near, is_in_time_order, is_note_start, pairs,
+}
 
 // The ranks are those of the query's events that support the place, in order, and each only once.
 pub data Place { recording: Size, offset: Offset, ranks: List<Size> }
@@ -15,11 +17,11 @@ pub spec fn Place.is_among(self, event_count: Int) -> Bool {
   is_rising(@ranks) and every rank in @ranks { rank < event_count }
 }
 
-// Whether the place's recording has each event that supports it, at the place's offset.
+// Whether each event that supports the place starts a note, as its recording does at that offset.
 pub spec fn Place.is_real(self, table: PairTable, events: [Event]) -> Bool {
   @recording < table.recordings.size and every rank in @ranks {
-    rank < events.size
-      and has_event(
+    is_note_start(rank, events, table.tolerance)
+      and has_note_near(
         table.recordings[@recording],
         events[rank].label,
         events[rank].time + @offset,
@@ -120,7 +122,7 @@ fn find_hits(table: PairTable, events: [Event], fan_out: Size) -> List<Hit> {
   claim result.sorted((a, b) => a.recording < b.recording)
 
   var hits = List<Hit>()
-  for pair in pairs(events, fan_out) {
+  for pair in pairs(events, fan_out, table.tolerance) {
     invariant every hit in hits { hit.is_real(table, events) }
 
     gap = events[pair.second].time - events[pair.first].time
@@ -143,7 +145,7 @@ fn cast_votes(table: PairTable, events: [Event], hits: [Hit]) -> List<Vote> {
   proved require are_one_recordings(hits, table, events)
   claim is_in_offset_order(result)
   claim every vote in result {
-    is_real_vote(vote, table.recordings[hits[0].recording], events)
+    is_real_vote(vote, table.recordings[hits[0].recording], events, table.tolerance)
   }
 
   var by_rank = copy hits
@@ -152,7 +154,7 @@ fn cast_votes(table: PairTable, events: [Event], hits: [Hit]) -> List<Vote> {
   var votes = List<Vote>(), times = List<EventTime>()
   spec recording = table.recordings[hits[0].recording]
   for event_hits in by_rank.chunks_by(hit => hit.rank) {
-    invariant every vote in votes { is_real_vote(vote, recording, events) }
+    invariant every vote in votes { is_real_vote(vote, recording, events, table.tolerance) }
 
     rank = event_hits[0].rank
     prove every hit in event_hits {
@@ -161,10 +163,14 @@ fn cast_votes(table: PairTable, events: [Event], hits: [Hit]) -> List<Vote> {
 
     times.clear()
     for hit in event_hits {
-      invariant every time in times { has_event(recording, events[rank].label, time, 0) }
+      invariant every time in times {
+        has_note_at(recording, events[rank].label, time, table.tolerance)
+      }
 
       for posting in hit.postings {
-        invariant every time in times { has_event(recording, events[rank].label, time, 0) }
+        invariant every time in times {
+          has_note_at(recording, events[rank].label, time, table.tolerance)
+        }
 
         if not table.gaps_agree(posting.gap, hit.gap) { continue }
         times.push(if hit.is_second { posting.time + posting.gap } else { posting.time })
@@ -180,12 +186,14 @@ fn cast_votes(table: PairTable, events: [Event], hits: [Hit]) -> List<Vote> {
   votes
 }
 
-// Whether the hit's recording has its event's label at that end of each of its postings.
+// Whether the hit's event starts a note, as its recording does at that end of each of its postings.
 spec fn Hit.is_real(self, table: PairTable, events: [Event]) -> Bool {
-  @recording < table.recordings.size and @rank < events.size and every posting in @postings {
-    time = if @is_second { posting.time + posting.gap } else { posting.time }
-    has_event(table.recordings[@recording], events[@rank].label, time, 0)
-  }
+  @recording < table.recordings.size
+    and is_note_start(@rank, events, table.tolerance)
+    and every posting in @postings {
+      time = if @is_second { posting.time + posting.gap } else { posting.time }
+      has_note_at(table.recordings[@recording], events[@rank].label, time, table.tolerance)
+    }
 }
 
 spec fn are_one_recordings(hits: [Hit], table: PairTable, events: [Event]) -> Bool {
@@ -194,9 +202,14 @@ spec fn are_one_recordings(hits: [Hit], table: PairTable, events: [Event]) -> Bo
   }
 }
 
-spec fn is_real_vote(vote: Vote, recording: [Event], events: [Event]) -> Bool {
-  vote.rank < events.size
-    and has_event(recording, events[vote.rank].label, events[vote.rank].time + vote.offset, 0)
+spec fn is_real_vote(vote: Vote, recording: [Event], events: [Event], tolerance: Int) -> Bool {
+  is_note_start(vote.rank, events, tolerance)
+    and has_note_at(
+      recording,
+      events[vote.rank].label,
+      events[vote.rank].time + vote.offset,
+      tolerance,
+    )
 }
 
 pub spec fn is_strongest_first(places: [Place]) -> Bool {

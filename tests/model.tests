@@ -8,8 +8,14 @@ pub fn order_of(landmark: Landmark) -> (Int, Int) { (landmark.time, landmark.lab
 
 fn distinct_in_order(list: [Landmark]) -> List<Landmark> { Set.of(list).keys().sorted_by(order_of) }
 
-fn plain_pairs(list: [Landmark], fan_out: Int) -> List<(Landmark, Landmark)> {
-  ordered = distinct_in_order(list)
+fn continues_any(landmark: Landmark, list: [Landmark], tolerance: Int) -> Bool {
+  list.any(
+    other => other.label == landmark.label and 0 < landmark.time - other.time <= 2 * tolerance
+  )
+}
+
+fn plain_pairs(list: [Landmark], fan_out: Int, tolerance: Int) -> List<(Landmark, Landmark)> {
+  ordered = distinct_in_order(list.filter(each => not continues_any(each, list, tolerance)))
   ordered.flat_map(first => {
     later = ordered.filter(other => other.time > first.time)
     later.first_items(fan_out).map(second => (first, second))
@@ -23,8 +29,8 @@ fn plain_votes(
   settings: Settings,
 ) -> List<(Landmark, Int)> {
   var votes = Set<(Landmark, Int)>()
-  stored = plain_pairs(recording, settings.fan_out)
-  for (a, b) in plain_pairs(query, settings.query_fan_out) {
+  stored = plain_pairs(recording, settings.fan_out, settings.tolerance)
+  for (a, b) in plain_pairs(query, settings.query_fan_out, settings.tolerance) {
     for (x, y) in stored {
       error = ((y.time - x.time) - (b.time - a.time)).abs()
       if a.label == x.label and b.label == y.label and error <= 2 * settings.tolerance {

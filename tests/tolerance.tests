@@ -72,7 +72,7 @@ test "a stray landmark moves the offset no further than it takes to count it" {
 test "a landmark that's near several of the recording's still counts once" {
   held_notes = marks([(0, 1), (1, 1), (2, 1), (20, 2), (21, 2), (22, 2)])
   index = index_of([held_notes], Settings { tolerance: 1 })
-  expect index.matches(marks([(1, 1), (21, 2)]), 1).map(summary) == ["0 at 0 x2"]
+  expect index.matches(marks([(1, 1), (21, 2)]), 1).map(summary) == ["0 at -1 x2"]
 }
 
 test "the largest tolerance can be used with the earliest and latest times" {
