@@ -1,7 +1,7 @@
-import landmarks { Landmark, Rules, Segment, Settings, Verdict }
+import landmarks { Landmark, Match, Rules, Segment, Settings, Verdict }
 import random
 import ./model { World, crowded_world, order_of }
-import ./signals { described, index_of, outcome, shifted, tune }
+import ./signals { described, index_of, marks, outcome, scale, shifted, tune }
 
 // Landmarks from..from + size of a tune, moved so that they're landmarks at..at + size of a query.
 fn piece(seed: Int, from: Int, size: Int, at: Int) -> List<Landmark> {
@@ -50,6 +50,28 @@ test "a source whose clock drifts is followed from start to end" {
     List.filled_by(4, lag => shifted(piece(0, 50 * lag, 50, 50 * lag), lag)).flat_map(each => each)
   expect described(index_of(three_tunes(), Settings { tolerance: 1 }).split(query))
     == ["0-49: 0 at 0 x50", "50-199: 0 at -2 x150"]
+}
+
+// Eight landmarks of the scale. The eighth is only paired with a ninth, which is too late to count.
+fn barely_the_scale() -> List<Landmark> {
+  marks([(-1, 0), (11, 1), (19, 2), (31, 3), (39, 4), (51, 5), (59, 6), (151, 15), (163, 16)])
+}
+
+test "a segment reaches past its winner's landmarks, if one of their pairs does" {
+  index = index_of([scale()], Settings { tolerance: 1 })
+  verdict: Verdict =
+    :found(Match { recording: "0", offset: 0, landmarks: [0, 1, 2, 3, 4, 5, 6, 7] })
+  expect index.locate(barely_the_scale()) == verdict
+  expect index.split(barely_the_scale()) == [Segment { first: 0, last: 8, verdict }]
+}
+
+test "a winner isn't lost by being cut into pieces that are too short to win" {
+  index = index_of([marks([(0, 1), (3, 2), (4, 3), (7, 4)])])
+  query = marks([(0, 2), (1, 1), (1, 3), (4, 2), (4, 4)])
+  rules = Rules { min_support: 1, min_margin: 3, rivals: :other_recordings }
+  verdict: Verdict = :found(Match { recording: "0", offset: 3, landmarks: [0, 2, 4] })
+  expect index.locate(query, rules) == verdict
+  expect index.split(query, rules) == [Segment { first: 0, last: 4, verdict }]
 }
 
 test "a cut within one recording makes two segments" {
