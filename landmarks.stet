@@ -5,7 +5,7 @@ pub module
 must not panic
 must terminate
 
-part proofs/order, proofs/rivals, proofs/segments, proofs/shift
+part proofs/gaps, proofs/order, proofs/rivals, proofs/segments, proofs/shift
 
 import ./core/pair_table { PairTable }
 import ./core/splice { Stretch }

@@ -146,6 +146,17 @@ fn plain_cuts(world: World, part: [Landmark]) -> List<(Landmark, Landmark)> {
   cuts + plain_cuts(world, rest)
 }
 
+// Returns the landmarks before each segment, and then those after the last.
+pub fn gaps_of(query: [Landmark], segments: [Segment]) -> List<List<Landmark>> {
+  var gaps = List<List<Landmark>>(), rest = distinct_in_order(query)
+  for segment in segments {
+    gaps.push(rest.filter(each => order_of(each) < order_of(query[segment.first])))
+    rest.retain(each => order_of(each) > order_of(query[segment.last]))
+  }
+
+  gaps + [rest]
+}
+
 fn plain_segments(world: World) -> List<Segment> {
   World { recordings, query, settings, rules } = world
   position_of = Map.of(query, each => (each, query.find(each) else panic("it's from the query")))
@@ -234,6 +245,33 @@ fn spliced_world(seed: Int) -> World {
   rng.shuffle(edit query)
   settings = Settings { tolerance: rng.below(2), fan_out: 2, query_fan_out: 2 }
   World { recordings, query, settings, rules }
+}
+
+// Every match is weak and the thresholds are low, so a verdict often hangs on a single pair.
+fn marginal_world(edit rng: random.Rng) -> World {
+  labels = 2 + rng.below(5)
+  recordings = List.filled_by(1 + rng.below(2), _ => scatter(edit rng, 20, labels))
+  var query = scatter(edit rng, 30, labels)
+  rng.shuffle(edit query)
+  settings = Settings {
+    tolerance: rng.below(3),
+    fan_out: 1 + rng.below(3),
+    query_fan_out: 1 + rng.below(6),
+  }
+
+  rules = Rules {
+    min_support: 1 + rng.below(4),
+    min_margin: 1 + rng.below(5),
+    rivals: if rng.chance(0.5) { :other_places } else { :other_recordings },
+  }
+
+  World { recordings, query, settings, rules }
+}
+
+// Marginal worlds are cheap, and few of them put split to the test, so there are many of those.
+pub fn worlds(seed: Int) -> List<World> {
+  var rng = random.new(seed)
+  List.filled_by(20, _ => marginal_world(edit rng)) + [crowded_world(seed), spliced_world(seed)]
 }
 
 test "the matches are those of the plain version" (seed: Int) {
