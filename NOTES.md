@@ -1,7 +1,13 @@
 # Notes
 
 ## Open questions about the spec
-None.
+- **Should a segment take in the rest of its last held notes?** It ends at a note's first landmark,
+  so the rest falls in the gap, where it begins anew. If that's enough to win, rule 9 gives it a
+  segment too: eight notes that start within a frame of each other and are held for 20 frames can
+  make 20 segments. Running a segment to the end of its notes would give one, but moves its `last`.
+- **Should a gap that's ambiguous get a segment?** Only a gap with a winner does. So two equally
+  strong sources that each lose their support when they're cut out, and share a gap, are both left
+  out. An ambiguous segment there would be a sign of them, but would also report more chance matches.
 
 ## Rules that must always hold
 1. If I shift all of my query's times, only the offsets change, and by exactly that amount.
@@ -15,6 +21,7 @@ None.
 7. No call panics or runs forever, whatever landmarks, settings and rules I give it.
 8. A held note counts at most once toward a match, so no landmark of a recording is counted for two
    of my query's.
+9. `locate`, under the same rules, names no winner for any gap that `split` leaves.
 
 ## Other rules
 - Another place in the same recording is a rival by default, so a chorus that comes twice is
@@ -43,8 +50,11 @@ None.
   landmarks alone, and leaves out any that's then not found.
 - Of equally good divisions, `split` takes the one whose last stretch ends earliest, then the one
   where that's the stronger match's, and then the one where it's longest.
-- A segment runs from the first to the last landmark of the place that it was cut for, so there can
-  be gaps between segments. Two sources that play at once aren't separated.
+- Such a segment runs from the first to the last landmark of the place that it was cut for, so there
+  can be gaps between segments. Two sources that play at once aren't separated.
+- While a gap has a winner, `split` adds a segment with that very verdict. It spans just the winner's
+  landmarks if that keeps the verdict. Otherwise it's the gap, trimmed until one landmark less at
+  either end would change the verdict, which needn't be the shortest that would do.
 - A segment may span any amount of unknown material, if the same offset carries on after it.
 - A short insert near its host's edge may be missed. By default, 7 landmarks of A, 10 of B and then
   30 more of A are one segment of A.

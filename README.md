@@ -36,7 +36,9 @@ demo/main.stet is a longer example, with jitter, false peaks and a splice.
 
 A `Match` has the `recording`'s name, an `offset`, and the positions in the query of the `landmarks` that voted for it. Its `support()` is how many there are. **Recording time = query time + offset,** so making a query's times later by 5 lowers its offsets by 5. With a tolerance, an offset can be out by that much, even for an excerpt whose own landmarks are on time.
 
-A segment can have landmarks inside it that its winner doesn't explain, such as a short insert, or any amount of unknown material if the source carries on after it. The winner's `landmarks` say which it does explain.
+A segment can have landmarks inside it that its winner doesn't explain, such as a short insert, or any amount of unknown material if the source carries on after it. The winner's `landmarks` say which it does explain. It may also reach past them, where it needs to in order to keep its verdict.
+
+A *gap* is all of the query's landmarks before the first segment, between two neighbours or after the last, or the whole query if there are no segments. The rest of a segment's last held notes falls in the gap after it, so a long chord that can win by itself may get many segments.
 
 Times are whole numbers in any one unit, less than 2^61 from zero. Check one from outside with `Time.of(n)`. A label is any Int. Landmarks may be in any order, and equal ones are taken as one.
 
@@ -57,7 +59,7 @@ A landmark *continues* an earlier one if it has the same label and is later by n
 Chance matches get stronger with longer queries, larger libraries, fewer labels and more tolerance. Try some excerpts that aren't in your library, and set the rules above the support that they get.
 
 ## Speed
-bench/main.stet indexes 1,000 made-up recordings, with 3.6 million landmarks, in about 3 s and 1.2 GB. It then locates a noisy excerpt of 200 landmarks in about 17 ms. A query's time and memory grow with the number of matching pairs, so the worst case is a steady beep that's too slow to be one held note: 400 landmarks of it take about 0.3 s against 7,200. Give `split` a very long query in parts, since 200,000 landmarks take about 5 GB more against that library.
+bench/main.stet indexes 1,000 made-up recordings, with 3.6 million landmarks, in about 3 s and 1.2 GB. It then locates a noisy excerpt of 200 landmarks in about 17 ms. A query's time and memory grow with the number of matching pairs, so the worst case is a steady beep that's too slow to be one held note: 400 landmarks of it take about 0.3 s against 7,200, and 6 s against 144,000. `split` takes about twice as long as locating each part of its query. Give `split` a very long query in parts, since 200,000 landmarks take about 5 GB more against that library.
 
 ## What's proved
 - No call panics or runs forever, for any arguments that fit their types. It can still run out of memory, or take very long, as a long run of beeps does. The rest of this list holds for every call that doesn't run out of memory.
@@ -70,8 +72,9 @@ bench/main.stet indexes 1,000 made-up recordings, with 3.6 million landmarks, in
 - `locate` names a winner exactly when one of all the matches that `matches(query, 0)` lists has the minimum support, and leads each of its rivals by the margin (or leads 0, if it has none). The winner is the strongest. Its rivals are the matches in other recordings, and with `:other_places`, those at other offsets in its own. If there's no winner, the verdict is ambiguous exactly when the strongest has the minimum support and a rival.
 - Each segment has the verdict that `locate` gives the query's landmarks from its first to its last, which is never `:not_found`. So its winner has the minimum support, and the margin over every rival that `matches` lists for those landmarks.
 - Segments are in time order and don't overlap, and a winner's landmarks lie inside its segment.
+- `locate`, under the same rules, names no winner for any gap that `split` leaves. It may still call one ambiguous.
 
-The proofs take Stet's own library, such as its sorts, to work as it says. They don't say that anything is ever found, which is left to the tests.
+The proofs take Stet's own library, such as its sorts, to work as it says. They don't say that `matches` or `locate` ever finds anything, which is left to the tests.
 
 ## What's only tested
 `matches`, `locate` and `split` are compared with a slow, plain version on small generated libraries, and tried on a few large ones. That covers:
@@ -79,7 +82,7 @@ The proofs take Stet's own library, such as its sorts, to work as it says. They 
 - That each recording's best match is as strong as any offset in it, even if all of the landmarks are early or late. This is proved for the step that counts the votes, but not from end to end.
 - That a held note's first landmark does count, and that the rest use none of a fan-out.
 - That offsets within twice the tolerance are merged into one place, and which of them is reported.
-- That `split` cuts in the right places, and leaves no gap that `locate` would find by itself.
+- That `split` cuts in the right places, and that a segment for a gap's winner can't lose its first or last landmark and keep its verdict.
 - The order of equally strong matches, which rival an ambiguous verdict names, and what `per_recording` keeps.
 - The defaults in the tables above.
 - How well noise is withstood. All the test signals are made up, and none is real audio.

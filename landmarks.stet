@@ -98,6 +98,7 @@ pub fn Index.locate(self, query: [Landmark], rules: Rules = Rules {}) -> Verdict
 // Divides a query that was spliced from several sources into segments, in time order. What no
 // recording explains is left out, unless it's inside a segment. proofs/segments.stet claims that
 // each gets the verdict that `locate` gives its landmarks, and so that each winner has the margin.
+// proofs/gaps.stet claims that `locate` names no winner for any gap that they leave.
 pub fn Index.split(self, query: [Landmark], rules: Rules = Rules {}) -> List<Segment> {
   claim every segment in result { @all_count_fairly(segment.verdict, query) }
   claim every segment in result {
@@ -112,25 +113,19 @@ pub fn Index.split(self, query: [Landmark], rules: Rules = Rules {}) -> List<Seg
     every j in 0..i { query[result[j].last].is_before(query[result[i].first]) }
   }
 
-  without_unknown(@segments_of(query, timeline.in_order(query), rules))
-}
-
-// A stretch can lose its support when it's judged alone, if its pairs reached outside it.
-fn without_unknown(segments: [Segment]) -> List<Segment> {
-  segments.filter(segment => segment.verdict is not :not_found)
+  @segments_of(query, timeline.in_order(query), rules)
 }
 
 // Each function below searches the query's landmarks at some positions, which are in time order.
 
 fn Index.segments_of(self, query: [Landmark], positions: [Size], rules: Rules) -> List<Segment> {
   proved require timeline.are_in_order(positions, query)
-  spec cuts = @stretches_of(events_of(query, positions), rules)
-  claim result.size == cuts.size
-  claim every at, cut in cuts {
-    @segment_of(query, positions[cut.start..cut.end], rules) returns _
-      and result[at] == @segment_of(query, positions[cut.start..cut.end], rules)
-  }
+  spec pieces = @pieces_of(events_of(query, positions), rules)
+  claim @pieces_of(events_of(query, positions), rules) returns _
+  claim result.size == pieces.size
+  claim every at, piece in pieces { @reports_piece(result[at], piece, query, positions, rules) }
 
+  claim every segment in result { segment.verdict is not :not_found }
   claim every segment in result {
     @all_count_fairly(segment.verdict, query) and holds_its_winner(segment, query)
   }
@@ -139,22 +134,36 @@ fn Index.segments_of(self, query: [Landmark], positions: [Size], rules: Rules) -
     every j in 0..i { query[result[j].last].is_before(query[result[i].first]) }
   }
 
-  stretches = @stretches_of(events_of(query, positions), rules)
-  stretches.map(stretch => @segment_of(query, positions[stretch.start..stretch.end], rules))
+  @pieces_of(events_of(query, positions), rules).map(piece => {
+    proof a_stretch_is_rebased(query, positions, piece.stretch)
+    @segment_of(query, positions[piece.stretch.start..piece.stretch.end], piece.contenders, rules)
+  })
 }
 
-fn Index.segment_of(self, query: [Landmark], positions: [Size], rules: Rules) -> Segment {
+// The contenders have already been found, so this doesn't search again.
+fn Index.segment_of(
+  self,
+  query: [Landmark],
+  positions: [Size],
+  contenders: [Place],
+  rules: Rules,
+) -> Segment {
   require not positions.is_empty()
-  proved require timeline.are_in_order(positions, query)
-  claim @all_count_fairly(result.verdict, query) and holds_its_winner(result, query)
-  claim if @matches_among(query, positions, 0, none) returns all {
-    verdict.is_fair(result.verdict, all, rules)
+  proved require timeline.are_in_order(positions, query),
+    @can_be_judged(contenders, positions.size, rules)
+  claim @reports_verdict(result.verdict, contenders, positions, start_of(query, positions), rules)
+  claim holds_its_winner(result, query)
+  claim if @are_contenders_of(contenders, events_of(query, positions), rules) {
+    @all_count_fairly(result.verdict, query)
   }
 
+  proof names_are_distinct(self)
+  matches = contenders.map(place => @match_at(place, positions, start_of(query, positions)))
+  prove @reports(matches, contenders, positions, start_of(query, positions))
   Segment {
     first: positions[0],
     last: positions[positions.size - 1],
-    verdict: @verdict_on(query, positions, rules),
+    verdict: verdict.judge(matches, rules),
   }
 }
 
@@ -196,6 +205,124 @@ fn Index.matches_among(
   places = @places_of(events_of(query, positions), min_support, per_recording)
   proof names_are_distinct(self)
   places.map(place => @match_at(place, positions, start_of(query, positions)))
+}
+
+// A stretch, with the places that decide its verdict as a query of its own.
+type Piece { stretch: Stretch, contenders: List<Place> }
+
+// A stretch can lose its support when it's judged alone, if its pairs reached outside it, or be too
+// short for the margin. Leaving it out opens a gap, so each gap is judged too, until none has a
+// winner.
+fn Index.pieces_of(self, events: [Event], rules: Rules) -> List<Piece> {
+  proved require timeline.is_query_timeline(events)
+  claim lie_in_order(result, 0, events.size)
+  claim every piece in result { @is_kept(piece, events, rules) }
+  claim every gap in 0..=result.size {
+    @has_no_winner(events, start_of_gap(result, gap), end_of_gap(result, gap, events.size), rules)
+  }
+
+  // The earliest piece that's waiting is the last in its list.
+  var waiting = @stretches_of(events, rules)
+    .map(stretch => @piece_at(events, stretch, rules))
+    .filter(piece => outcome_of(piece.contenders, rules) is not :not_found)
+    .reversed()
+
+  var done = List<Piece>(), reached = 0
+  loop {
+    decreases (events.size - reached, waiting.last()?.stretch.start else events.size)
+    invariant 0 <= reached <= events.size and reached == start_of_gap(done, done.size)
+    invariant lie_in_order(done, 0, reached)
+    invariant lie_in_order(waiting.reversed(), reached, events.size)
+    invariant every piece in done { @is_kept(piece, events, rules) }
+    invariant every piece in waiting { @is_kept(piece, events, rules) }
+    invariant every gap, piece in done {
+      @has_no_winner(events, start_of_gap(done, gap), piece.stretch.start, rules)
+    }
+
+    end = waiting.last()?.stretch.start else events.size
+    if @winning_piece(events, reached, end, rules) is some(piece) {
+      waiting.push(piece)
+    } else {
+      next = waiting.pop() else return done
+      reached = next.stretch.end
+      done.push(next)
+    }
+  }
+}
+
+// If the events in start..end have a winner, returns a piece of them that has the very same one. It
+// only reaches past the winner's own events at an end where losing one more would change that.
+fn Index.winning_piece(self, events: [Event], start: Size, end: Size, rules: Rules) -> Piece? {
+  proved require timeline.is_query_timeline(events), start <= end <= events.size
+  claim if result is some(piece) {
+    start <= piece.stretch.start and piece.stretch.end <= end and @is_kept(piece, events, rules)
+  } else {
+    @has_no_winner(events, start, end, rules)
+  }
+
+  if start == end { return none }
+  var piece = @piece_at(events, Stretch { start, end }, rules)
+  winner = try piece.winner(events, rules)
+  core = Stretch { start: winner.ranks[0], end: winner.ranks[winner.ranks.size - 1] + 1 }
+
+  var untried = piece.stretch.trims(core).reversed()
+  while untried.pop() is some(stretch) {
+    decreases (piece.stretch.end - piece.stretch.start, untried.size)
+    invariant start <= piece.stretch.start
+      and piece.stretch.end <= end
+      and @is_kept(piece, events, rules)
+    invariant every trim in untried {
+      piece.stretch.holds(trim) and trim.holds(core) and trim != piece.stretch
+    }
+
+    shorter = @piece_at(events, stretch, rules)
+    if shorter.winner(events, rules) == winner {
+      piece = shorter
+      untried = stretch.trims(core).reversed()
+    }
+  }
+
+  piece
+}
+
+fn Index.piece_at(self, events: [Event], stretch: Stretch, rules: Rules) -> Piece {
+  proved require timeline.is_query_timeline(events), stretch.end <= events.size
+  claim result.stretch == stretch and result.is_among(events.size)
+  claim @are_contenders_of(
+    result.contenders,
+    timeline.rebased(events[stretch.start..stretch.end]),
+    rules,
+  )
+
+  alone = timeline.rebased(events[stretch.start..stretch.end])
+  Piece { stretch, contenders: @places_of(alone, 0, contenders_per_recording(rules)) }
+}
+
+// A piece's winner, by the whole query's ranks and clock, so that two pieces' can be compared.
+type Winner { recording: Size, offset: i128, ranks: List<Size> }
+
+fn Piece.winner(self, events: [Event], rules: Rules) -> Winner? {
+  proved require @is_among(events.size)
+  claim (result is none) == (outcome_of(@contenders, rules) is not :found)
+  claim if result is some(winner) {
+    winner.ranks.size > 0
+      and @stretch.start <= winner.ranks[0] <= winner.ranks[winner.ranks.size - 1] < @stretch.end
+  }
+
+  if outcome_of(@contenders, rules) is not :found { return none }
+  place = @contenders[0]
+  Winner {
+    recording: place.recording,
+    offset: i128(place.offset) - events[@stretch.start].time,
+    ranks: place.ranks.map(rank => @stretch.start + rank),
+  }
+}
+
+fn outcome_of(contenders: [Place], rules: Rules) -> verdict.Outcome {
+  claim never panics
+  claim terminates
+
+  verdict.outcome_of(contenders.map(place => place.ranks.size), rules)
 }
 
 // A place hides weaker ones at nearby offsets, even those in another part of the query, as when a
@@ -299,14 +426,83 @@ spec fn Index.reports(
   positions: [Size],
   origin: Int,
 ) -> Bool {
-  matches.size == places.size and every at, place in places {
-    place.recording < @names.size
-      and place.is_among(positions.size)
-      and matches[at].recording == @names.key_at(place.recording)
-      and matches[at].offset == place.offset - origin
-      and matches[at].landmarks.size == place.ranks.size
-      and every nth, rank in place.ranks { matches[at].landmarks[nth] == positions[rank] }
+  matches.size == places.size
+    and every at, place in places { @reports_place(matches[at], place, positions, origin) }
+}
+
+spec fn Index.reports_place(
+  self,
+  found: Match,
+  place: Place,
+  positions: [Size],
+  origin: Int,
+) -> Bool {
+  place.recording < @names.size
+    and place.is_among(positions.size)
+    and found.recording == @names.key_at(place.recording)
+    and found.offset == place.offset - origin
+    and found.landmarks.size == place.ranks.size
+    and every nth, rank in place.ranks { found.landmarks[nth] == positions[rank] }
+}
+
+// Whether the verdict is the one that these places decide, put in the caller's terms.
+spec fn Index.reports_verdict(
+  self,
+  decided: Verdict,
+  places: [Place],
+  positions: [Size],
+  origin: Int,
+  rules: Rules,
+) -> Bool {
+  match decided {
+    :found(winner) => outcome_of(places, rules) is :found
+      and places.size >= 1
+      and @reports_place(winner, places[0], positions, origin)
+    :ambiguous(best, rival) => outcome_of(places, rules) is :ambiguous
+      and places.size >= 2
+      and @reports_place(best, places[0], positions, origin)
+      and @reports_place(rival, places[1], positions, origin)
+    :not_found => outcome_of(places, rules) is :not_found
   }
+}
+
+spec fn Index.reports_piece(
+  self,
+  segment: Segment,
+  piece: Piece,
+  query: [Landmark],
+  positions: [Size],
+  rules: Rules,
+) -> Bool {
+  cut = piece.stretch
+  cut.end <= positions.size
+    and segment.first == positions[cut.start]
+    and segment.last == positions[cut.end - 1]
+    and segment.first < query.size
+    and @reports_verdict(
+      segment.verdict,
+      piece.contenders,
+      positions[cut.start..cut.end],
+      query[segment.first].time,
+      rules,
+    )
+}
+
+// Whether the places are all rivals of each other, and are listed strongest first.
+spec fn Index.can_be_judged(self, places: [Place], event_count: Int, rules: Rules) -> Bool {
+  (every place in places {
+    place.recording < @names.size and place.is_among(event_count)
+  })
+    and voting.is_strongest_first(places)
+    and voting.are_distinct(places)
+    and (rules.rivals is :other_places or places.all_distinct(place => place.recording))
+}
+
+// Whether these are the places that decide the events' verdict.
+spec fn Index.are_contenders_of(self, places: [Place], events: [Event], rules: Rules) -> Bool {
+  timeline.is_in_time_order(events)
+    and @places_of(events, 0, contenders_per_recording(rules)) returns _
+    and places == @places_of(events, 0, contenders_per_recording(rules))
 }
 
 // The landmarks that were added under this name.

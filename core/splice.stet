@@ -15,6 +15,26 @@ pub spec fn are_in_order(stretches: [Stretch], start: Int, end: Int) -> Bool {
     }
 }
 
+// Returns shorter stretches that still hold the core: the core itself, and then ever smaller cuts
+// from either end, down to one event.
+pub fn Stretch.trims(self, core: Stretch) -> List<Stretch> {
+  proved require @holds(core)
+  claim every trim in result { @holds(trim) and trim.holds(core) and trim != self }
+
+  var trims: List<Stretch> = [core], cut = max(core.start - @start, @end - core.end)
+  while cut > 0 {
+    trims.push_unique(Stretch { ..self, start: min(@start + cut, core.start) })
+    trims.push_unique(Stretch { ..self, end: max(@end - cut, core.end) })
+    cut /= 2
+  }
+
+  trims.filter(trim => trim != self)
+}
+
+pub spec fn Stretch.holds(self, other: Stretch) -> Bool {
+  @start <= other.start and other.end <= @end
+}
+
 // The best division of the query's first few events, by its score and its last stretch.
 type Plan { score: Int, last: Stretch? }
 

@@ -103,6 +103,20 @@ pub fn measured_from(origin: Time, landmarks: [Landmark], positions: [Size]) -> 
   positions.map(at => Event { time: landmarks[at].time - origin, label: landmarks[at].label })
 }
 
+// Returns some of a query's events, with their times measured from the first of them.
+pub fn rebased(events: [Event]) -> List<Event> {
+  proved require is_query_timeline(events)
+  claim is_in_time_order(result)
+  claim never panics
+  claim terminates
+
+  events.map(event => Event { ..event, time: event.time - events[0].time })
+}
+
+pub spec fn is_query_timeline(events: [Event]) -> Bool {
+  is_in_time_order(events) and every event in events { event.time >= 0 }
+}
+
 pub spec fn is_note_start(rank: Int, events: [Event], tolerance: Int) -> Bool {
   0 <= rank < events.size and events[rank].starts_note(events, tolerance)
 }

@@ -34,23 +34,28 @@ pub fn Verdict.winner(self) -> Match? {
   if self is :found(winner) { winner } else { none }
 }
 
+// A verdict without its matches.
+pub type Outcome = found | ambiguous | not_found
+
+// Decides by the support of matches that are all rivals of each other, listed strongest first.
+pub fn outcome_of(supports: [Size], rules: Rules) -> Outcome {
+  best = supports.first() else return :not_found
+  if best < rules.min_support { return :not_found }
+
+  // A missing rival counts as one with no support.
+  rival = supports.get(1) else return if best >= rules.min_margin { :found } else { :not_found }
+  if best - rival >= rules.min_margin { :found } else { :ambiguous }
+}
+
 // Decides among matches that are all rivals of each other, and are listed strongest first.
 pub fn judge(matches: [Match], rules: Rules) -> Verdict {
   proved require is_strongest_first(matches), are_all_rivals(matches, rules)
   claim is_fair(result, matches, rules)
 
-  best = matches.first() else return :not_found
-  if best.support() < rules.min_support { return :not_found }
-
-  // A missing rival counts as one with no support.
-  rival = matches.get(1) else {
-    return if best.support() >= rules.min_margin { :found(best) } else { :not_found }
-  }
-
-  if best.support() - rival.support() >= rules.min_margin {
-    :found(best)
-  } else {
-    :ambiguous(best, rival)
+  match outcome_of(matches.map(found => found.support()), rules) {
+    :found => :found(matches[0])
+    :ambiguous => :ambiguous(matches[0], matches[1])
+    :not_found => :not_found
   }
 }
 

@@ -128,11 +128,6 @@ pub proof fn split_ignores_the_order(
   (positions, others) = (timeline.in_order(query), timeline.in_order(other))
   orders_line_up(query, positions, other, others)
   segments_ignore_positions(index, query, positions, other, others, rules)
-  if index.segments_of(query, positions, rules) returns all_a {
-    if index.segments_of(other, others, rules) returns all_b {
-      equal_segments_are_kept(query, all_a, other, all_b)
-    }
-  }
 }
 
 // Whether the two lists of positions pick the same landmarks, in time order.
@@ -218,36 +213,4 @@ proof fn segments_ignore_positions(
   }
 
   events_ignore_positions(query, positions, other, others)
-  if index.stretches_of(events_of(query, positions), rules) returns cuts {
-    prove every cut in cuts {
-      if index.segment_of(query, positions[cut.start..cut.end], rules) returns a {
-        if index.segment_of(other, others[cut.start..cut.end], rules) returns b {
-          same_verdict(query, a.verdict, other, b.verdict)
-        }
-      }
-    } by {
-      verdict_ignores_positions(
-        index,
-        query,
-        positions[cut.start..cut.end],
-        other,
-        others[cut.start..cut.end],
-        rules,
-      )
-    }
-  }
-}
-
-proof fn equal_segments_are_kept(query: [Landmark], a: [Segment], other: [Landmark], b: [Segment]) {
-  require same_segments(query, a, other, b)
-  claim same_segments(
-    query,
-    a.filter(segment => segment.verdict is not :not_found),
-    other,
-    b.filter(segment => segment.verdict is not :not_found),
-  )
-
-  if a.size > 0 {
-    equal_segments_are_kept(query, a[..a.size - 1], other, b[..b.size - 1])
-  }
 }

@@ -42,9 +42,9 @@ pub proof fn a_segment_is_located_alone(
   if index.locate(alone, rules) returns located {
     order = timeline.in_order(query)
     if index.segments_of(query, order, rules) returns segments {
-      cuts = index.stretches_of(events_of(query, order), rules)
+      pieces = index.pieces_of(events_of(query, order), rules)
       prove every at, segment in segments { is_judged_as(segment, query, alone, located) } by {
-        a_stretch_is_located_alone(index, query, order, cuts[at], alone, rules)
+        a_stretch_is_located_alone(index, query, order, pieces[at], segment, alone, rules)
       }
     }
   }
@@ -78,21 +78,25 @@ proof fn a_stretch_is_located_alone(
   index: Index,
   query: [Landmark],
   order: [Size],
-  cut: Stretch,
+  piece: Piece,
+  segment: Segment,
   alone: [Landmark],
   rules: Rules,
 ) {
-  require timeline.is_order_of(order, query), cut.end <= order.size
-
-  spec positions = order[cut.start..cut.end]
-  claim if index.segment_of(query, positions, rules) returns segment {
-    if index.locate(alone, rules) returns located { is_judged_as(segment, query, alone, located) }
+  require timeline.is_order_of(order, query), index.is_kept(piece, events_of(query, order), rules)
+  require index.reports_piece(segment, piece, query, order, rules)
+  claim if index.locate(alone, rules) returns located {
+    is_judged_as(segment, query, alone, located)
   }
 
+  cut = piece.stretch
   if is_part(alone, query, query[order[cut.start]], query[order[cut.end - 1]]) {
-    if timeline.in_order(alone) returns others {
+    if index.locate(alone, rules) returns located {
+      others = timeline.in_order(alone)
       a_stretch_lines_up(query, order, cut, alone, others)
-      verdict_ignores_positions(index, query, positions, alone, others, rules)
+      events_ignore_positions(query, order[cut.start..cut.end], alone, others)
+      a_stretch_is_rebased(query, order, cut)
+      prove index.reports_verdict(located, piece.contenders, others, start_of(alone, others), rules)
     }
   }
 }

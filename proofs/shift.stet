@@ -93,13 +93,7 @@ pub proof fn split_follows_a_shift(
   }
 
   timeline_ignores_a_shift(query, later, shift)
-  positions = timeline.in_order(query)
-  if index.segments_of(query, positions, rules) returns all_before {
-    if index.segments_of(later, positions, rules) returns all_after {
-      segments_follow_a_shift(index, query, later, positions, shift, rules)
-      the_same_segments_are_kept(all_before, all_after, shift)
-    }
-  }
+  segments_follow_a_shift(index, query, later, timeline.in_order(query), shift, rules)
 }
 
 proof fn segments_follow_a_shift(
@@ -118,24 +112,6 @@ proof fn segments_follow_a_shift(
   }
 
   events_ignore_a_shift(query, later, positions, shift)
-  if index.stretches_of(events_of(query, positions), rules) returns stretches {
-    prove every stretch in stretches {
-      if index.segment_of(query, positions[stretch.start..stretch.end], rules) returns before {
-        if index.segment_of(later, positions[stretch.start..stretch.end], rules) returns after {
-          verdict_moved(before.verdict, after.verdict, shift)
-        }
-      }
-    } by {
-      verdict_follows_a_shift(
-        index,
-        query,
-        later,
-        positions[stretch.start..stretch.end],
-        shift,
-        rules,
-      )
-    }
-  }
 }
 
 proof fn verdict_follows_a_shift(
@@ -173,19 +149,6 @@ proof fn search_follows_a_shift(
   }
 
   events_ignore_a_shift(query, later, positions, shift)
-}
-
-proof fn the_same_segments_are_kept(before: [Segment], after: [Segment], shift: Int) {
-  require segments_moved(before, after, shift)
-  claim segments_moved(
-    before.filter(segment => segment.verdict is not :not_found),
-    after.filter(segment => segment.verdict is not :not_found),
-    shift,
-  )
-
-  if before.size > 0 {
-    the_same_segments_are_kept(before[..before.size - 1], after[..after.size - 1], shift)
-  }
 }
 
 proof fn timeline_ignores_a_shift(query: [Landmark], later: [Landmark], shift: Int) {

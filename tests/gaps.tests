@@ -1,6 +1,7 @@
 // What split leaves out has no winner.
 
-import ./model { World, gaps_of, worlds }
+import landmarks { Index, Landmark, Rules }
+import ./model { World, gaps_of, order_of, plain_cut_segments, worlds }
 import ./signals { index_of }
 
 test "locate names no winner for any gap that split leaves" (seed: Int) {
@@ -9,6 +10,30 @@ test "locate names no winner for any gap that split leaves" (seed: Int) {
     index = index_of(recordings, settings)
     for gap in gaps_of(query, index.split(query, rules)) {
       expect index.locate(gap, rules) is not :found(_)
+    }
+  }
+}
+
+// Gives a winner by its landmarks themselves, and not their positions.
+fn winner_of(index: Index, query: [Landmark], rules: Rules) -> (Text, Int, List<Landmark>)? {
+  winner = try index.locate(query, rules).winner()
+  (winner.recording, winner.offset, winner.landmarks.map(position => query[position]))
+}
+
+test "judging the gaps only adds segments, which reach no further than they need to" (seed: Int) {
+  for world in worlds(seed) {
+    World { recordings, query, settings, rules } = world
+    index = index_of(recordings, settings)
+    (segments, cut) = (index.split(query, rules), plain_cut_segments(world))
+    expect cut.all(segment => segments.has(segment))
+
+    for added in segments.filter(segment => not cut.has(segment)) {
+      (first, last) = (order_of(query[added.first]), order_of(query[added.last]))
+      part =
+        Set.of(query.filter(each => first <= order_of(each) <= last)).keys().sorted_by(order_of)
+      winner = winner_of(index, part, rules) else panic("only a winner is added")
+      expect winner_of(index, part[1..], rules) != winner
+      expect winner_of(index, part[..part.size - 1], rules) != winner
     }
   }
 }

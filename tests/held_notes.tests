@@ -66,6 +66,13 @@ test "a note that a segment's start cuts begins at its first landmark inside the
   expect segments[0].verdict is :found(winner) and winner.landmarks[..3] == [30, 20, 31]
 }
 
+test "the rest of a held chord gets a segment of its own, if it can win by itself" {
+  chord = List.filled_by(8, label => Landmark { time: if label < 4 { 1 } else { 0 }, label })
+  index = index_of([chord], Settings { tolerance: 1 })
+  expect index.split(held(chord, 3)).map(segment => outcome(segment.verdict))
+    == ["0 at 0 x8", "0 at -1 x8", "0 at -2 x8"]
+}
+
 // A few labels, each of which has time to be held and fall silent before it comes again.
 fn short_notes(edit rng: random.Rng, tolerance: Int) -> List<Landmark> {
   var notes = List<Landmark>()

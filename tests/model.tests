@@ -157,22 +157,64 @@ pub fn gaps_of(query: [Landmark], segments: [Segment]) -> List<List<Landmark>> {
   gaps + [rest]
 }
 
-fn plain_segments(world: World) -> List<Segment> {
-  World { recordings, query, settings, rules } = world
-  position_of = Map.of(query, each => (each, query.find(each) else panic("it's from the query")))
+// Judges a run of the query's landmarks, which are in time order.
+fn plain_segment(world: World, part: [Landmark]) -> Segment {
+  positions: List<Size> = part.map(each => world.query.find(each) else panic("it's from the query"))
+  found = plain_matches(world.recordings, part, world.settings)
+    .map(each => Match { ..each, landmarks: each.landmarks.map(at => positions[at]) })
 
-  var segments = List<Segment>()
-  for (first, last) in plain_cuts(world, query) {
-    part = query.filter(each => order_of(first) <= order_of(each) <= order_of(last))
-    in_part = plain_matches(recordings, part, settings)
-      .map(each => Match { ..each, landmarks: each.landmarks.map(at => position_of[part[at]]) })
+  Segment {
+    first: positions[0],
+    last: positions[part.size - 1],
+    verdict: plain_verdict(found, world.rules),
+  }
+}
 
-    verdict = plain_verdict(in_part, rules)
-    if verdict is :not_found { continue }
-    segments.push(Segment { first: position_of[first], last: position_of[last], verdict })
+// The segments that come from cutting the query, before its gaps are judged.
+pub fn plain_cut_segments(world: World) -> List<Segment> {
+  ordered = distinct_in_order(world.query)
+  plain_cuts(world, world.query)
+    .map(
+      ((first, last)) => ordered.filter(each => order_of(first) <= order_of(each) <= order_of(last))
+    )
+    .map(part => plain_segment(world, part))
+    .filter(segment => segment.verdict is not :not_found)
+}
+
+// Shortens a part that has this winner, for as long as it can keep it.
+fn plain_trimmed(world: World, part: [Landmark], winner: Match) -> Segment {
+  counted = winner.landmarks.filter_map(position => part.find(world.query[position]))
+  (before, after) = (counted[0], part.size - 1 - counted[counted.size - 1])
+  var cuts: List<(Int, Int)> = [(before, after)], most = max(before, after)
+  while most > 0 {
+    cuts += [(min(most, before), 0), (0, min(most, after))]
+    most /= 2
   }
 
-  segments
+  for (head, tail) in cuts.filter(cut => cut != (0, 0)) {
+    shorter = part[head..part.size - tail]
+    if plain_segment(world, shorter).verdict == :found(winner) {
+      return plain_trimmed(world, shorter, winner)
+    }
+  }
+
+  plain_segment(world, part)
+}
+
+// Gives a segment to a gap's winner, and then to those of the two gaps that this leaves.
+fn plain_gap_segments(world: World, gap: [Landmark]) -> List<Segment> {
+  if gap.is_empty() { return [] }
+  :found(winner) = plain_segment(world, gap).verdict else return []
+  segment = plain_trimmed(world, gap, winner)
+  before = gap.filter(each => order_of(each) < order_of(world.query[segment.first]))
+  after = gap.filter(each => order_of(each) > order_of(world.query[segment.last]))
+  plain_gap_segments(world, before) + [segment] + plain_gap_segments(world, after)
+}
+
+fn plain_segments(world: World) -> List<Segment> {
+  cut = plain_cut_segments(world)
+  added = gaps_of(world.query, cut).flat_map(gap => plain_gap_segments(world, gap))
+  (cut + added).sorted_by(segment => order_of(world.query[segment.first]))
 }
 
 // With so few times and labels, there are many chords, repeats, coincidences and ties.
@@ -315,7 +357,7 @@ test "the verdict is that of the plain version" (seed: Int) {
 }
 
 test "the segments are those of the plain version" (seed: Int) {
-  for world in [crowded_world(seed), spliced_world(seed)] {
+  for world in worlds(seed) {
     index = index_of(world.recordings, world.settings)
     expect index.split(world.query, world.rules) == plain_segments(world)
   }

@@ -65,6 +65,17 @@ test "a segment reaches past its winner's landmarks, if one of their pairs does"
   expect index.split(barely_the_scale()) == [Segment { first: 0, last: 8, verdict }]
 }
 
+test "a winner is found in any gap, without the unknown material around it" {
+  index = index_of([scale(), tune(1, 300), tune(2, 300)], Settings { tolerance: 1 })
+  unknown = List.filled_by(50, step => Landmark { time: 10 * step, label: -1 })
+  gap = shifted(unknown, 200) + shifted(barely_the_scale(), 750) + shifted(unknown, 1000)
+  (before, after) = (piece(1, 0, 20, 0), piece(2, 150, 20, 150))
+  expect described(index.split(gap + after)) == ["50-58: 0 at -750 x8", "109-128: 2 at 0 x20"]
+  expect described(index.split(before + gap)) == ["0-19: 1 at 0 x20", "70-78: 0 at -750 x8"]
+  expect described(index.split(before + gap + after))
+    == ["0-19: 1 at 0 x20", "70-78: 0 at -750 x8", "129-148: 2 at 0 x20"]
+}
+
 test "a winner isn't lost by being cut into pieces that are too short to win" {
   index = index_of([marks([(0, 1), (3, 2), (4, 3), (7, 4)])])
   query = marks([(0, 2), (1, 1), (1, 3), (4, 2), (4, 4)])
