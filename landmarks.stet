@@ -5,7 +5,7 @@ pub module
 must not panic
 must terminate
 
-part proofs/gaps, proofs/order, proofs/rivals, proofs/segments, proofs/shift
+part proofs/gaps, proofs/order, proofs/pieces, proofs/rivals, proofs/segments, proofs/shift
 
 import ./core/pair_table { PairTable }
 import ./core/splice { Stretch }
@@ -443,66 +443,6 @@ spec fn Index.reports_place(
     and found.offset == place.offset - origin
     and found.landmarks.size == place.ranks.size
     and every nth, rank in place.ranks { found.landmarks[nth] == positions[rank] }
-}
-
-// Whether the verdict is the one that these places decide, put in the caller's terms.
-spec fn Index.reports_verdict(
-  self,
-  decided: Verdict,
-  places: [Place],
-  positions: [Size],
-  origin: Int,
-  rules: Rules,
-) -> Bool {
-  match decided {
-    :found(winner) => outcome_of(places, rules) is :found
-      and places.size >= 1
-      and @reports_place(winner, places[0], positions, origin)
-    :ambiguous(best, rival) => outcome_of(places, rules) is :ambiguous
-      and places.size >= 2
-      and @reports_place(best, places[0], positions, origin)
-      and @reports_place(rival, places[1], positions, origin)
-    :not_found => outcome_of(places, rules) is :not_found
-  }
-}
-
-spec fn Index.reports_piece(
-  self,
-  segment: Segment,
-  piece: Piece,
-  query: [Landmark],
-  positions: [Size],
-  rules: Rules,
-) -> Bool {
-  cut = piece.stretch
-  cut.end <= positions.size
-    and segment.first == positions[cut.start]
-    and segment.last == positions[cut.end - 1]
-    and segment.first < query.size
-    and @reports_verdict(
-      segment.verdict,
-      piece.contenders,
-      positions[cut.start..cut.end],
-      query[segment.first].time,
-      rules,
-    )
-}
-
-// Whether the places are all rivals of each other, and are listed strongest first.
-spec fn Index.can_be_judged(self, places: [Place], event_count: Int, rules: Rules) -> Bool {
-  (every place in places {
-    place.recording < @names.size and place.is_among(event_count)
-  })
-    and voting.is_strongest_first(places)
-    and voting.are_distinct(places)
-    and (rules.rivals is :other_places or places.all_distinct(place => place.recording))
-}
-
-// Whether these are the places that decide the events' verdict.
-spec fn Index.are_contenders_of(self, places: [Place], events: [Event], rules: Rules) -> Bool {
-  timeline.is_in_time_order(events)
-    and @places_of(events, 0, contenders_per_recording(rules)) returns _
-    and places == @places_of(events, 0, contenders_per_recording(rules))
 }
 
 // The landmarks that were added under this name.

@@ -102,57 +102,3 @@ proof fn a_stretch_has_no_winner(
   events_ignore_positions(query, order[cut.start..cut.end], alone, others)
   a_stretch_is_rebased(query, order, cut)
 }
-
-// A stretch's events are the same, whether they're cut from the whole query's or made afresh.
-proof fn a_stretch_is_rebased(query: [Landmark], positions: [Size], cut: Stretch) {
-  require timeline.are_in_order(positions, query), cut.end <= positions.size
-  claim timeline.rebased(events_of(query, positions)[cut.start..cut.end])
-    == events_of(query, positions[cut.start..cut.end])
-}
-
-// Whether the pieces lie in start..end, in order, and don't overlap.
-spec fn lie_in_order(pieces: [Piece], start: Int, end: Int) -> Bool {
-  (every piece in pieces { start <= piece.stretch.start and piece.stretch.end <= end })
-    and every i in 0..pieces.size {
-      every j in 0..i { pieces[j].stretch.end <= pieces[i].stretch.start }
-    }
-}
-
-spec fn start_of_gap(pieces: [Piece], gap: Int) -> Int {
-  if 0 < gap <= pieces.size { pieces[gap - 1].stretch.end } else { 0 }
-}
-
-spec fn end_of_gap(pieces: [Piece], gap: Int, event_count: Int) -> Int {
-  if 0 <= gap < pieces.size { pieces[gap].stretch.start } else { event_count }
-}
-
-spec fn Piece.is_among(self, event_count: Int) -> Bool {
-  @stretch.end <= event_count
-    and every place in @contenders { place.is_among(@stretch.end - @stretch.start) }
-}
-
-// Whether the piece has its own events' contenders, and they make it found or ambiguous.
-spec fn Index.is_kept(self, piece: Piece, events: [Event], rules: Rules) -> Bool {
-  timeline.is_query_timeline(events)
-    and piece.stretch.end <= events.size
-    and @are_contenders_of(
-      piece.contenders,
-      timeline.rebased(events[piece.stretch.start..piece.stretch.end]),
-      rules,
-    )
-    and outcome_of(piece.contenders, rules) is not :not_found
-}
-
-spec fn Index.has_no_winner(self, events: [Event], start: Int, end: Int, rules: Rules) -> Bool {
-  if not (timeline.is_query_timeline(events) and 0 <= start < end <= events.size) {
-    return start == end
-  }
-
-  if @places_of(
-    timeline.rebased(events[start..end]),
-    0,
-    contenders_per_recording(rules),
-  ) returns places {
-    outcome_of(places, rules) is not :found
-  }
-}
