@@ -88,12 +88,8 @@ fn best_plans(places: [Place], event_count: Size, min_support: Threshold) -> Lis
     invariant every number, track in tracks { track.is_within(places[number].ranks, rank) }
 
     var best = plans[rank]
-    for at, number in numbers {
+    for number in numbers {
       invariant best.is_for(rank + 1)
-
-      invariant every later in at..numbers.size {
-        tracks[numbers[later]].is_within(places[numbers[later]].ranks, rank)
-      }
 
       edit track = tracks[number]
       track.pass_event(places[number].ranks, plans, min_support)

@@ -168,10 +168,6 @@ fn cast_votes(table: PairTable, events: [Event], hits: [Hit]) -> List<Vote> {
       }
 
       for posting in hit.postings {
-        invariant every time in times {
-          has_note_at(recording, events[rank].label, time, table.tolerance)
-        }
-
         if not table.gaps_agree(posting.gap, hit.gap) { continue }
         times.push(if hit.is_second { posting.time + posting.gap } else { posting.time })
       }

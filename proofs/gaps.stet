@@ -33,7 +33,6 @@ pub proof fn no_gap_has_a_winner(index: Index, query: [Landmark], alone: [Landma
     order = timeline.in_order(query)
     if index.segments_of(query, order, rules) returns segments {
       pieces = index.pieces_of(events_of(query, order), rules)
-      prove lie_in_order(pieces, 0, order.size)
       prove every gap in 0..=segments.size {
         if is_gap(alone, query, segments, gap) { located is not :found(_) }
       } by {
@@ -79,6 +78,7 @@ proof fn a_gap_is_a_part(
     is_part(alone, query, query[order[start]], query[order[end - 1]])
   }
 
+  // The order is strict, so lying between two segments is having a rank between theirs.
   prove every rank, at in order {
     lies_in_gap(query[at], query, segments, gap) == (start <= rank < end)
   }

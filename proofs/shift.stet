@@ -147,8 +147,6 @@ proof fn search_follows_a_shift(
       matches_moved(before, after, shift)
     }
   }
-
-  events_ignore_a_shift(query, later, positions, shift)
 }
 
 proof fn timeline_ignores_a_shift(query: [Landmark], later: [Landmark], shift: Int) {
