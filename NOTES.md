@@ -3,8 +3,9 @@
 ## Open questions about the spec
 - **Should a segment take in the rest of its last held notes?** It ends at a note's first landmark,
   so the rest falls in the gap, where it begins anew. If that's enough to win, rule 9 gives it a
-  segment too: eight notes that start within a frame of each other and are held for 20 frames can
-  make 20 segments. Running a segment to the end of its notes would give one, but moves its `last`.
+  segment too. With three new notes to a frame, each lasting five, 50 clean excerpts made 98
+  segments, and a long chord can make one for each frame. Running a segment to the end of its notes
+  should stop that, but moves its `last`.
 - **Should a gap that's ambiguous get a segment?** Only a gap with a winner does. So two equally
   strong sources that each lose their support when they're cut out, and share a gap, are both left
   out. An ambiguous segment there would be a sign of them, but would also report more chance matches.

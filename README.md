@@ -38,7 +38,7 @@ A `Match` has the `recording`'s name, an `offset`, and the positions in the quer
 
 A segment can have landmarks inside it that its winner doesn't explain, such as a short insert, or any amount of unknown material if the source carries on after it. The winner's `landmarks` say which it does explain. It may also reach past them, where it needs to in order to keep its verdict.
 
-A *gap* is all of the query's landmarks before the first segment, between two neighbours or after the last, or the whole query if there are no segments. The rest of a segment's last held notes falls in the gap after it, so a long chord that can win by itself may get many segments.
+A *gap* is all of the query's landmarks before the first segment, between two neighbours or after the last, or the whole query if there are no segments. The rest of a segment's last held notes falls in the gap after it, and gets a segment of its own if it can win by itself. So a dense signal's source may be followed by short segments of the same one, and a long chord may get a segment for each frame.
 
 Times are whole numbers in any one unit, less than 2^61 from zero. Check one from outside with `Time.of(n)`. A label is any Int. Landmarks may be in any order, and equal ones are taken as one.
 
@@ -59,7 +59,7 @@ A landmark *continues* an earlier one if it has the same label and is later by n
 Chance matches get stronger with longer queries, larger libraries, fewer labels and more tolerance. Try some excerpts that aren't in your library, and set the rules above the support that they get.
 
 ## Speed
-bench/main.stet indexes 1,000 made-up recordings, with 3.6 million landmarks, in about 3 s and 1.2 GB. It then locates a noisy excerpt of 200 landmarks in about 17 ms. A query's time and memory grow with the number of matching pairs, so the worst case is a steady beep that's too slow to be one held note: 400 landmarks of it take about 0.3 s against 7,200, and 6 s against 144,000. `split` takes about twice as long as locating each part of its query. Give `split` a very long query in parts, since 200,000 landmarks take about 5 GB more against that library.
+bench/main.stet indexes 1,000 made-up recordings, with 3.6 million landmarks, in about 3 s and 1.2 GB. It then locates a noisy excerpt of 200 landmarks in about 17 ms. A query's time and memory grow with the number of matching pairs, so the worst case is a steady beep that's too slow to be one held note: 400 landmarks of it take about 0.3 s against 7,200, and 6 s against 144,000. `split` takes two or three times as long as locating each part of its query. Give `split` a very long query in parts, since 200,000 landmarks take about 5 GB more against that library.
 
 ## What's proved
 - No call panics or runs forever, for any arguments that fit their types. It can still run out of memory, or take very long, as a long run of beeps does. The rest of this list holds for every call that doesn't run out of memory.
