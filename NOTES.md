@@ -1,14 +1,7 @@
 # Notes
 
 ## Open questions about the spec
-- **Should a segment take in the rest of its last held notes?** It ends at a note's first landmark,
-  so the rest falls in the gap, where it begins anew. If that's enough to win, rule 9 gives it a
-  segment too. With three new notes to a frame, each lasting five, 50 clean excerpts made 98
-  segments, and a long chord can make one for each frame. Running a segment to the end of its notes
-  should stop that, but moves its `last`.
-- **Should a gap that's ambiguous get a segment?** Only a gap with a winner does. So two equally
-  strong sources that each lose their support when they're cut out, and share a gap, are both left
-  out. An ambiguous segment there would be a sign of them, but would also report more chance matches.
+None.
 
 ## Rules that must always hold
 1. If I shift all of my query's times, only the offsets change, and by exactly that amount.
@@ -23,6 +16,13 @@
 8. A held note counts at most once toward a match, so no landmark of a recording is counted for two
    of my query's.
 9. `locate`, under the same rules, names no winner for any gap that `split` leaves.
+10. With a percentage, no match is listed, and none is named as a winner or as the best of an
+    ambiguous verdict, unless it stands out from the chance level of the landmarks that it was judged
+    on.
+11. Shifting my query, reordering it or repeating its landmarks never changes its chance level. Nor
+    does holding a note longer, short of running it into the next.
+12. Giving or raising the percentage can only leave a located verdict as it is, or turn it into not
+    found.
 
 ## Other rules
 - Another place in the same recording is a rival by default, so a chorus that comes twice is
@@ -48,15 +48,28 @@
 - `split` chooses stretches that each hold the minimum support for one place, so as to explain the
   most landmarks, less (min_support - 1) / 2 for each stretch. It divides each gap between them in
   the same way, as a query of its own. It judges each stretch as `locate` would judge those
-  landmarks alone, and leaves out any that's then not found.
+  landmarks alone, and leaves out any that's then not found. The percentage plays no part in
+  choosing the stretches.
 - Of equally good divisions, `split` takes the one whose last stretch ends earliest, then the one
   where that's the stronger match's, and then the one where it's longest.
 - Such a segment runs from the first to the last landmark of the place that it was cut for, so there
   can be gaps between segments. Two sources that play at once aren't separated.
 - While a gap has a winner, `split` adds a segment with that very verdict. It spans just the winner's
   landmarks if that keeps the verdict. Otherwise it's the gap, trimmed until one landmark less at
-  either end would change the verdict, which needn't be the shortest that would do.
+  either end would change the verdict, which needn't be the shortest that would do. Each trim is held
+  to its own chance level, so the segment's may differ from the gap's.
+- A gap that's only ambiguous gets no segment. So two equally strong sources that are each left out,
+  and share a gap, stay left out.
+- A segment needn't take in the rest of its last held notes. That falls in the gap after it, and gets
+  a segment of its own if it can win there.
 - A segment may span any amount of unknown material, if the same offset carries on after it.
 - A short insert near its host's edge may be missed. By default, 7 landmarks of A, 10 of B and then
   30 more of A are one segment of A.
 - If the start of a segment or a gap cuts a held note, the note begins at its first landmark inside.
+- A query's chance level is the support of the strongest match that the first landmarks of its held
+  notes get with their times negated, or 0 if they get none. It doesn't depend on the rules.
+- A match stands out if 100 times its support is at least the percentage times the chance level,
+  exactly. The percentage is a whole number of at least 101, and there's none by default.
+- If the strongest match doesn't stand out, the verdict is not found, even where it would have been
+  ambiguous. A rival needn't stand out, and the margin is still counted over it.
+- A segment gives the chance level of its own landmarks if there's a percentage, and none otherwise.
