@@ -69,6 +69,12 @@ pub fn Index.add(edit self, name: Str, landmarks: [Landmark]) fails NameTaken {
 
 pub fn Index.has(self, name: Str) -> Bool { @names.has(name) }
 
+// Estimates the support that the query could get by chance. Played backwards, the starts of its
+// notes have the same labels and density, and this is the most support that they get, or else 0.
+pub fn Index.chance_level(self, query: [Landmark]) -> Size {
+  @chance_level_of(events_of(query, timeline.in_order(query)))
+}
+
 // Returns every place that at least min_support of the query's landmarks vote for, strongest first,
 // and up to per_recording from each recording. The landmarks may be in any order.
 pub fn Index.matches(
@@ -364,6 +370,13 @@ fn Index.stretches_between(
   places = @places_of(events[start..end], rules.min_support, none)
   splice.divide(places, end - start, rules.min_support)
     .map(stretch => Stretch { start: start + stretch.start, end: start + stretch.end })
+}
+
+fn Index.chance_level_of(self, events: [Event]) -> Size {
+  proved require timeline.is_query_timeline(events)
+
+  places = @places_of(timeline.backwards(events, @settings.tolerance), 0, 1)
+  places.first()?.ranks.size else 0
 }
 
 fn Index.places_of(self, events: [Event], min_support: Size, per_recording: Size?) -> List<Place> {

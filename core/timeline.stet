@@ -144,6 +144,20 @@ fn note_starts(events: [Event], tolerance: Tolerance) -> List<Size> {
   starts
 }
 
+// Returns the start of each of a query's notes, with time running backwards from the last of them.
+pub fn backwards(events: [Event], tolerance: Tolerance) -> List<Event> {
+  proved require is_query_timeline(events)
+  claim is_in_time_order(result)
+
+  starts = note_starts(events, tolerance).map(rank => events[rank])
+  last = starts.last() else return []
+  var mirrored = starts.map(start => Event { ..start, time: last.time - start.time })
+
+  // Just reversing them would put a chord's highest label first, and pair it differently.
+  mirrored.sort_by(event => (event.time, event.label))
+  mirrored
+}
+
 // Two events of a timeline, by rank.
 pub data Pair { first: Size, second: Size }
 

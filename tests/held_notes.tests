@@ -116,3 +116,13 @@ test "how long notes are held makes no difference to any match" (seed: Int) {
   expect index.matches(sustained(query, edit rng, tolerance), 0)
     == index_of([recording], settings).matches(query, 0)
 }
+
+test "how long notes are held makes no difference to the chance level" (seed: Int) {
+  var rng = random.new(seed)
+  tolerance = 1 + rng.below(1 << rng.below(8))
+  settings = Settings { tolerance, fan_out: 1 + rng.below(4), query_fan_out: 1 + rng.below(6) }
+  query = short_notes(edit rng, tolerance)
+  backwards = query.map(note => Landmark { ..note, time: -note.time })
+  index = index_of([backwards.filter(_ => rng.chance(0.7))], settings)
+  expect index.chance_level(sustained(query, edit rng, tolerance)) == index.chance_level(query)
+}

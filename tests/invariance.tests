@@ -22,6 +22,7 @@ test "shifting a query changes only the offsets" (seed: Int, shift: Shift) {
   World { recordings, query, settings, rules } = crowded_world(seed)
   index = index_of(recordings, settings)
   later = shifted(query, shift)
+  expect index.chance_level(later) == index.chance_level(query)
   expect index.matches(later, 0) == index.matches(query, 0).map(found => moved(found, shift))
   expect index.locate(later, rules) == moved_verdict(index.locate(query, rules), shift)
   expect index.split(later, rules) == index.split(query, rules).map(segment => {
@@ -35,7 +36,7 @@ fn answers(index: Index, query: [Landmark], rules: Rules) -> List<Text> {
     index.matches(query, 0).map(found => "{summary(found)} {found.landmarks.map(at => query[at])}")
   segments = index.split(query, rules)
     .map(part => "{query[part.first]} {query[part.last]} {outcome(part.verdict)}")
-  matches + segments + [outcome(index.locate(query, rules))]
+  matches + segments + [outcome(index.locate(query, rules)), "{index.chance_level(query)}"]
 }
 
 test "shuffling and repeating landmarks changes nothing" (seed: Int) {

@@ -86,6 +86,14 @@ fn plain_matches(
   found.sorted_by(each => (-each.landmarks.size, each.recording[..], each.offset))
 }
 
+fn plain_chance_level(recordings: [List<Landmark>], query: [Landmark], settings: Settings) -> Size {
+  backwards = query
+    .filter(each => not continues_any(each, query, settings.tolerance))
+    .map(each => Landmark { ..each, time: -each.time })
+
+  plain_matches(recordings, backwards, settings).map(found => found.landmarks.size).max() else 0
+}
+
 fn plain_verdict(found: [Match], rules: Rules) -> Verdict {
   best = found.first() else return :not_found
   rivals =
@@ -350,6 +358,14 @@ test "each recording's best match is as strong as any offset in it" (seed: Int) 
   }
 }
 
+test "the chance level is that of the plain version" (seed: Int) {
+  for world in worlds(seed) {
+    World { recordings, query, settings, .. } = world
+    expect index_of(recordings, settings).chance_level(query)
+      == plain_chance_level(recordings, query, settings)
+  }
+}
+
 test "the verdict is that of the plain version" (seed: Int) {
   World { recordings, query, settings, rules } = crowded_world(seed)
   expected = plain_verdict(plain_matches(recordings, query, settings), rules)
@@ -371,6 +387,10 @@ test "the two versions also agree on any times and labels" (
   query = recording.last_items(6).list() + noise.first_items(6).list()
   expect index_of([recording], settings).matches(query, 0)
     == plain_matches([recording], query, settings)
+
+  backwards = query.map(each => Landmark { ..each, time: -each.time })
+  expect index_of([recording], settings).chance_level(backwards)
+    == plain_chance_level([recording], backwards, settings)
 }
 
 test "a match only counts landmarks that its recording has at that place" (seed: Int) {

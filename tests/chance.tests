@@ -1,0 +1,56 @@
+// A query's chance level, and the matches that stand out from it.
+
+import landmarks { Index, Landmark, Settings }
+import ./signals { index_of, marks }
+
+// Landmarks 10 ticks apart from time 0, whose labels start at `first` and change by `step`.
+fn run(size: Size, first: Int, step: Int) -> List<Landmark> {
+  List.filled_by(size, at => Landmark { time: 10 * at, label: first + step * at })
+}
+
+fn scale() -> List<Landmark> { run(30, 0, 1) }
+fn fall(from: Int) -> List<Landmark> { run(6, from, -1) }
+fn twelve() -> List<Landmark> { run(12, 0, 1) }
+fn beeps(size: Size) -> List<Landmark> { run(size, 7, 0) }
+
+// Each odd label is also at the five times after it.
+fn twelve_held() -> List<Landmark> {
+  twelve().flat_map(note => {
+    ticks = if note.label % 2 == 1 { 6 } else { 1 }
+    List.filled_by(ticks, tick => Landmark { ..note, time: note.time + tick })
+  })
+}
+
+const latest = (1 << 61) - 1
+
+fn twelve_between_the_ends_of_time() -> List<Landmark> {
+  twelve() + marks([(-latest, 50), (latest, 51)])
+}
+
+test "the chance level is the strongest support that the query gets backwards" {
+  expect index_of([scale(), fall(5)]).chance_level(twelve()) == 6
+  expect index_of([scale(), fall(5)[..2].list()]).chance_level(twelve()) == 2
+  expect index_of([beeps(20)]).chance_level(beeps(10)) == 10
+}
+
+test "the chance level is 0 if nothing matches backwards" {
+  expect index_of([scale()]).chance_level(twelve()) == 0
+  expect index_of([scale(), fall(5)]).chance_level([]) == 0
+  expect index_of([scale(), fall(5)]).chance_level(marks([(0, 0)])) == 0
+  expect Index().chance_level(twelve()) == 0
+}
+
+test "a held note is played backwards by its first landmark, and not its last" {
+  expect index_of([scale(), fall(5)], Settings { tolerance: 1 }).chance_level(twelve_held()) == 6
+}
+
+test "a query that spans all of time can be played backwards" {
+  expect index_of([scale(), fall(5)]).chance_level(twelve_between_the_ends_of_time()) == 6
+}
+
+test "a chord that's played backwards is still paired by its lowest labels" {
+  query = marks([(0, 1), (0, 2), (10, 3)])
+  settings = Settings { query_fan_out: 1 }
+  expect index_of([marks([(0, 3), (10, 1)])], settings).chance_level(query) == 2
+  expect index_of([marks([(0, 3), (10, 2)])], settings).chance_level(query) == 0
+}
