@@ -18,6 +18,7 @@ pub type Tolerance = timeline.Tolerance
 pub type Landmark = timeline.Landmark
 pub type Match = verdict.Match
 pub type Threshold = verdict.Threshold
+pub type Percentage = verdict.Percentage
 pub type Rivals = verdict.Rivals
 pub type Rules = verdict.Rules
 pub type Verdict = verdict.Verdict
@@ -76,12 +77,14 @@ pub fn Index.chance_level(self, query: [Landmark]) -> Size {
 }
 
 // Returns every place that at least min_support of the query's landmarks vote for, strongest first,
-// and up to per_recording from each recording. The landmarks may be in any order.
+// and up to per_recording from each recording. The landmarks may be in any order. With a
+// percentage, it only returns those that stand out from the query's chance level.
 pub fn Index.matches(
   self,
   query: [Landmark],
   min_support: Size,
   per_recording: Size? = none,
+  percentage: Percentage? = none,
 ) -> List<Match> {
   claim every found in result {
     found.landmarks.size >= min_support and @counts_fairly(found, query)
@@ -90,7 +93,14 @@ pub fn Index.matches(
   claim every found in result { are_note_starts(found.landmarks, query, @settings.tolerance) }
   claim verdict.is_strongest_first(result)
 
-  @matches_among(query, timeline.in_order(query), min_support, per_recording)
+  positions = timeline.in_order(query)
+  var listed = @matches_among(query, positions, min_support, per_recording)
+  if percentage is some(needed) and not listed.is_empty() {
+    level = @chance_level_of(events_of(query, positions))
+    listed.retain(found => verdict.stands_out(found.support(), level, needed))
+  }
+
+  listed
 }
 
 // Says which recording the query came from, and where, if one place is clearly the best.

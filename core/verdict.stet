@@ -19,6 +19,14 @@ pub type Threshold = Size where it >= 1
 // still win, at its strongest offset, or the earliest of equals.
 pub type Rivals = other_places | other_recordings
 
+// How much support a match needs, as a percentage of its query's chance level. It's over 100, so a
+// match that's only as strong as chance never has enough.
+pub type Percentage = Int where it >= 101
+
+pub fn stands_out(support: Size, chance_level: Size, percentage: Percentage) -> Bool {
+  100 * i128(support) >= i128(percentage) * chance_level
+}
+
 pub data Rules {
   // A winner has at least this many landmarks.
   min_support: Threshold = 8,

@@ -1,7 +1,7 @@
 // A query's chance level, and the matches that stand out from it.
 
-import landmarks { Index, Landmark, Settings }
-import ./signals { index_of, marks }
+import landmarks { Index, Landmark, Percentage, Settings }
+import ./signals { index_of, marks, shifted, summary }
 
 // Landmarks 10 ticks apart from time 0, whose labels start at `first` and change by `step`.
 fn run(size: Size, first: Int, step: Int) -> List<Landmark> {
@@ -53,4 +53,23 @@ test "a chord that's played backwards is still paired by its lowest labels" {
   settings = Settings { query_fan_out: 1 }
   expect index_of([marks([(0, 3), (10, 1)])], settings).chance_level(query) == 2
   expect index_of([marks([(0, 3), (10, 2)])], settings).chance_level(query) == 0
+}
+
+test "a percentage is at least 101" {
+  expect Percentage.of(100) is none and Percentage.of(101) == 101
+}
+
+test "only the matches that stand out are listed" {
+  index = index_of([scale(), scale()[..9].list(), fall(5)])
+  expect index.matches(twelve(), 0, percentage: 150).map(summary) == ["0 at 0 x12", "1 at 0 x9"]
+  expect index.matches(twelve(), 0, percentage: each(151, 200)).map(summary) == ["0 at 0 x12"]
+  expect index.matches(twelve(), 0, percentage: each(201, Int.max_value())).is_empty()
+}
+
+test "the minimum support and the limit for each recording still apply" {
+  index = index_of([scale() + shifted(scale()[..10], 1000), scale()[..9].list(), fall(5)])
+  expect index.matches(twelve(), 10, percentage: 150).map(summary)
+    == ["0 at 0 x12", "0 at 1000 x10"]
+  expect index.matches(twelve(), 0, per_recording: 1, percentage: 150).map(summary)
+    == ["0 at 0 x12", "1 at 0 x9"]
 }

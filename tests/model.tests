@@ -1,6 +1,6 @@
 // Compares the package with a slow, plain version that has no index and shares none of its code.
 
-import landmarks { Landmark, Match, Rules, Segment, Settings, Verdict }
+import landmarks { Landmark, Match, Percentage, Rules, Segment, Settings, Verdict }
 import random
 import ./signals { index_of, shifted }
 
@@ -92,6 +92,11 @@ fn plain_chance_level(recordings: [List<Landmark>], query: [Landmark], settings:
     .map(each => Landmark { ..each, time: -each.time })
 
   plain_matches(recordings, backwards, settings).map(found => found.landmarks.size).max() else 0
+}
+
+// The package multiplies, so this divides.
+fn plain_stands_out(found: Match, chance_level: Int, percentage: Int) -> Bool {
+  chance_level == 0 or 100 * found.landmarks.size / chance_level >= percentage
 }
 
 fn plain_verdict(found: [Match], rules: Rules) -> Verdict {
@@ -363,6 +368,21 @@ test "the chance level is that of the plain version" (seed: Int) {
     World { recordings, query, settings, .. } = world
     expect index_of(recordings, settings).chance_level(query)
       == plain_chance_level(recordings, query, settings)
+  }
+}
+
+test "the matches that stand out are those of the plain version" (seed: Int, drawn: Percentage) {
+  World { recordings, query, settings, .. } = crowded_world(seed)
+  index = index_of(recordings, settings)
+  level = plain_chance_level(recordings, query, settings)
+  percentages: List<Percentage> = [101, 125, 150, 200, drawn]
+  limits: List<(Size, Size?)> = [(0, none), (5, none), (0, 2)]
+  for percentage in percentages {
+    for (min_support, per_recording) in limits {
+      expect index.matches(query, min_support, per_recording, percentage)
+        == index.matches(query, min_support, per_recording)
+          .filter(found => plain_stands_out(found, level, percentage))
+    }
   }
 }
 
