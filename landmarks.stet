@@ -152,34 +152,39 @@ fn Index.segments_of(self, query: [Landmark], positions: [Size], rules: Rules) -
 
   @pieces_of(events_of(query, positions), rules).map(piece => {
     proof a_stretch_is_rebased(query, positions, piece.stretch)
-    @segment_of(query, positions[piece.stretch.start..piece.stretch.end], piece.contenders, rules)
+    @segment_of(query, positions[piece.stretch.start..piece.stretch.end], piece.evidence, rules)
   })
 }
 
-// The contenders have already been found, so this doesn't search again.
+// The evidence has already been found, so this doesn't search again.
 fn Index.segment_of(
   self,
   query: [Landmark],
   positions: [Size],
-  contenders: [Place],
+  evidence: Evidence,
   rules: Rules,
 ) -> Segment {
   require not positions.is_empty()
   proved require timeline.are_in_order(positions, query),
-    @can_be_judged(contenders, positions.size, rules)
-  claim @reports_verdict(result.verdict, contenders, positions, start_of(query, positions), rules)
+    @can_be_judged(evidence.contenders, positions.size, rules)
+  claim @reports_verdict(
+    result.verdict,
+    evidence.contenders,
+    positions,
+    start_of(query, positions),
+    rules,
+  )
+
   claim holds_its_winner(result, query)
-  claim if @are_contenders_of(contenders, events_of(query, positions), rules) {
+  claim if @is_evidence_of(evidence, events_of(query, positions), rules) {
     @all_count_fairly(result.verdict, query)
   }
 
-  proof names_are_distinct(self)
-  matches = contenders.map(place => @match_at(place, positions, start_of(query, positions)))
-  prove @reports(matches, contenders, positions, start_of(query, positions))
   Segment {
     first: positions[0],
     last: positions[positions.size - 1],
-    verdict: verdict.judge(matches, rules),
+    verdict: @verdict_by(evidence.contenders, positions, start_of(query, positions), rules),
+    chance_level: evidence.chance_level,
   }
 }
 
@@ -192,7 +197,24 @@ fn Index.verdict_on(self, query: [Landmark], positions: [Size], rules: Rules) ->
     the_contenders_decide(self, query, positions, result, rules)
   }
 
-  verdict.judge(@matches_among(query, positions, 0, contenders_per_recording(rules)), rules)
+  evidence = @evidence_of(events_of(query, positions), rules)
+  @verdict_by(evidence.contenders, positions, start_of(query, positions), rules)
+}
+
+fn Index.verdict_by(
+  self,
+  contenders: [Place],
+  positions: [Size],
+  origin: Time,
+  rules: Rules,
+) -> Verdict {
+  proved require @can_be_judged(contenders, positions.size, rules)
+  claim @reports_verdict(result, contenders, positions, origin, rules)
+
+  proof names_are_distinct(self)
+  matches = contenders.map(place => @match_at(place, positions, origin))
+  prove @reports(matches, contenders, positions, origin)
+  verdict.judge(matches, rules)
 }
 
 fn Index.matches_among(
@@ -223,12 +245,30 @@ fn Index.matches_among(
   places.map(place => @match_at(place, positions, start_of(query, positions)))
 }
 
-// A stretch, with the places that decide its verdict as a query of its own.
-type Piece { stretch: Stretch, contenders: List<Place> }
+// The places that decide a query's verdict, and its chance level if that had to be measured.
+type Evidence { contenders: List<Place>, chance_level: Size? }
+
+// If the strongest place doesn't stand out from chance, there are no contenders at all. Measuring
+// chance takes a second search, which is spared if nothing would be found anyway.
+fn Index.evidence_of(self, events: [Event], rules: Rules) -> Evidence {
+  proved require timeline.is_query_timeline(events)
+
+  var contenders = @places_of(events, 0, contenders_per_recording(rules))
+  if rules.percentage is some(percentage) and outcome_of(contenders, rules) is not :not_found {
+    level = @chance_level_of(events)
+    if not verdict.stands_out(contenders[0].ranks.size, level, percentage) { contenders.clear() }
+    return Evidence { contenders, chance_level: level }
+  }
+
+  Evidence { contenders, chance_level: none }
+}
+
+// A stretch, with what decides its verdict as a query of its own.
+type Piece { stretch: Stretch, evidence: Evidence }
 
 // A stretch can lose its support when it's judged alone, if its pairs reached outside it, or be too
-// short for the margin. Leaving it out opens a gap, so each gap is judged too, until none has a
-// winner.
+// short for the margin, or no better than chance. Leaving it out opens a gap, so each gap is judged
+// too, until none has a winner.
 fn Index.pieces_of(self, events: [Event], rules: Rules) -> List<Piece> {
   proved require timeline.is_query_timeline(events)
   claim lie_in_order(result, 0, events.size)
@@ -240,7 +280,7 @@ fn Index.pieces_of(self, events: [Event], rules: Rules) -> List<Piece> {
   // The earliest piece that's waiting is the last in its list.
   var waiting = @stretches_of(events, rules)
     .map(stretch => @piece_at(events, stretch, rules))
-    .filter(piece => outcome_of(piece.contenders, rules) is not :not_found)
+    .filter(piece => outcome_of(piece.evidence.contenders, rules) is not :not_found)
     .reversed()
 
   var done = List<Piece>(), reached = 0
@@ -304,14 +344,14 @@ fn Index.winning_piece(self, events: [Event], start: Size, end: Size, rules: Rul
 fn Index.piece_at(self, events: [Event], stretch: Stretch, rules: Rules) -> Piece {
   proved require timeline.is_query_timeline(events), stretch.end <= events.size
   claim result.stretch == stretch and result.is_among(events.size)
-  claim @are_contenders_of(
-    result.contenders,
+  claim @is_evidence_of(
+    result.evidence,
     timeline.rebased(events[stretch.start..stretch.end]),
     rules,
   )
 
   alone = timeline.rebased(events[stretch.start..stretch.end])
-  Piece { stretch, contenders: @places_of(alone, 0, contenders_per_recording(rules)) }
+  Piece { stretch, evidence: @evidence_of(alone, rules) }
 }
 
 // A piece's winner, by the whole query's ranks and clock, so that two pieces' can be compared.
@@ -319,14 +359,14 @@ type Winner { recording: Size, offset: i128, ranks: List<Size> }
 
 fn Piece.winner(self, events: [Event], rules: Rules) -> Winner? {
   proved require @is_among(events.size)
-  claim (result is none) == (outcome_of(@contenders, rules) is not :found)
+  claim (result is none) == (outcome_of(@evidence.contenders, rules) is not :found)
   claim if result is some(winner) {
     winner.ranks.size > 0
       and @stretch.start <= winner.ranks[0] <= winner.ranks[winner.ranks.size - 1] < @stretch.end
   }
 
-  if outcome_of(@contenders, rules) is not :found { return none }
-  place = @contenders[0]
+  if outcome_of(@evidence.contenders, rules) is not :found { return none }
+  place = @evidence.contenders[0]
   Winner {
     recording: place.recording,
     offset: i128(place.offset) - events[@stretch.start].time,

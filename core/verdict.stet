@@ -33,6 +33,8 @@ pub data Rules {
   // It also has at least this many more than its rival, even one that's short of min_support.
   min_margin: Threshold = 4,
   rivals: Rivals = :other_places,
+  // If it's given, nothing is found unless the strongest match stands out by it. A rival needn't.
+  percentage: Percentage? = none,
 }
 
 // An ambiguous verdict holds the best match, which has enough support, and then its close rival.
@@ -55,7 +57,8 @@ pub fn outcome_of(supports: [Size], rules: Rules) -> Outcome {
   if best - rival >= rules.min_margin { :found } else { :ambiguous }
 }
 
-// Decides among matches that are all rivals of each other, and are listed strongest first.
+// Decides among matches that are all rivals of each other, and are listed strongest first. The
+// percentage is left to the caller, since it takes another search.
 pub fn judge(matches: [Match], rules: Rules) -> Verdict {
   proved require is_strongest_first(matches), are_all_rivals(matches, rules)
   claim is_fair(result, matches, rules)
@@ -73,6 +76,8 @@ pub data Segment {
   first: Size,
   last: Size,
   verdict: Verdict,
+  // The chance level of the part alone, if the rules have a percentage.
+  chance_level: Size? = none,
 }
 
 pub spec fn is_strongest_first(matches: [Match]) -> Bool {

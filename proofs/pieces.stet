@@ -27,19 +27,19 @@ spec fn end_of_gap(pieces: [Piece], gap: Int, event_count: Int) -> Int {
 
 spec fn Piece.is_among(self, event_count: Int) -> Bool {
   @stretch.end <= event_count
-    and every place in @contenders { place.is_among(@stretch.end - @stretch.start) }
+    and every place in @evidence.contenders { place.is_among(@stretch.end - @stretch.start) }
 }
 
-// Whether the piece has its own events' contenders, and they make it found or ambiguous.
+// Whether the piece has its own events' evidence, and that makes it found or ambiguous.
 spec fn Index.is_kept(self, piece: Piece, events: [Event], rules: Rules) -> Bool {
   timeline.is_query_timeline(events)
     and piece.stretch.end <= events.size
-    and @are_contenders_of(
-      piece.contenders,
+    and @is_evidence_of(
+      piece.evidence,
       timeline.rebased(events[piece.stretch.start..piece.stretch.end]),
       rules,
     )
-    and outcome_of(piece.contenders, rules) is not :not_found
+    and outcome_of(piece.evidence.contenders, rules) is not :not_found
 }
 
 spec fn Index.has_no_winner(self, events: [Event], start: Int, end: Int, rules: Rules) -> Bool {
@@ -47,12 +47,8 @@ spec fn Index.has_no_winner(self, events: [Event], start: Int, end: Int, rules: 
     return start == end
   }
 
-  if @places_of(
-    timeline.rebased(events[start..end]),
-    0,
-    contenders_per_recording(rules),
-  ) returns places {
-    outcome_of(places, rules) is not :found
+  if @evidence_of(timeline.rebased(events[start..end]), rules) returns evidence {
+    outcome_of(evidence.contenders, rules) is not :found
   }
 }
 
@@ -90,9 +86,10 @@ spec fn Index.reports_piece(
     and segment.first == positions[cut.start]
     and segment.last == positions[cut.end - 1]
     and segment.first < query.size
+    and segment.chance_level == piece.evidence.chance_level
     and @reports_verdict(
       segment.verdict,
-      piece.contenders,
+      piece.evidence.contenders,
       positions[cut.start..cut.end],
       query[segment.first].time,
       rules,
@@ -109,9 +106,9 @@ spec fn Index.can_be_judged(self, places: [Place], event_count: Int, rules: Rule
     and (rules.rivals is :other_places or places.all_distinct(place => place.recording))
 }
 
-// Whether these are the places that decide the events' verdict.
-spec fn Index.are_contenders_of(self, places: [Place], events: [Event], rules: Rules) -> Bool {
-  timeline.is_in_time_order(events)
-    and @places_of(events, 0, contenders_per_recording(rules)) returns _
-    and places == @places_of(events, 0, contenders_per_recording(rules))
+// Whether this is what decides the events' verdict.
+spec fn Index.is_evidence_of(self, evidence: Evidence, events: [Event], rules: Rules) -> Bool {
+  timeline.is_query_timeline(events)
+    and @evidence_of(events, rules) returns _
+    and evidence == @evidence_of(events, rules)
 }

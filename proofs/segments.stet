@@ -96,7 +96,13 @@ proof fn a_stretch_is_located_alone(
       a_stretch_lines_up(query, order, cut, alone, others)
       events_ignore_positions(query, order[cut.start..cut.end], alone, others)
       a_stretch_is_rebased(query, order, cut)
-      prove index.reports_verdict(located, piece.contenders, others, start_of(alone, others), rules)
+      prove index.reports_verdict(
+        located,
+        piece.evidence.contenders,
+        others,
+        start_of(alone, others),
+        rules,
+      )
     }
   }
 }

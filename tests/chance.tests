@@ -1,7 +1,7 @@
 // A query's chance level, and the matches that stand out from it.
 
-import landmarks { Index, Landmark, Percentage, Settings }
-import ./signals { index_of, marks, shifted, summary }
+import landmarks { Index, Landmark, Percentage, Rules, Settings }
+import ./signals { described, index_of, marks, outcome, shifted, summary }
 
 // Landmarks 10 ticks apart from time 0, whose labels start at `first` and change by `step`.
 fn run(size: Size, first: Int, step: Int) -> List<Landmark> {
@@ -9,6 +9,7 @@ fn run(size: Size, first: Int, step: Int) -> List<Landmark> {
 }
 
 fn scale() -> List<Landmark> { run(30, 0, 1) }
+fn other() -> List<Landmark> { run(20, 100, 1) }
 fn fall(from: Int) -> List<Landmark> { run(6, from, -1) }
 fn twelve() -> List<Landmark> { run(12, 0, 1) }
 fn beeps(size: Size) -> List<Landmark> { run(size, 7, 0) }
@@ -72,4 +73,65 @@ test "the minimum support and the limit for each recording still apply" {
     == ["0 at 0 x12", "0 at 1000 x10"]
   expect index.matches(twelve(), 0, per_recording: 1, percentage: 150).map(summary)
     == ["0 at 0 x12", "1 at 0 x9"]
+}
+
+fn located(index: Index, query: [Landmark], percentage: Percentage?) -> Text {
+  outcome(index.locate(query, Rules { percentage }))
+}
+
+test "a winner has to stand out, and exactly the percentage is enough" {
+  index = index_of([scale(), fall(5)])
+  query = if each(true, false) { twelve() } else { twelve_between_the_ends_of_time() }
+  expect located(index, query, 200) == "0 at 0 x12"
+  expect located(index, query, 201) == "not found"
+}
+
+test "a winner of held notes has to stand out too" {
+  index = index_of([scale(), fall(5)], Settings { tolerance: 1 })
+  expect located(index, twelve_held(), 200) == "0 at 0 x12"
+  expect located(index, twelve_held(), 201) == "not found"
+}
+
+test "the largest percentage is only met if the chance level is 0" {
+  expect located(index_of([scale()]), twelve(), Int.max_value()) == "0 at 0 x12"
+  expect located(index_of([scale(), fall(5)]), twelve(), Int.max_value()) == "not found"
+}
+
+test "the best of an ambiguous verdict has to stand out, but its rival needn't" {
+  index = index_of([scale(), scale()[..9].list(), fall(5)])
+  expect located(index, twelve(), 200) == "0 at 0 x12 or 1 at 0 x9"
+  expect located(index, twelve(), 201) == "not found"
+}
+
+test "a steady beep doesn't stand out, even if it's in the library" {
+  index = index_of([beeps(20)])
+  rules = Rules { rivals: :other_recordings }
+  expect outcome(index.locate(beeps(10), rules)) == "0 at 0 x10"
+  expect outcome(index.locate(beeps(10), Rules { ..rules, percentage: 101 })) == "not found"
+  expect index.split(beeps(10), Rules { ..rules, percentage: 101 }).is_empty()
+}
+
+fn divided(index: Index, query: [Landmark], percentage: Percentage?) -> List<(Text, Size?)> {
+  segments = index.split(query, Rules { percentage })
+  texts = described(segments)
+  List.filled_by(segments.size, at => (texts[at], segments[at].chance_level))
+}
+
+fn scale_then_other() -> List<Landmark> { scale()[..10].list() + shifted(other()[..10], 100) }
+
+test "each segment is held to the chance level of its own landmarks, and gives it" {
+  (index, query) = (index_of([scale(), other(), fall(5)]), scale_then_other())
+  (first, second) = ("0-9: 0 at 0 x10", "10-19: 1 at -100 x10")
+  expect index.chance_level(query) == 6
+  expect divided(index, query, 150) == [(first, 6), (second, 0)]
+  expect divided(index, query, 200) == [(second, 0)]
+  expect divided(index, query, none) == [(first, none), (second, none)]
+}
+
+test "stretches that don't stand out can leave a gap whose winner does" {
+  index = index_of([scale(), other(), fall(5), fall(25), fall(105)])
+  query = scale_then_other() + scale()[20..].list()
+  expect described(index.split(query))
+    == ["0-9: 0 at 0 x10", "10-19: 1 at -100 x10", "20-29: 0 at 0 x10"]
+  expect divided(index, query, 200) == [("0-29: 0 at 0 x20", 6)]
 }

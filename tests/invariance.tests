@@ -2,7 +2,7 @@
 
 import landmarks { Index, Landmark, Match, Rules, Segment, Verdict }
 import random
-import ./model { World, crowded_world }
+import ./model { World, crowded_world, without_and_with_a_percentage }
 import ./signals { index_of, outcome, shifted, summary }
 
 fn moved(found: Match, shift: Int) -> Match { Match { ..found, offset: found.offset - shift } }
@@ -19,7 +19,8 @@ fn moved_verdict(verdict: Verdict, shift: Int) -> Verdict {
 type Shift = Int where -(1 << 61) + 1000 < it < (1 << 61) - 1000
 
 test "shifting a query changes only the offsets" (seed: Int, shift: Shift) {
-  World { recordings, query, settings, rules } = crowded_world(seed)
+  World { recordings, query, settings, rules } =
+    without_and_with_a_percentage(crowded_world(seed), seed)[each(0, 1)]
   index = index_of(recordings, settings)
   later = shifted(query, shift)
   expect index.chance_level(later) == index.chance_level(query)
@@ -34,13 +35,15 @@ test "shifting a query changes only the offsets" (seed: Int, shift: Shift) {
 fn answers(index: Index, query: [Landmark], rules: Rules) -> List<Text> {
   matches =
     index.matches(query, 0).map(found => "{summary(found)} {found.landmarks.map(at => query[at])}")
-  segments = index.split(query, rules)
-    .map(part => "{query[part.first]} {query[part.last]} {outcome(part.verdict)}")
+  segments = index.split(query, rules).map(
+    part => "{query[part.first]} {query[part.last]} {outcome(part.verdict)} {part.chance_level else -1}"
+  )
   matches + segments + [outcome(index.locate(query, rules)), "{index.chance_level(query)}"]
 }
 
 test "shuffling and repeating landmarks changes nothing" (seed: Int) {
-  World { recordings, query, settings, rules } = crowded_world(seed)
+  World { recordings, query, settings, rules } =
+    without_and_with_a_percentage(crowded_world(seed), seed)[each(0, 1)]
   var rng = random.new(seed)
   messy_recordings = recordings.map(recording => messy(recording, edit rng))
   expect answers(index_of(messy_recordings, settings), messy(query, edit rng), rules)

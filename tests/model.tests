@@ -99,8 +99,12 @@ fn plain_stands_out(found: Match, chance_level: Int, percentage: Int) -> Bool {
   chance_level == 0 or 100 * found.landmarks.size / chance_level >= percentage
 }
 
-fn plain_verdict(found: [Match], rules: Rules) -> Verdict {
+fn plain_verdict(found: [Match], chance_level: Int, rules: Rules) -> Verdict {
   best = found.first() else return :not_found
+  if rules.percentage is some(percentage) and not plain_stands_out(best, chance_level, percentage) {
+    return :not_found
+  }
+
   rivals =
     found[1..].filter(other => rules.rivals is :other_places or other.recording != best.recording)
   lead = best.landmarks.size - (rivals.map(rival => rival.landmarks.size).max() else 0)
@@ -176,10 +180,12 @@ fn plain_segment(world: World, part: [Landmark]) -> Segment {
   found = plain_matches(world.recordings, part, world.settings)
     .map(each => Match { ..each, landmarks: each.landmarks.map(at => positions[at]) })
 
+  level = plain_chance_level(world.recordings, part, world.settings)
   Segment {
     first: positions[0],
     last: positions[part.size - 1],
-    verdict: plain_verdict(found, world.rules),
+    verdict: plain_verdict(found, level, world.rules),
+    chance_level: world.rules.percentage.map(_ => level),
   }
 }
 
@@ -323,10 +329,21 @@ fn marginal_world(edit rng: random.Rng) -> World {
   World { recordings, query, settings, rules }
 }
 
+// Supports are small here, so these percentages often fall exactly on a match's.
+const percentages: List<Percentage> = [101, 120, 125, 150, 200, 300]
+
+// Returns the world as it is, and then with a percentage.
+pub fn without_and_with_a_percentage(world: World, seed: Int) -> List<World> {
+  percentage = percentages[seed.floor_mod(percentages.size)]
+  [world, World { ..world, rules: Rules { ..world.rules, percentage } }]
+}
+
 // Marginal worlds are cheap, and few of them put split to the test, so there are many of those.
 pub fn worlds(seed: Int) -> List<World> {
   var rng = random.new(seed)
-  List.filled_by(20, _ => marginal_world(edit rng)) + [crowded_world(seed), spliced_world(seed)]
+  drawn =
+    List.filled_by(20, _ => marginal_world(edit rng)) + [crowded_world(seed), spliced_world(seed)]
+  drawn.flat_map(world => without_and_with_a_percentage(world, rng.below(100)))
 }
 
 test "the matches are those of the plain version" (seed: Int) {
@@ -375,9 +392,8 @@ test "the matches that stand out are those of the plain version" (seed: Int, dra
   World { recordings, query, settings, .. } = crowded_world(seed)
   index = index_of(recordings, settings)
   level = plain_chance_level(recordings, query, settings)
-  percentages: List<Percentage> = [101, 125, 150, 200, drawn]
   limits: List<(Size, Size?)> = [(0, none), (5, none), (0, 2)]
-  for percentage in percentages {
+  for percentage in percentages + [drawn] {
     for (min_support, per_recording) in limits {
       expect index.matches(query, min_support, per_recording, percentage)
         == index.matches(query, min_support, per_recording)
@@ -387,9 +403,12 @@ test "the matches that stand out are those of the plain version" (seed: Int, dra
 }
 
 test "the verdict is that of the plain version" (seed: Int) {
-  World { recordings, query, settings, rules } = crowded_world(seed)
-  expected = plain_verdict(plain_matches(recordings, query, settings), rules)
-  expect index_of(recordings, settings).locate(query, rules) == expected
+  for world in worlds(seed) {
+    World { recordings, query, settings, rules } = world
+    level = plain_chance_level(recordings, query, settings)
+    expected = plain_verdict(plain_matches(recordings, query, settings), level, rules)
+    expect index_of(recordings, settings).locate(query, rules) == expected
+  }
 }
 
 test "the segments are those of the plain version" (seed: Int) {
