@@ -1,6 +1,6 @@
 // Times a large library, and counts how often noisy and unknown excerpts get the right verdict.
 
-import landmarks { Index, Landmark, Settings }
+import landmarks { Index, Landmark, Rules, Settings }
 import random
 
 const recording_count = 1000
@@ -38,33 +38,43 @@ fn measure(title: Str, count: Int, trial: fn(Int) -> Bool) {
   Console.print("{title}: {passed} of {count}, {(Clock.monotonic() - started) / count} each")
 }
 
-fn main() {
-  started = Clock.monotonic()
-  var index = Index(Settings { tolerance: 1 })
-  for number in 0..recording_count { index.add("{number}", peaks_of(number, recording_frames)) }
-  Console.print("indexed {recording_count} recordings in {Clock.monotonic() - started}")
-
+fn measure_queries(index: Index, rules: Rules) {
   measure("noisy excerpts located", query_count, number => {
-    index.locate(noisy_excerpt(number, start_in(number), 0)) is :found(winner)
+    index.locate(noisy_excerpt(number, start_in(number), 0), rules) is :found(winner)
       and winner.recording == "{number}"
       and winner.offset == start_in(number)
   })
 
   measure("unknown excerpts refused", query_count, number => {
-    index.locate(peaks_of(recording_count + number, query_frames)) is :not_found
+    index.locate(peaks_of(recording_count + number, query_frames), rules) is :not_found
   })
 
   measure("splices of 100 excerpts divided", 1, _ => {
     sources = List.filled_by(100, number => number)
     splice =
       sources.flat_map(number => noisy_excerpt(number, start_in(number), number * query_frames))
-    found = index.split(splice).map(segment => segment.verdict.winner()?.recording else "nothing")
+    found =
+      index.split(splice, rules).map(segment => segment.verdict.winner()?.recording else "nothing")
     found == sources.map(number => "{number}")
   })
+}
+
+fn main() {
+  started = Clock.monotonic()
+  var index = Index(Settings { tolerance: 1 })
+  for number in 0..recording_count { index.add("{number}", peaks_of(number, recording_frames)) }
+  Console.print("indexed {recording_count} recordings in {Clock.monotonic() - started}")
+
+  measure_queries(index, Rules {})
+  Console.print("at 200 percent:")
+  measure_queries(index, Rules { percentage: 200 })
 
   // This is the worst case. The beeps are just too far apart to be one held note, so each one in
   // the query votes for each one in the recording.
   beeps = List.filled_by(7200, step => Landmark { time: 3 * step, label: -1 })
   index.add("beeps", beeps)
   measure("steady beeps called ambiguous", 1, _ => index.locate(beeps[..400]) is :ambiguous(_, _))
+  measure("steady beeps refused at 200 percent", 1, _ => {
+    index.locate(beeps[..400], Rules { percentage: 200 }) is :not_found
+  })
 }
