@@ -5,7 +5,13 @@ pub module
 must not panic
 must terminate
 
-part proofs/gaps, proofs/order, proofs/pieces, proofs/rivals, proofs/segments, proofs/shift
+part proofs/gaps
+part proofs/order
+part proofs/percentage
+part proofs/pieces
+part proofs/rivals
+part proofs/segments
+part proofs/shift
 
 import ./core/pair_table { PairTable }
 import ./core/splice { Stretch }
@@ -92,6 +98,9 @@ pub fn Index.matches(
 
   claim every found in result { are_note_starts(found.landmarks, query, @settings.tolerance) }
   claim verdict.is_strongest_first(result)
+  claim if percentage is some(needed) and @chance_level(query) returns level {
+    every found in result { verdict.beats_chance(found, level, needed) }
+  }
 
   positions = timeline.in_order(query)
   var listed = @matches_among(query, positions, min_support, per_recording)
@@ -106,7 +115,14 @@ pub fn Index.matches(
 // Says which recording the query came from, and where, if one place is clearly the best.
 pub fn Index.locate(self, query: [Landmark], rules: Rules = Rules {}) -> Verdict {
   claim @all_count_fairly(result, query)
-  claim if @matches(query, 0) returns all { verdict.is_fair(result, all, rules) }
+  claim if rules.percentage is some(needed) and @chance_level(query) returns level {
+    verdict.best_beats_chance(result, level, needed)
+  }
+
+  claim if @matches(query, 0) returns all {
+    verdict.is_fair(result, all, rules)
+      or (result is :not_found and @are_all_chance(all, query, timeline.in_order(query), rules))
+  }
 
   @verdict_on(query, timeline.in_order(query), rules)
 }
@@ -125,6 +141,7 @@ pub fn Index.split(self, query: [Landmark], rules: Rules = Rules {}) -> List<Seg
     if segment.verdict is :found(winner) { winner.landmarks.size >= rules.min_support }
   }
 
+  claim every segment in result { beats_its_chance(segment, rules) }
   claim every i in 0..result.size {
     every j in 0..i { query[result[j].last].is_before(query[result[i].first]) }
   }
@@ -142,6 +159,7 @@ fn Index.segments_of(self, query: [Landmark], positions: [Size], rules: Rules) -
   claim every at, piece in pieces { @reports_piece(result[at], piece, query, positions, rules) }
 
   claim every segment in result { segment.verdict is not :not_found }
+  claim every segment in result { beats_its_chance(segment, rules) }
   claim every segment in result {
     @all_count_fairly(segment.verdict, query) and holds_its_winner(segment, query)
   }
@@ -175,9 +193,10 @@ fn Index.segment_of(
     rules,
   )
 
-  claim holds_its_winner(result, query)
+  claim holds_its_winner(result, query) and result.chance_level == evidence.chance_level
   claim if @is_evidence_of(evidence, events_of(query, positions), rules) {
     @all_count_fairly(result.verdict, query)
+      and (result.verdict is :not_found or beats_its_chance(result, rules))
   }
 
   Segment {
@@ -193,9 +212,25 @@ fn Index.verdict_on(self, query: [Landmark], positions: [Size], rules: Rules) ->
   claim @all_count_fairly(result, query)
   claim if @matches_among(query, positions, 0, none) returns all {
     verdict.is_fair(result, all, rules)
+      or (result is :not_found and @are_all_chance(all, query, positions, rules))
   } by {
-    the_contenders_decide(self, query, positions, result, rules)
+    few = @matches_at(
+      @evidence_of(events_of(query, positions), rules).contenders,
+      positions,
+      start_of(query, positions),
+    )
+
+    the_evidence_decides(self, query, positions, few, result, rules)
   }
+
+  claim @evidence_of(events_of(query, positions), rules) returns _
+  claim @reports_verdict(
+    result,
+    @evidence_of(events_of(query, positions), rules).contenders,
+    positions,
+    start_of(query, positions),
+    rules,
+  )
 
   evidence = @evidence_of(events_of(query, positions), rules)
   @verdict_by(evidence.contenders, positions, start_of(query, positions), rules)
@@ -210,11 +245,11 @@ fn Index.verdict_by(
 ) -> Verdict {
   proved require @can_be_judged(contenders, positions.size, rules)
   claim @reports_verdict(result, contenders, positions, origin, rules)
+  claim @matches_at(contenders, positions, origin) returns _
+  claim verdict.is_fair(result, @matches_at(contenders, positions, origin), rules)
 
   proof names_are_distinct(self)
-  matches = contenders.map(place => @match_at(place, positions, origin))
-  prove @reports(matches, contenders, positions, origin)
-  verdict.judge(matches, rules)
+  verdict.judge(@matches_at(contenders, positions, origin), rules)
 }
 
 fn Index.matches_among(
@@ -242,7 +277,7 @@ fn Index.matches_among(
 
   places = @places_of(events_of(query, positions), min_support, per_recording)
   proof names_are_distinct(self)
-  places.map(place => @match_at(place, positions, start_of(query, positions)))
+  @matches_at(places, positions, start_of(query, positions))
 }
 
 // The places that decide a query's verdict, and its chance level if that had to be measured.
@@ -252,6 +287,8 @@ type Evidence { contenders: List<Place>, chance_level: Size? }
 // chance takes a second search, which is spared if nothing would be found anyway.
 fn Index.evidence_of(self, events: [Event], rules: Rules) -> Evidence {
   proved require timeline.is_query_timeline(events)
+  claim @can_be_judged(result.contenders, events.size, rules)
+  claim every place in result.contenders { place.is_real(@table, events) }
 
   var contenders = @places_of(events, 0, contenders_per_recording(rules))
   if rules.percentage is some(percentage) and outcome_of(contenders, rules) is not :not_found {
@@ -471,6 +508,16 @@ fn start_of(query: [Landmark], positions: [Size]) -> Time {
   if positions.first() is some(first) { query[first].time } else { 0 }
 }
 
+fn Index.matches_at(self, places: [Place], positions: [Size], origin: Time) -> List<Match> {
+  proved require every place in places {
+    place.recording < @names.size and place.is_among(positions.size)
+  }
+
+  claim @reports(result, places, positions, origin)
+
+  places.map(place => @match_at(place, positions, origin))
+}
+
 fn Index.match_at(self, place: Place, positions: [Size], origin: Time) -> Match {
   proved require place.recording < @names.size, place.is_among(positions.size)
 
@@ -577,4 +624,25 @@ spec fn holds_its_winner(segment: Segment, query: [Landmark]) -> Bool {
     } else {
       true
     }
+}
+
+// Whether there's a percentage, and none of these matches stands out by it from the query's chance.
+spec fn Index.are_all_chance(
+  self,
+  all: [Match],
+  query: [Landmark],
+  positions: [Size],
+  rules: Rules,
+) -> Bool {
+  timeline.are_in_order(positions, query)
+    and rules.percentage is some(needed)
+    and if @chance_level_of(events_of(query, positions)) returns level {
+      every found in all { not verdict.beats_chance(found, level, needed) }
+    }
+}
+
+// Whether the segment gives a chance level just when there's a percentage, and stands out from it.
+spec fn beats_its_chance(segment: Segment, rules: Rules) -> Bool {
+  needed = rules.percentage else return segment.chance_level is none
+  segment.chance_level is some(level) and verdict.best_beats_chance(segment.verdict, level, needed)
 }

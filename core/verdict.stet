@@ -96,6 +96,18 @@ pub spec fn are_all_rivals(matches: [Match], rules: Rules) -> Bool {
   }
 }
 
+pub spec fn beats_chance(found: Match, chance_level: Int, percentage: Int) -> Bool {
+  100 * found.landmarks.size >= percentage * chance_level
+}
+
+// Whether the verdict's winner, or the best of its two, stands out.
+pub spec fn best_beats_chance(verdict: Verdict, chance_level: Int, percentage: Int) -> Bool {
+  match verdict {
+    :found(best) | :ambiguous(best, _) => beats_chance(best, chance_level, percentage)
+    :not_found => true
+  }
+}
+
 // Whether the match has the minimum support, and the margin over 0 and over each of its rivals.
 pub spec fn deserves_to_win(found: Match, all: [Match], rules: Rules) -> Bool {
   found.landmarks.size >= max(rules.min_support, rules.min_margin) and every other in all {

@@ -40,6 +40,7 @@ spec fn same_segments(query: [Landmark], a: [Segment], other: [Landmark], b: [Se
   a.size == b.size and every at in 0..a.size {
     same_landmark(query, a[at].first, other, b[at].first)
       and same_landmark(query, a[at].last, other, b[at].last)
+      and a[at].chance_level == b[at].chance_level
       and same_verdict(query, a[at].verdict, other, b[at].verdict)
   }
 }
@@ -66,21 +67,33 @@ pub proof fn add_ignores_the_order(
   orders_line_up(landmarks, positions, other, others)
 }
 
+pub proof fn chance_ignores_the_order(index: Index, query: [Landmark], other: [Landmark]) {
+  require has_same_landmarks(query, other)
+  claim if index.chance_level(query) returns a {
+    if index.chance_level(other) returns b { a == b }
+  }
+
+  orders_line_up(query, timeline.in_order(query), other, timeline.in_order(other))
+  events_ignore_positions(query, timeline.in_order(query), other, timeline.in_order(other))
+}
+
 pub proof fn matches_ignore_the_order(
   index: Index,
   query: [Landmark],
   other: [Landmark],
   min_support: Size,
   per_recording: Size?,
+  percentage: Percentage?,
 ) {
   require has_same_landmarks(query, other)
-  claim if index.matches(query, min_support, per_recording) returns a {
-    if index.matches(other, min_support, per_recording) returns b {
+  claim if index.matches(query, min_support, per_recording, percentage) returns a {
+    if index.matches(other, min_support, per_recording, percentage) returns b {
       same_matches(query, a, other, b)
     }
   }
 
   orders_line_up(query, timeline.in_order(query), other, timeline.in_order(other))
+  events_ignore_positions(query, timeline.in_order(query), other, timeline.in_order(other))
   search_ignores_positions(
     index,
     query,
@@ -90,6 +103,39 @@ pub proof fn matches_ignore_the_order(
     min_support,
     per_recording,
   )
+
+  if percentage is some(needed) and index.chance_level(query) returns level {
+    if index.matches(query, min_support, per_recording) returns a {
+      if index.matches(other, min_support, per_recording) returns b {
+        a_percentage_lists_what_stands_out(index, query, min_support, per_recording, needed)
+        a_percentage_lists_what_stands_out(index, other, min_support, per_recording, needed)
+        standing_out_ignores_positions(query, a, other, b, level, needed)
+      }
+    }
+  }
+}
+
+proof fn standing_out_ignores_positions(
+  query: [Landmark],
+  a: [Match],
+  other: [Landmark],
+  b: [Match],
+  level: Int,
+  percentage: Int,
+) {
+  require same_matches(query, a, other, b)
+  decreases a.size
+  claim same_matches(
+    query,
+    standing_out(a, level, percentage),
+    other,
+    standing_out(b, level, percentage),
+  )
+
+  if a.size > 0 {
+    last = a.size - 1
+    standing_out_ignores_positions(query, a[..last], other, b[..last], level, percentage)
+  }
 }
 
 pub proof fn locate_ignores_the_order(
@@ -188,15 +234,7 @@ proof fn verdict_ignores_positions(
     if index.verdict_on(other, others, rules) returns b { same_verdict(query, a, other, b) }
   }
 
-  search_ignores_positions(
-    index,
-    query,
-    positions,
-    other,
-    others,
-    0,
-    contenders_per_recording(rules),
-  )
+  events_ignore_positions(query, positions, other, others)
 }
 
 proof fn segments_ignore_positions(

@@ -17,40 +17,42 @@ spec fn are_contenders(few: [Match], all: [Match], rules: Rules) -> Bool {
     }
 }
 
-proof fn the_contenders_decide(
+proof fn the_evidence_decides(
   index: Index,
   query: [Landmark],
   positions: [Size],
+  few: [Match],
   decided: Verdict,
   rules: Rules,
 ) {
   require timeline.are_in_order(positions, query)
 
-  spec limit = contenders_per_recording(rules)
-  claim if index.matches_among(query, positions, 0, limit) returns few {
-    if index.matches_among(query, positions, 0, none) returns all {
-      not verdict.is_fair(decided, few, rules) or verdict.is_fair(decided, all, rules)
-    }
+  spec events = events_of(query, positions)
+  spec origin = start_of(query, positions)
+
+  require index.evidence_of(events, rules) returns _
+  require index.reports(few, index.evidence_of(events, rules).contenders, positions, origin)
+  require verdict.is_fair(decided, few, rules)
+
+  claim if index.matches_among(query, positions, 0, none) returns all {
+    verdict.is_fair(decided, all, rules)
+      or (decided is :not_found and index.are_all_chance(all, query, positions, rules))
   }
 
-  if index.matches_among(query, positions, 0, limit) returns few {
-    if index.matches_among(query, positions, 0, none) returns all {
-      events = events_of(query, positions)
-      search = Search { fan_out: index.settings.query_fan_out, min_support: 0, per_recording: none }
-      voting.a_limit_leaves_a_shortlist(index.table, events, search, limit)
+  if index.matches_among(query, positions, 0, none) returns all {
+    limit = contenders_per_recording(rules)
+    search = Search { fan_out: index.settings.query_fan_out, min_support: 0, per_recording: none }
+    voting.a_limit_leaves_a_shortlist(index.table, events, search, limit)
+    (few_places, all_places) = (index.places_of(events, 0, limit), index.places_of(events, 0, none))
+    if index.evidence_of(events, rules).contenders == few_places {
       a_shortlist_has_the_contenders(
-        index,
-        few,
-        index.places_of(events, 0, limit),
-        all,
-        index.places_of(events, 0, none),
-        positions,
-        start_of(query, positions),
-        rules,
+        index, few, few_places, all, all_places, positions, origin, rules,
       )
-      if verdict.is_fair(decided, few, rules) {
-        fair_to_the_contenders_is_fair(decided, few, all, rules)
-      }
+      fair_to_the_contenders_is_fair(decided, few, all, rules)
+    } else {
+      prove decided is :not_found
+      prove every place in all_places { place.ranks.size <= few_places[0].ranks.size }
+      prove every found in all { found.landmarks.size <= few_places[0].ranks.size }
     }
   }
 }

@@ -50,6 +50,43 @@ pub proof fn a_segment_is_located_alone(
   }
 }
 
+// With `split`'s own claim, this says that a segment stands out from its own landmarks' chance.
+pub proof fn a_segment_gives_its_own_chance_level(
+  index: Index,
+  query: [Landmark],
+  alone: [Landmark],
+  rules: Rules,
+) {
+  require rules.percentage is not none
+  claim if index.split(query, rules) returns segments {
+    if index.chance_level(alone) returns level {
+      every segment in segments {
+        if is_part(alone, query, query[segment.first], query[segment.last]) {
+          segment.chance_level == level
+        }
+      }
+    }
+  }
+
+  if index.chance_level(alone) returns level {
+    order = timeline.in_order(query)
+    if index.segments_of(query, order, rules) returns segments {
+      pieces = index.pieces_of(events_of(query, order), rules)
+      prove every at, segment in segments {
+        if is_part(alone, query, query[segment.first], query[segment.last]) {
+          segment.chance_level == level
+        }
+      } by {
+        (cut, others) = (pieces[at].stretch, timeline.in_order(alone))
+        a_stretch_lines_up(query, order, cut, alone, others)
+        events_ignore_positions(query, order[cut.start..cut.end], alone, others)
+        a_stretch_is_rebased(query, order, cut)
+        prove index.is_kept(pieces[at], events_of(query, order), rules)
+      }
+    }
+  }
+}
+
 // A segment's winner has the minimum support, and the margin over every rival that its own
 // landmarks support.
 pub proof fn a_segments_winner_has_the_margin(

@@ -33,8 +33,24 @@ spec fn segments_moved(before: [Segment], after: [Segment], shift: Int) -> Bool 
   after.size == before.size and every at in 0..before.size {
     after[at].first == before[at].first
       and after[at].last == before[at].last
+      and after[at].chance_level == before[at].chance_level
       and verdict_moved(before[at].verdict, after[at].verdict, shift)
   }
+}
+
+pub proof fn chance_ignores_a_shift(
+  index: Index,
+  query: [Landmark],
+  later: [Landmark],
+  shift: Int,
+) {
+  require is_shifted(query, later, shift)
+  claim if index.chance_level(query) returns before {
+    if index.chance_level(later) returns after { before == after }
+  }
+
+  timeline_ignores_a_shift(query, later, shift)
+  events_ignore_a_shift(query, later, timeline.in_order(query), shift)
 }
 
 pub proof fn matches_follow_a_shift(
@@ -44,15 +60,17 @@ pub proof fn matches_follow_a_shift(
   shift: Int,
   min_support: Size,
   per_recording: Size?,
+  percentage: Percentage?,
 ) {
   require is_shifted(query, later, shift)
-  claim if index.matches(query, min_support, per_recording) returns before {
-    if index.matches(later, min_support, per_recording) returns after {
+  claim if index.matches(query, min_support, per_recording, percentage) returns before {
+    if index.matches(later, min_support, per_recording, percentage) returns after {
       matches_moved(before, after, shift)
     }
   }
 
   timeline_ignores_a_shift(query, later, shift)
+  events_ignore_a_shift(query, later, timeline.in_order(query), shift)
   search_follows_a_shift(
     index,
     query,
@@ -62,6 +80,37 @@ pub proof fn matches_follow_a_shift(
     min_support,
     per_recording,
   )
+
+  if percentage is some(needed) and index.chance_level(query) returns level {
+    if index.matches(query, min_support, per_recording) returns before {
+      if index.matches(later, min_support, per_recording) returns after {
+        a_percentage_lists_what_stands_out(index, query, min_support, per_recording, needed)
+        a_percentage_lists_what_stands_out(index, later, min_support, per_recording, needed)
+        standing_out_follows_a_shift(before, after, shift, level, needed)
+      }
+    }
+  }
+}
+
+proof fn standing_out_follows_a_shift(
+  before: [Match],
+  after: [Match],
+  shift: Int,
+  level: Int,
+  percentage: Int,
+) {
+  require matches_moved(before, after, shift)
+  decreases before.size
+  claim matches_moved(
+    standing_out(before, level, percentage),
+    standing_out(after, level, percentage),
+    shift,
+  )
+
+  if before.size > 0 {
+    last = before.size - 1
+    standing_out_follows_a_shift(before[..last], after[..last], shift, level, percentage)
+  }
 }
 
 pub proof fn locate_follows_a_shift(
@@ -129,7 +178,7 @@ proof fn verdict_follows_a_shift(
     }
   }
 
-  search_follows_a_shift(index, query, later, positions, shift, 0, contenders_per_recording(rules))
+  events_ignore_a_shift(query, later, positions, shift)
 }
 
 proof fn search_follows_a_shift(
