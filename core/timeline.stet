@@ -67,6 +67,17 @@ pub spec fn is_in_time_order(events: [Event]) -> Bool {
   }
 }
 
+pub spec fn Event.is_before(self, other: Event) -> Bool {
+  @time < other.time or (@time == other.time and @label < other.label)
+}
+
+// Whether the events are in order of time and then label, and no two are equal.
+pub spec fn is_strictly_in_order(events: [Event]) -> Bool {
+  every i in 0..events.size {
+    every j in 0..i { events[j].is_before(events[i]) }
+  }
+}
+
 // Whether the positions are in order, and have the first copy of each landmark.
 pub spec fn is_order_of(positions: [Size], landmarks: [Landmark]) -> Bool {
   are_in_order(positions, landmarks) and every at in 0..landmarks.size {
@@ -126,6 +137,10 @@ pub spec fn is_note_start(rank: Int, events: [Event], tolerance: Int) -> Bool {
 fn note_starts(events: [Event], tolerance: Tolerance) -> List<Size> {
   proved require is_in_time_order(events)
   claim every rank in result { is_note_start(rank, events, tolerance) }
+  claim if is_strictly_in_order(events) {
+    every rank, event in events { result.has(rank) or not event.starts_note(events, tolerance) }
+  }
+
   claim every i in 0..result.size {
     every j in 0..i { result[j] < result[i] }
   }
@@ -134,6 +149,13 @@ fn note_starts(events: [Event], tolerance: Tolerance) -> List<Size> {
   for rank, event in events {
     invariant every earlier in events[..rank] {
       last_heard.get(earlier.label) is some(time) and earlier.time <= time
+    }
+
+    invariant every label, time in last_heard { has_event(events[..rank], label, time) }
+    invariant if is_strictly_in_order(events) {
+      every done in 0..rank {
+        starts.has(done) or not events[done].starts_note(events, tolerance)
+      }
     }
 
     is_held = last_heard.get(event.label) is some(time) and event.time - time <= 2 * tolerance
@@ -148,6 +170,9 @@ fn note_starts(events: [Event], tolerance: Tolerance) -> List<Size> {
 pub fn backwards(events: [Event], tolerance: Tolerance) -> List<Event> {
   proved require is_query_timeline(events)
   claim is_in_time_order(result)
+  claim if is_strictly_in_order(events) { is_strictly_in_order(result) }
+  claim result.is_empty() or result[0].time == 0
+  claim if is_strictly_in_order(events) { is_backwards(result, events, tolerance) }
 
   starts = note_starts(events, tolerance).map(rank => events[rank])
   last = starts.last() else return []
@@ -156,6 +181,22 @@ pub fn backwards(events: [Event], tolerance: Tolerance) -> List<Event> {
   // Just reversing them would put a chord's highest label first, and pair it differently.
   mirrored.sort_by(event => (event.time, event.label))
   mirrored
+}
+
+// Whether `back` has the start of each note and no more, each by how long it is before the last.
+pub spec fn is_backwards(back: [Event], events: [Event], tolerance: Int) -> Bool {
+  end = last_start(events, tolerance)
+  (every event in back {
+    has_note_at(events, event.label, end - event.time, tolerance)
+  })
+    and every event in events {
+      not event.starts_note(events, tolerance) or has_event(back, event.label, end - event.time)
+    }
+}
+
+pub spec fn last_start(events: [Event], tolerance: Int) -> Int {
+  at = events.find_last_where(event => event.starts_note(events, tolerance)) else return 0
+  events[at].time
 }
 
 // Two events of a timeline, by rank.
