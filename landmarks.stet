@@ -104,6 +104,9 @@ pub fn Index.matches(
 
   positions = timeline.in_order(query)
   var listed = @matches_among(query, positions, min_support, per_recording)
+
+  // Stating this before any are taken away keeps its proof short.
+  prove every found in listed { are_note_starts(found.landmarks, query, @settings.tolerance) }
   if percentage is some(needed) and not listed.is_empty() {
     level = @chance_level_of(events_of(query, positions))
     listed.retain(found => verdict.stands_out(found.support(), level, needed))

@@ -151,6 +151,7 @@ fn note_starts(events: [Event], tolerance: Tolerance) -> List<Size> {
       last_heard.get(earlier.label) is some(time) and earlier.time <= time
     }
 
+    // Only an event that was really heard holds a note, so no start is missed.
     invariant every label, time in last_heard { has_event(events[..rank], label, time) }
     invariant if is_strictly_in_order(events) {
       every done in 0..rank {

@@ -50,9 +50,6 @@ proof fn a_shortlist_has_the_strongest(few: [Place], all: [Place]) {
   require voting.is_strongest_first(few), voting.is_strongest_first(all)
   claim few.is_empty() == all.is_empty()
   claim few.is_empty() or few[0].ranks.size == all[0].ranks.size
-
-  prove all.is_empty() or voting.is_stood_for(all[0], few, 1)
-  prove few.is_empty() or all.has(few[0])
 }
 
 // Whether `held` is the query with more landmarks, each of which continues a note, and none of
@@ -123,7 +120,6 @@ proof fn notes_are_played_backwards(query: [Landmark], positions: [Size], tolera
   }
 
   events = events_of(query, positions)
-  prove timeline.is_strictly_in_order(events)
   prove every rank, event in events {
     event.starts_note(events, tolerance) == starts_a_note(query[positions[rank]], query, tolerance)
   }
@@ -146,7 +142,6 @@ proof fn backwards_is_the_mirror(
     notes_are_played_backwards(query, positions, tolerance)
     (events, end) = (events_of(mirror, others), -start_of(mirror, others))
     prove every image in mirror { timeline.has_event(events, image.label, end + image.time) }
-    prove plays_backwards(events, query, end, tolerance)
     there_is_one_way_backwards(
       back,
       last_start_of(query, positions, tolerance),
@@ -169,14 +164,5 @@ proof fn there_is_one_way_backwards(
   require plays_backwards(a, query, a_end, tolerance), plays_backwards(b, query, b_end, tolerance)
   claim a == b
 
-  prove a.is_empty() == b.is_empty()
-
-  if not a.is_empty() {
-    prove timeline.has_event(b, a[0].label, b_end - a_end)
-    prove timeline.has_event(a, b[0].label, a_end - b_end)
-    prove a_end == b_end
-    prove every event in a { b.has(event) }
-    prove every event in b { a.has(event) }
-    same_members_sorted(a, b, (x, y) => x.is_before(y))
-  }
+  if not a.is_empty() { same_members_sorted(a, b, (x, y) => x.is_before(y)) }
 }

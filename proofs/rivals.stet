@@ -52,7 +52,6 @@ proof fn the_evidence_decides(
     } else {
       prove decided is :not_found
       prove every place in all_places { place.ranks.size <= few_places[0].ranks.size }
-      prove every found in all { found.landmarks.size <= few_places[0].ranks.size }
     }
   }
 }
