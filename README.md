@@ -31,14 +31,15 @@ demo/main.stet is a longer example, with jitter, false peaks and a splice.
 | `Index(settings)` | Makes an empty library, in memory. The settings are optional. |
 | `add(name, landmarks)` | Adds a recording. It fails with `NameTaken` if `has(name)`. |
 | `locate(query, rules)` | Returns a `Verdict`: `:found(winner)`, `:ambiguous(best, rival)` or `:not_found`. Its `winner()` is none unless it's found. The rules are optional. |
-| `split(query, rules)` | Returns the `Segment`s of a spliced query, in time order. Each has a `verdict`, and the positions in the query of its `first` and `last` landmarks. |
-| `matches(query, min_support, per_recording)` | Lists every match with that much support, strongest first, and names no winner. `per_recording` is an optional limit. |
+| `split(query, rules)` | Returns the `Segment`s of a spliced query, in time order. Each has a `verdict`, and the positions in the query of its `first` and `last` landmarks. If the rules have a percentage, it has its own `chance_level` too, and otherwise that's none. |
+| `matches(query, min_support, per_recording, percentage)` | Lists every match with that much support, strongest first, and names no winner. `per_recording` is an optional limit. With the optional `percentage`, it lists only those that stand out. |
+| `chance_level(query)` | Estimates the support that the query could get by chance. |
 
 A `Match` has the `recording`'s name, an `offset`, and the positions in the query of the `landmarks` that voted for it. Its `support()` is how many there are. **Recording time = query time + offset,** so making a query's times later by 5 lowers its offsets by 5. With a tolerance, an offset can be out by that much, even for an excerpt whose own landmarks are on time.
 
 A segment can have landmarks inside it that its winner doesn't explain, such as a short insert, or any amount of unknown material if the source carries on after it. The winner's `landmarks` say which it does explain. It may also reach past them, where it needs to in order to keep its verdict.
 
-A *gap* is all of the query's landmarks before the first segment, between two neighbours or after the last, or the whole query if there are no segments. The rest of a segment's last held notes falls in the gap after it, and gets a segment of its own if it can win by itself. So a dense signal's source may be followed by short segments of the same one, and a long chord may get a segment for each frame.
+A *gap* is all of the query's landmarks before the first segment, between two neighbours or after the last, or the whole query if there are no segments. The rest of a segment's last held notes falls in the gap after it, and gets a segment of its own if it can win by itself. So a dense signal's source may be followed by short segments of the same one, and a long chord may get a segment for each frame. A gap that's only ambiguous gets no segment.
 
 Times are whole numbers in any one unit, less than 2^61 from zero. Check one from outside with `Time.of(n)`. A label is any Int. Landmarks may be in any order, and equal ones are taken as one.
 
@@ -55,11 +56,37 @@ A landmark *continues* an earlier one if it has the same label and is later by n
 | `min_support` | 8 | How many landmarks a winner needs. |
 | `min_margin` | 4 | How many more than its strongest rival it needs. |
 | `rivals` | `:other_places` | Another offset in the same recording is a rival too. With `:other_recordings` it isn't, so a repeated chorus can still win. |
+| `percentage` | none | How far the strongest match has to stand out from chance. It's a whole number of at least 101. Check one from outside with `Percentage.of(n)`. |
 
-Chance matches get stronger with longer queries, larger libraries, fewer labels and more tolerance. Try some excerpts that aren't in your library, and set the rules above the support that they get.
+## Refusing chance matches
+Chance matches get stronger with longer queries, larger libraries, fewer labels and more tolerance, so no fixed minimum support suits every query. In place of tuning that by hand, **give a percentage of 200.**
+
+```stet
+import local/landmarks { Index, Landmark, Rules }
+
+fn log_plays(index: Index, broadcast: [Landmark]) {
+  for segment in index.split(broadcast, Rules { percentage: 200 }) {
+    if segment.verdict is :found(winner) and segment.chance_level is some(level) {
+      Console.print("{winner.recording}: {winner.support()} landmarks, where chance gets {level}")
+    }
+  }
+}
+```
+
+A query played backwards has the same labels and density, and should only match by chance. So its *chance level* is the support of the strongest match that the first landmarks of its notes get with their times negated, in any recording and however weak, or 0 if they get none. It doesn't depend on the rules. A match *stands out* if 100 times its support is at least the percentage times the chance level.
+
+- `locate` says not found if the strongest match doesn't stand out, even where it would have been ambiguous. A rival needn't stand out, and the margin is still counted over it.
+- `split` cuts the same stretches as without a percentage, and holds each of them and each gap to the chance level of its own landmarks alone.
+
+It has limits:
+- It estimates chance, and doesn't rule it out. An unknown query can be lucky forwards and unlucky backwards.
+- A very short query often has a chance level of 0, from which anything stands out. The minimum support still guards those, so keep it.
+- A signal that's much the same backwards, such as a steady beep, doesn't stand out even if it's in the library.
 
 ## Speed
 bench/main.stet indexes 1,000 made-up recordings, with 3.6 million landmarks, in about 3 s and 1.2 GB. It then locates a noisy excerpt of 200 landmarks in about 17 ms. A query's time and memory grow with the number of matching pairs, so the worst case is a steady beep that's too slow to be one held note: 400 landmarks of it take about 0.3 s against 7,200, and 6 s against 144,000. `split` takes two or three times as long as locating each part of its query. Give `split` a very long query in parts, since 200,000 landmarks take about 5 GB more against that library.
+
+With a percentage, `locate`, `matches` and `split` take about twice as long, since they search backwards too. That search is skipped if nothing would be found anyway. It takes longer than the first only if the query has more matching pairs backwards than forwards.
 
 ## What's proved
 - No call panics or runs forever, for any arguments that fit their types. It can still run out of memory, or take very long, as a long run of beeps does. The rest of this list holds for every call that doesn't run out of memory.
@@ -69,20 +96,25 @@ bench/main.stet indexes 1,000 made-up recordings, with 3.6 million landmarks, in
 - A match counts no landmark of a held note but its first. In a segment, that's the first inside the segment.
 - A match only counts a landmark if the recording that was added under that name starts a note with its label, within the tolerance of its time plus the offset.
 - `matches` lists them strongest first, and none with less support than you asked for.
-- `locate` names a winner exactly when one of all the matches that `matches(query, 0)` lists has the minimum support, and leads each of its rivals by the margin (or leads 0, if it has none). The winner is the strongest. Its rivals are the matches in other recordings, and with `:other_places`, those at other offsets in its own. If there's no winner, the verdict is ambiguous exactly when the strongest has the minimum support and a rival.
+- Without a percentage, `locate` names a winner exactly when one of all the matches that `matches(query, 0)` lists has the minimum support, and leads each of its rivals by the margin (or leads 0, if it has none). The winner is the strongest. Its rivals are the matches in other recordings, and with `:other_places`, those at other offsets in its own. If there's no winner, the verdict is ambiguous exactly when the strongest has the minimum support and a rival.
+- With a percentage, the same holds if the strongest match stands out from the query's chance level, and otherwise the verdict is not found. Giving or raising the percentage leaves `locate`'s verdict as it is, or turns it into not found.
+- With a percentage, `matches` lists exactly those that stand out, of the ones that it lists without it, and in the same order.
+- The chance level is the support of the strongest match that `matches` lists for the first landmarks of the query's notes with their times negated, or 0 if it lists none.
+- Shifting a query, reordering it or repeating its landmarks doesn't change its chance level. Nor does holding a note longer, short of running it into the next.
 - Each segment has the verdict that `locate` gives the query's landmarks from its first to its last, which is never `:not_found`. So its winner has the minimum support, and the margin over every rival that `matches` lists for those landmarks.
+- With a percentage, each segment gives the chance level of the query's landmarks from its first to its last, and its winner, or the best of an ambiguous verdict, stands out from that. Without one, it gives none.
 - Segments are in time order and don't overlap, and a winner's landmarks lie inside its segment.
 - `locate`, under the same rules, names no winner for any gap that `split` leaves. It may still call one ambiguous.
 
 The proofs take Stet's own library, such as its sorts, to work as it says. They don't say that `matches` or `locate` ever finds anything, which is left to the tests.
 
 ## What's only tested
-`matches`, `locate` and `split` are compared with a slow, plain version on small generated libraries, and tried on a few large ones. That covers:
-- That `matches` misses no place, and no landmark that voted for one. So it's only tested that every rival in the library is among those that a winner is proved to lead, and with its full support.
+`matches`, `locate`, `split` and `chance_level` are compared with a slow, plain version on small generated libraries, with and without a percentage, and tried on a few large ones. That covers:
+- That `matches` misses no place, and no landmark that voted for one. So it's only tested that every rival in the library is among those that a winner is proved to lead, and with its full support. The same goes for the backward matches that set the chance level.
 - That each recording's best match is as strong as any offset in it, even if all of the landmarks are early or late. This is proved for the step that counts the votes, but not from end to end.
-- That a held note's first landmark does count, and that the rest use none of a fan-out.
+- That a held note's first landmark does count toward a match, and that the rest use none of a fan-out.
 - That offsets within twice the tolerance are merged into one place, and which of them is reported.
 - That `split` cuts in the right places, and that a segment for a gap's winner can't lose its first or last landmark and keep its verdict.
 - The order of equally strong matches, which rival an ambiguous verdict names, and what `per_recording` keeps.
 - The defaults in the tables above.
-- How well noise is withstood. All the test signals are made up, and none is real audio.
+- How well noise is withstood, and how well 200 percent tells true matches from chance ones. All the test signals are made up, and none is real audio.
