@@ -7,7 +7,7 @@ Add it with `stet add DIR local/landmarks`, where DIR is this folder.
 import local/landmarks { Index, Landmark }
 
 fn main() {
-  song = List.filled_by(1000, step => Landmark { time: step * 10, label: step * step % 1009 })
+  song = List.filled_by(1000, step => Landmark { time: step * 10, label: step.pow(3) % 1009 })
   var index = Index()
   index.add("song", song)
 

@@ -5,7 +5,8 @@ pub module
 must not panic
 must terminate
 
-part proofs/backwards, proofs/gaps
+part proofs/backwards
+part proofs/gaps
 part proofs/order
 part proofs/percentage
 part proofs/pieces
