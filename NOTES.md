@@ -1,7 +1,11 @@
 # Notes
 
 ## Open questions about the spec
-None.
+- Should a play be logged if it's only found across its breaks? Take 5 landmarks of a song, a break,
+  and 5 more. Neither part is found, so cutting leaves both out. But `locate` names the song for the
+  gap that this leaves, which rule 9 forbids. The longest break's ticket doesn't name rule 9, so the
+  rule is kept, and the play is one segment, with its break. To leave it out, rule 9 would have to
+  allow a gap whose winner has a break.
 
 ## Rules that must always hold
 1. If I shift all of my query's times, only the offsets change, and by exactly that amount.
@@ -23,6 +27,8 @@ None.
     does holding a note longer, short of running it into the next.
 12. Giving or raising the percentage can only leave a located verdict as it is, or turn it into not
     found.
+13. Giving a longest break never changes what `locate` says.
+14. A segment whose winner has no break isn't cut, and nor is an ambiguous one.
 
 ## Other rules
 - Another place in the same recording is a rival by default, so a chorus that comes twice is
@@ -48,8 +54,8 @@ None.
 - `split` chooses stretches that each hold the minimum support for one place, so as to explain the
   most landmarks, less (min_support - 1) / 2 for each stretch. It divides each gap between them in
   the same way, as a query of its own. It judges each stretch as `locate` would judge those
-  landmarks alone, and leaves out any that's then not found. The percentage plays no part in
-  choosing the stretches.
+  landmarks alone, and leaves out any that's then not found. The percentage and the longest break
+  play no part in choosing the stretches.
 - Of equally good divisions, `split` takes the one whose last stretch ends earliest, then the one
   where that's the stronger match's, and then the one where it's longest.
 - Such a segment runs from the first to the last landmark of the place that it was cut for, so there
@@ -62,7 +68,8 @@ None.
   and share a gap, stay left out.
 - A segment needn't take in the rest of its last held notes. That falls in the gap after it, and gets
   a segment of its own if it can win there.
-- A segment may span any amount of unknown material, if the same offset carries on after it.
+- Without a longest break, a segment may span any amount of unknown material, if the same offset
+  carries on after it.
 - A short insert near its host's edge may be missed. By default, 7 landmarks of A, 10 of B and then
   30 more of A are one segment of A.
 - If the start of a segment or a gap cuts a held note, the note begins at its first landmark inside.
@@ -73,3 +80,12 @@ None.
 - If the strongest match doesn't stand out, the verdict is not found, even where it would have been
   ambiguous. A rival needn't stand out, and the margin is still counted over it.
 - A segment gives the chance level of its own landmarks if there's a percentage, and none otherwise.
+- The longest break is a whole number of at least 1, and there's none by default. A winner has a
+  break wherever two neighbouring landmarks that it counts are more than that far apart, by the
+  query's times, whatever lies between them.
+- With a longest break, `split` starts from the segments that it gives without one, and cuts each at
+  its winner's breaks. Each run of the winner's landmarks gives a part, from the run's first to its
+  last. A part is judged by itself, is left out if it's not found, and is cut again if its own winner
+  has a break.
+- The gaps are then judged again, and a segment that's added for a gap's winner is cut in the same
+  way. If that would leave nothing of it, it stays whole, for rule 9. No other winner has a break.
