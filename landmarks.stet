@@ -309,7 +309,7 @@ type Piece { stretch: Stretch, evidence: Evidence }
 
 // A stretch can lose its support when it's judged alone, if its pairs reached outside it, or be too
 // short for the margin, or no better than chance. Leaving it out opens a gap, so each gap is judged
-// too, until none has a winner.
+// too.
 fn Index.pieces_of(self, events: [Event], rules: Rules) -> List<Piece> {
   proved require timeline.is_query_timeline(events)
   claim lie_in_order(result, 0, events.size)
@@ -318,13 +318,32 @@ fn Index.pieces_of(self, events: [Event], rules: Rules) -> List<Piece> {
     @has_no_winner(events, start_of_gap(result, gap), end_of_gap(result, gap, events.size), rules)
   }
 
-  // The earliest piece that's waiting is the last in its list.
-  var waiting = @stretches_of(events, rules)
+  @with_gaps_judged(@pieces_at(events, @stretches_of(events, rules), rules), events, rules)
+}
+
+// Judges each stretch by itself, and leaves out those that aren't found.
+fn Index.pieces_at(self, events: [Event], stretches: [Stretch], rules: Rules) -> List<Piece> {
+  proved require timeline.is_query_timeline(events), splice.are_in_order(stretches, 0, events.size)
+  claim lie_in_order(result, 0, events.size)
+  claim every piece in result { @is_kept(piece, events, rules) }
+
+  stretches
     .map(stretch => @piece_at(events, stretch, rules))
     .filter(piece => outcome_of(piece.evidence.contenders, rules) is not :not_found)
-    .reversed()
+}
 
-  var done = List<Piece>(), reached = 0
+// Adds pieces in the gaps between these, until no gap has a winner.
+fn Index.with_gaps_judged(self, pieces: [Piece], events: [Event], rules: Rules) -> List<Piece> {
+  proved require timeline.is_query_timeline(events), lie_in_order(pieces, 0, events.size)
+  proved require every piece in pieces { @is_kept(piece, events, rules) }
+  claim lie_in_order(result, 0, events.size)
+  claim every piece in result { @is_kept(piece, events, rules) }
+  claim every gap in 0..=result.size {
+    @has_no_winner(events, start_of_gap(result, gap), end_of_gap(result, gap, events.size), rules)
+  }
+
+  // The earliest piece that's waiting is the last in its list.
+  var done = List<Piece>(), waiting = pieces.reversed(), reached = 0
   loop {
     decreases (events.size - reached, waiting.last()?.stretch.start else events.size)
     invariant 0 <= reached <= events.size and reached == start_of_gap(done, done.size)
