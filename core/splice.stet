@@ -1,7 +1,8 @@
-// Finds where a query changes from one source to another.
+// Finds where a query changes from one source to another, or its source drops out.
 
 import ./peaks { is_rising, rises_by_one_or_more }
-import ./verdict { Threshold }
+import ./timeline { Event }
+import ./verdict { LongestBreak, Threshold }
 import ./voting { Place }
 
 // The query's events with ranks in start..end.
@@ -33,6 +34,24 @@ pub fn Stretch.trims(self, core: Stretch) -> List<Stretch> {
 
 pub spec fn Stretch.holds(self, other: Stretch) -> Bool {
   @start <= other.start and other.end <= @end
+}
+
+// Separates the events with these ranks wherever two neighbours are more than longest_break apart.
+// Returns a stretch for each run of them, from its first to its last.
+pub fn runs(ranks: [Size], events: [Event], longest_break: LongestBreak) -> List<Stretch> {
+  proved require is_rising(ranks), every rank in ranks { rank < events.size }
+
+  var found = List<Stretch>(), first = 0
+  for at, rank in ranks {
+    carries_on =
+      ranks.get(at + 1) is some(next) and events[next].time - events[rank].time <= longest_break
+    if not carries_on {
+      found.push(Stretch { start: ranks[first], end: rank + 1 })
+      first = at + 1
+    }
+  }
+
+  found
 }
 
 // The best division of the query's first few events, by its score and its last stretch.

@@ -23,6 +23,24 @@ test cut {
   "aab", 1           => "aa|b"
 }
 
+// Each character is an event, one tick after the last, and the winner counts each `a`.
+fn runs_in(picture: Str, longest_break: LongestBreak) -> Text {
+  events = List.filled_by(picture.size, time => Event { time, label: 0 })
+  every_rank: List<Size> = List.filled_by(picture.size, rank => rank)
+  runs(every_rank.filter(rank => picture[rank] == 'a'), events, longest_break)
+    .map(run => picture[run.start..run.end])
+    .join("|")
+}
+
+test runs_in {
+  "...", 1        => ""
+  ".a.", 1        => "a"
+  "aaa", 1        => "aaa"
+  ".aa..aa.", 3   => "aa..aa"
+  ".aa..aa.", 2   => "aa|aa"
+  "a..a.a...a", 2 => "a|a.a|a"
+}
+
 fn score_of(places: [Place], start: Int, end: Int, min_support: Int) -> Int? {
   held = try places.map(place => place.ranks.count(rank => start <= rank < end)).max()
   if held >= min_support { 2 * held - (min_support - 1) } else { none }

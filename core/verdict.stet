@@ -27,6 +27,9 @@ pub fn stands_out(support: Size, chance_level: Size, percentage: Percentage) -> 
   100 * i128(support) >= i128(percentage) * chance_level
 }
 
+// How far apart a winner's neighbouring landmarks may be, in the same unit as their times.
+pub type LongestBreak = Int where it >= 1
+
 pub data Rules {
   // A winner has at least this many landmarks.
   min_support: Threshold = 8,
