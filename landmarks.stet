@@ -26,6 +26,7 @@ pub type Landmark = timeline.Landmark
 pub type Match = verdict.Match
 pub type Threshold = verdict.Threshold
 pub type Percentage = verdict.Percentage
+pub type LongestBreak = verdict.LongestBreak
 pub type Rivals = verdict.Rivals
 pub type Rules = verdict.Rules
 pub type Verdict = verdict.Verdict
@@ -135,6 +136,9 @@ pub fn Index.locate(self, query: [Landmark], rules: Rules = Rules {}) -> Verdict
 // recording explains is left out, unless it's inside a segment. proofs/segments.stet claims that
 // each gets the verdict that `locate` gives its landmarks, and so that each winner has the margin.
 // proofs/gaps.stet claims that `locate` names no winner for any gap that they leave.
+//
+// With a longest break, a segment is cut at each of its winner's breaks. But one that's needed for
+// a gap's winner stays whole, if cutting would leave nothing of it.
 pub fn Index.split(self, query: [Landmark], rules: Rules = Rules {}) -> List<Segment> {
   claim every segment in result { @all_count_fairly(segment.verdict, query) }
   claim every segment in result {
@@ -309,7 +313,7 @@ type Piece { stretch: Stretch, evidence: Evidence }
 
 // A stretch can lose its support when it's judged alone, if its pairs reached outside it, or be too
 // short for the margin, or no better than chance. Leaving it out opens a gap, so each gap is judged
-// too.
+// too. Breaks are only cut after that, so that a piece without one is the same either way.
 fn Index.pieces_of(self, events: [Event], rules: Rules) -> List<Piece> {
   proved require timeline.is_query_timeline(events)
   claim lie_in_order(result, 0, events.size)
@@ -318,7 +322,12 @@ fn Index.pieces_of(self, events: [Event], rules: Rules) -> List<Piece> {
     @has_no_winner(events, start_of_gap(result, gap), end_of_gap(result, gap, events.size), rules)
   }
 
-  @with_gaps_judged(@pieces_at(events, @stretches_of(events, rules), rules), events, rules)
+  unlimited = Rules { ..rules, longest_break: none }
+  judged = @pieces_at(events, @stretches_of(events, unlimited), unlimited)
+  uncut = @with_gaps_judged(judged, events, unlimited)
+  if rules.longest_break is none { return uncut }
+
+  @with_gaps_judged(@cut_at_breaks(uncut, events, rules), events, rules)
 }
 
 // Judges each stretch by itself, and leaves out those that aren't found.
@@ -357,13 +366,38 @@ fn Index.with_gaps_judged(self, pieces: [Piece], events: [Event], rules: Rules) 
 
     end = waiting.last()?.stretch.start else events.size
     if @winning_piece(events, reached, end, rules) is some(piece) {
-      waiting.push(piece)
+      // If none of its parts is found, the piece stays whole, or the gap would keep its winner.
+      parts = @cut_at_breaks([piece], events, rules)
+      if parts.is_empty() { waiting.push(piece) } else { waiting.append(parts.reversed()) }
     } else {
       next = waiting.pop() else return done
       reached = next.stretch.end
       done.push(next)
     }
   }
+}
+
+// Replaces each piece whose winner has a break with its parts, until none has one.
+fn Index.cut_at_breaks(self, pieces: [Piece], events: [Event], rules: Rules) -> List<Piece> {
+  // The earliest piece that's waiting is the last in its list.
+  var done = List<Piece>(), waiting = pieces.reversed()
+  while waiting.pop() is some(piece) {
+    if piece.parts(events, rules) is some(parts) {
+      waiting.append(@pieces_at(events, parts, rules).reversed())
+    } else {
+      done.push(piece)
+    }
+  }
+
+  done
+}
+
+// Returns a stretch for each of the winner's runs, if there's a winner and it has a break.
+fn Piece.parts(self, events: [Event], rules: Rules) -> List<Stretch>? {
+  longest_break = try rules.longest_break
+  winner = try @winner(events, rules)
+  runs = splice.runs(winner.ranks, events, longest_break)
+  if runs.size > 1 { runs } else { none }
 }
 
 // If the events in start..end have a winner, returns a piece of them that has the very same one. It

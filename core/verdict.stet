@@ -38,6 +38,8 @@ pub data Rules {
   rivals: Rivals = :other_places,
   // If it's given, nothing is found unless the strongest match stands out by it. A rival needn't.
   percentage: Percentage? = none,
+  // If it's given, `split` cuts a segment wherever its winner drops out for longer than this.
+  longest_break: LongestBreak? = none,
 }
 
 // An ambiguous verdict holds the best match, which has enough support, and then its close rival.

@@ -5,7 +5,14 @@ import landmarks { Index, Landmark, Rules, Settings }
 import ./signals { index_of, marks, summary }
 
 expect Index().settings == Settings { tolerance: 0, fan_out: 4, query_fan_out: 12 }
-expect Rules {} == Rules { min_support: 8, min_margin: 4, rivals: :other_places, percentage: none }
+
+expect Rules {} == Rules {
+  min_support: 8,
+  min_margin: 4,
+  rivals: :other_places,
+  percentage: none,
+  longest_break: none,
+}
 
 // Two landmarks, with some others between them.
 fn apart(between: Size) -> List<Landmark> {
