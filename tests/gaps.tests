@@ -1,11 +1,13 @@
 // What split leaves out has no winner.
 
 import landmarks { Index, Landmark, Rules }
-import ./model { World, gaps_of, order_of, plain_cut_segments, worlds }
+import ./model {
+  World, gaps_of, order_of, plain_cut_segments, plain_parts, worlds, worlds_with_breaks,
+}
 import ./signals { index_of }
 
 test "locate names no winner for any gap that split leaves" (seed: Int) {
-  for world in worlds(seed) {
+  for world in worlds(seed) + worlds_with_breaks(seed) {
     World { recordings, query, settings, rules } = world
     index = index_of(recordings, settings)
     for gap in gaps_of(query, index.split(query, rules)) {
@@ -35,5 +37,20 @@ test "judging the gaps only adds segments, which reach no further than they need
       expect winner_of(index, part[1..], rules) != winner
       expect winner_of(index, part[..part.size - 1], rules) != winner
     }
+  }
+}
+
+test "cutting at breaks gives every part, and no more unless a gap would have a winner" (
+  seed: Int,
+) {
+  for world in worlds_with_breaks(seed) {
+    World { recordings, query, settings, rules } = world
+    index = index_of(recordings, settings)
+    uncut = index.split(query, Rules { ..rules, longest_break: none })
+    (segments, parts) =
+      (index.split(query, rules), uncut.flat_map(each => plain_parts(world, each)))
+    expect parts.all(part => segments.has(part))
+    expect (segments != parts)
+      == gaps_of(query, parts).any(gap => index.locate(gap, rules) is :found(_))
   }
 }

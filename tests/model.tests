@@ -189,14 +189,14 @@ fn plain_segment(world: World, part: [Landmark]) -> Segment {
   }
 }
 
+fn between(world: World, first: Landmark, last: Landmark) -> List<Landmark> {
+  distinct_in_order(world.query).filter(each => order_of(first) <= order_of(each) <= order_of(last))
+}
+
 // The segments that come from cutting the query, before its gaps are judged.
 pub fn plain_cut_segments(world: World) -> List<Segment> {
-  ordered = distinct_in_order(world.query)
   plain_cuts(world, world.query)
-    .map(
-      ((first, last)) => ordered.filter(each => order_of(first) <= order_of(each) <= order_of(last))
-    )
-    .map(part => plain_segment(world, part))
+    .map(((first, last)) => plain_segment(world, between(world, first, last)))
     .filter(segment => segment.verdict is not :not_found)
 }
 
@@ -220,20 +220,48 @@ fn plain_trimmed(world: World, part: [Landmark], winner: Match) -> Segment {
   plain_segment(world, part)
 }
 
-// Gives a segment to a gap's winner, and then to those of the two gaps that this leaves.
+// Cuts a segment at each of its winner's breaks, and then each part that's found in the same way.
+pub fn plain_parts(world: World, segment: Segment) -> List<Segment> {
+  longest = world.rules.longest_break else return [segment]
+  :found(winner) = segment.verdict else return [segment]
+  counted = winner.landmarks.map(position => world.query[position])
+  firsts = counted.filter(each => not counted.any(other => is_soon_after(other, each, longest)))
+  lasts = counted.filter(each => not counted.any(other => is_soon_after(each, other, longest)))
+  if firsts.size == 1 { return [segment] }
+
+  List
+    .filled_by(firsts.size, run => plain_segment(world, between(world, firsts[run], lasts[run])))
+    .filter(part => part.verdict is not :not_found)
+    .flat_map(part => plain_parts(world, part))
+}
+
+fn is_soon_after(earlier: Landmark, later: Landmark, longest: Int) -> Bool {
+  order_of(earlier) < order_of(later) and later.time - earlier.time <= longest
+}
+
+// Gives a segment or its parts to a gap's winner, and then to those of the gaps that this leaves.
 fn plain_gap_segments(world: World, gap: [Landmark]) -> List<Segment> {
   if gap.is_empty() { return [] }
   :found(winner) = plain_segment(world, gap).verdict else return []
   segment = plain_trimmed(world, gap, winner)
-  before = gap.filter(each => order_of(each) < order_of(world.query[segment.first]))
-  after = gap.filter(each => order_of(each) > order_of(world.query[segment.last]))
-  plain_gap_segments(world, before) + [segment] + plain_gap_segments(world, after)
+  parts = plain_parts(world, segment)
+  plain_with_gaps(world, gap, if parts.is_empty() { [segment] } else { parts })
+}
+
+// Returns these segments of a part of the query, along with those that their gaps get.
+fn plain_with_gaps(world: World, part: [Landmark], segments: [Segment]) -> List<Segment> {
+  added = gaps_of(world.query, segments)
+    .flat_map(gap => plain_gap_segments(world, gap.filter(each => part.has(each))))
+  (added + segments).sorted_by(segment => order_of(world.query[segment.first]))
 }
 
 fn plain_segments(world: World) -> List<Segment> {
-  cut = plain_cut_segments(world)
-  added = gaps_of(world.query, cut).flat_map(gap => plain_gap_segments(world, gap))
-  (cut + added).sorted_by(segment => order_of(world.query[segment.first]))
+  if world.rules.longest_break is none {
+    return plain_with_gaps(world, world.query, plain_cut_segments(world))
+  }
+
+  uncut = plain_segments(World { ..world, rules: Rules { ..world.rules, longest_break: none } })
+  plain_with_gaps(world, world.query, uncut.flat_map(segment => plain_parts(world, segment)))
 }
 
 // With so few times and labels, there are many chords, repeats, coincidences and ties.
@@ -346,6 +374,15 @@ pub fn worlds(seed: Int) -> List<World> {
   drawn.flat_map(world => without_and_with_a_percentage(world, rng.below(100)))
 }
 
+// The limits are near the usual time between landmarks, so some winners have breaks and some don't.
+pub fn worlds_with_breaks(seed: Int) -> List<World> {
+  var rng = random.new(seed)
+  worlds(seed).map(world => World {
+    ..world,
+    rules: Rules { ..world.rules, longest_break: 1 + rng.below(25) },
+  })
+}
+
 test "the matches are those of the plain version" (seed: Int) {
   World { recordings, query, settings, .. } = crowded_world(seed)
   index = index_of(recordings, settings)
@@ -413,6 +450,13 @@ test "the verdict is that of the plain version" (seed: Int) {
 
 test "the segments are those of the plain version" (seed: Int) {
   for world in worlds(seed) {
+    index = index_of(world.recordings, world.settings)
+    expect index.split(world.query, world.rules) == plain_segments(world)
+  }
+}
+
+test "with a longest break, the segments are those of the plain version" (seed: Int) {
+  for world in worlds_with_breaks(seed) {
     index = index_of(world.recordings, world.settings)
     expect index.split(world.query, world.rules) == plain_segments(world)
   }
