@@ -49,6 +49,10 @@ fn measure_queries(index: Index, rules: Rules) {
     index.locate(peaks_of(recording_count + number, query_frames), rules) is :not_found
   })
 
+  measure_splices(index, rules)
+}
+
+fn measure_splices(index: Index, rules: Rules) {
   measure("splices of 100 excerpts divided", 1, _ => {
     sources = List.filled_by(100, number => number)
     splice =
@@ -68,6 +72,8 @@ fn main() {
   measure_queries(index, Rules {})
   Console.print("at 200 percent:")
   measure_queries(index, Rules { percentage: 200 })
+  Console.print("with a longest break of 2 s:")
+  measure_splices(index, Rules { longest_break: 80 })
 
   // This is the worst case. The beeps are just too far apart to be one held note, so each one in
   // the query votes for each one in the recording.

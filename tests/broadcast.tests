@@ -1,4 +1,4 @@
-// What the percentage is for: long queries that are mostly not in the library.
+// What the percentage and the longest break are for: long queries with much unknown material.
 
 import landmarks { Index, Landmark, Rules, Segment, Settings }
 import random
@@ -50,4 +50,30 @@ test "at 200 percent, a broadcast keeps its true plays and loses its false segme
 
   expect index.split(broadcast).size > 3
   expect winners(index.split(broadcast, Rules { percentage: 200 })) == ["0", "1", "2"]
+}
+
+// A frame is a 40th of a second. These labels are evenly spread.
+fn sound(seed: Int, frames: Int) -> List<Landmark> {
+  var rng = random.new(seed)
+  List.filled_by(frames / 2, _ => Landmark { time: rng.below(frames), label: rng.below(512) })
+}
+
+fn seconds_on_air(segments: [Segment], broadcast: [Landmark]) -> List<Int> {
+  segments.map(
+    segment => (broadcast[segment.last].time - broadcast[segment.first].time).ceil_div(40)
+  )
+}
+
+test "with a longest break of a second, a presenter's talk isn't counted as the song's airtime" {
+  songs = List.filled_by(20, number => sound(number, 70 * 40))
+  index = index_of(songs)
+  for number, played in songs {
+    talk = shifted(sound(-1 - number, 30 * 40), 20 * 40)
+    broadcast = played.filter(peak => not 20 * 40 <= peak.time < 50 * 40) + talk
+    expect seconds_on_air(index.split(broadcast), broadcast) == [70]
+
+    plays = index.split(broadcast, Rules { longest_break: 40 })
+    expect winners(plays) == ["{number}", "{number}"]
+    expect seconds_on_air(plays, broadcast) == [20, 20]
+  }
 }
