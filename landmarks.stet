@@ -6,6 +6,7 @@ must not panic
 must terminate
 
 part proofs/backwards
+part proofs/breaks
 part proofs/gaps
 part proofs/order
 part proofs/percentage
@@ -327,6 +328,7 @@ fn Index.pieces_of(self, events: [Event], rules: Rules) -> List<Piece> {
   uncut = @with_gaps_judged(judged, events, unlimited)
   if rules.longest_break is none { return uncut }
 
+  proof pieces_ignore_the_longest_break(self, uncut, events, rules)
   @with_gaps_judged(@cut_at_breaks(uncut, events, rules), events, rules)
 }
 
@@ -334,7 +336,9 @@ fn Index.pieces_of(self, events: [Event], rules: Rules) -> List<Piece> {
 fn Index.pieces_at(self, events: [Event], stretches: [Stretch], rules: Rules) -> List<Piece> {
   proved require timeline.is_query_timeline(events), splice.are_in_order(stretches, 0, events.size)
   claim lie_in_order(result, 0, events.size)
-  claim every piece in result { @is_kept(piece, events, rules) }
+  claim every piece in result {
+    stretches.has(piece.stretch) and @is_kept(piece, events, rules)
+  }
 
   stretches
     .map(stretch => @piece_at(events, stretch, rules))
@@ -344,9 +348,8 @@ fn Index.pieces_at(self, events: [Event], stretches: [Stretch], rules: Rules) ->
 // Adds pieces in the gaps between these, until no gap has a winner.
 fn Index.with_gaps_judged(self, pieces: [Piece], events: [Event], rules: Rules) -> List<Piece> {
   proved require timeline.is_query_timeline(events), lie_in_order(pieces, 0, events.size)
-  proved require every piece in pieces { @is_kept(piece, events, rules) }
   claim lie_in_order(result, 0, events.size)
-  claim every piece in result { @is_kept(piece, events, rules) }
+  claim every piece in result { pieces.has(piece) or @is_kept(piece, events, rules) }
   claim every gap in 0..=result.size {
     @has_no_winner(events, start_of_gap(result, gap), end_of_gap(result, gap, events.size), rules)
   }
@@ -358,8 +361,8 @@ fn Index.with_gaps_judged(self, pieces: [Piece], events: [Event], rules: Rules) 
     invariant 0 <= reached <= events.size and reached == start_of_gap(done, done.size)
     invariant lie_in_order(done, 0, reached)
     invariant lie_in_order(waiting.reversed(), reached, events.size)
-    invariant every piece in done { @is_kept(piece, events, rules) }
-    invariant every piece in waiting { @is_kept(piece, events, rules) }
+    invariant every piece in done { pieces.has(piece) or @is_kept(piece, events, rules) }
+    invariant every piece in waiting { pieces.has(piece) or @is_kept(piece, events, rules) }
     invariant every gap, piece in done {
       @has_no_winner(events, start_of_gap(done, gap), piece.stretch.start, rules)
     }
@@ -379,9 +382,25 @@ fn Index.with_gaps_judged(self, pieces: [Piece], events: [Event], rules: Rules) 
 
 // Replaces each piece whose winner has a break with its parts, until none has one.
 fn Index.cut_at_breaks(self, pieces: [Piece], events: [Event], rules: Rules) -> List<Piece> {
+  proved require timeline.is_query_timeline(events), lie_in_order(pieces, 0, events.size)
+  proved require every piece in pieces { piece.is_among(events.size) }
+  claim lie_in_order(result, end_of_gap(pieces, 0, events.size), start_of_gap(pieces, pieces.size))
+  claim every piece in result { pieces.has(piece) or @is_kept(piece, events, rules) }
+
   // The earliest piece that's waiting is the last in its list.
   var done = List<Piece>(), waiting = pieces.reversed()
+  spec start = end_of_gap(pieces, 0, events.size)
+  spec end = start_of_gap(pieces, pieces.size)
   while waiting.pop() is some(piece) {
+    decreases (
+      events.size - (waiting.last()?.stretch.start else events.size),
+      waiting.last()?.stretch.end else 0,
+    )
+    invariant lie_in_order(done, start, end)
+    invariant lie_in_order(waiting.reversed(), max(start, start_of_gap(done, done.size)), end)
+    invariant every other in done { pieces.has(other) or @is_kept(other, events, rules) }
+    invariant every other in waiting { pieces.has(other) or @is_kept(other, events, rules) }
+
     if piece.parts(events, rules) is some(parts) {
       waiting.append(@pieces_at(events, parts, rules).reversed())
     } else {
@@ -394,6 +413,12 @@ fn Index.cut_at_breaks(self, pieces: [Piece], events: [Event], rules: Rules) -> 
 
 // Returns a stretch for each of the winner's runs, if there's a winner and it has a break.
 fn Piece.parts(self, events: [Event], rules: Rules) -> List<Stretch>? {
+  proved require @is_among(events.size)
+  claim if result is some(parts) {
+    splice.are_in_order(parts, @stretch.start, @stretch.end)
+      and every part in parts { part != @stretch }
+  }
+
   longest_break = try rules.longest_break
   winner = try @winner(events, rules)
   runs = splice.runs(winner.ranks, events, longest_break)

@@ -40,9 +40,17 @@ pub spec fn Stretch.holds(self, other: Stretch) -> Bool {
 // Returns a stretch for each run of them, from its first to its last.
 pub fn runs(ranks: [Size], events: [Event], longest_break: LongestBreak) -> List<Stretch> {
   proved require is_rising(ranks), every rank in ranks { rank < events.size }
+  claim if ranks.size > 0 { are_in_order(result, ranks[0], ranks[ranks.size - 1] + 1) }
 
   var found = List<Stretch>(), first = 0
   for at, rank in ranks {
+    invariant 0 <= first <= at
+    invariant if first == 0 {
+      found.is_empty()
+    } else {
+      are_in_order(found, ranks[0], ranks[first - 1] + 1)
+    }
+
     carries_on =
       ranks.get(at + 1) is some(next) and events[next].time - events[rank].time <= longest_break
     if not carries_on {
