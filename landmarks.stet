@@ -349,6 +349,7 @@ fn Index.pieces_at(self, events: [Event], stretches: [Stretch], rules: Rules) ->
 fn Index.with_gaps_judged(self, pieces: [Piece], events: [Event], rules: Rules) -> List<Piece> {
   proved require timeline.is_query_timeline(events), lie_in_order(pieces, 0, events.size)
   claim lie_in_order(result, 0, events.size)
+  claim every piece in pieces { result.has(piece) }
   claim every piece in result { pieces.has(piece) or @is_kept(piece, events, rules) }
   claim every gap in 0..=result.size {
     @has_no_winner(events, start_of_gap(result, gap), end_of_gap(result, gap, events.size), rules)
@@ -361,6 +362,7 @@ fn Index.with_gaps_judged(self, pieces: [Piece], events: [Event], rules: Rules) 
     invariant 0 <= reached <= events.size and reached == start_of_gap(done, done.size)
     invariant lie_in_order(done, 0, reached)
     invariant lie_in_order(waiting.reversed(), reached, events.size)
+    invariant every piece in pieces { done.has(piece) or waiting.has(piece) }
     invariant every piece in done { pieces.has(piece) or @is_kept(piece, events, rules) }
     invariant every piece in waiting { pieces.has(piece) or @is_kept(piece, events, rules) }
     invariant every gap, piece in done {
@@ -385,6 +387,7 @@ fn Index.cut_at_breaks(self, pieces: [Piece], events: [Event], rules: Rules) -> 
   proved require timeline.is_query_timeline(events), lie_in_order(pieces, 0, events.size)
   proved require every piece in pieces { piece.is_among(events.size) }
   claim lie_in_order(result, end_of_gap(pieces, 0, events.size), start_of_gap(pieces, pieces.size))
+  claim every piece in pieces { piece.has_break(events, rules) or result.has(piece) }
   claim every piece in result { pieces.has(piece) or @is_kept(piece, events, rules) }
 
   // The earliest piece that's waiting is the last in its list.
@@ -396,6 +399,10 @@ fn Index.cut_at_breaks(self, pieces: [Piece], events: [Event], rules: Rules) -> 
       events.size - (waiting.last()?.stretch.start else events.size),
       waiting.last()?.stretch.end else 0,
     )
+    invariant every given in pieces {
+      given.has_break(events, rules) or done.has(given) or waiting.has(given)
+    }
+
     invariant lie_in_order(done, start, end)
     invariant lie_in_order(waiting.reversed(), max(start, start_of_gap(done, done.size)), end)
     invariant every other in done { pieces.has(other) or @is_kept(other, events, rules) }
@@ -414,6 +421,7 @@ fn Index.cut_at_breaks(self, pieces: [Piece], events: [Event], rules: Rules) -> 
 // Returns a stretch for each of the winner's runs, if there's a winner and it has a break.
 fn Piece.parts(self, events: [Event], rules: Rules) -> List<Stretch>? {
   proved require @is_among(events.size)
+  claim (result is not none) == @has_break(events, rules)
   claim if result is some(parts) {
     splice.are_in_order(parts, @stretch.start, @stretch.end)
       and every part in parts { part != @stretch }
@@ -421,6 +429,7 @@ fn Piece.parts(self, events: [Event], rules: Rules) -> List<Stretch>? {
 
   longest_break = try rules.longest_break
   winner = try @winner(events, rules)
+  prove splice.times_at(winner.ranks, events) == @winners_times(events, rules)
   runs = splice.runs(winner.ranks, events, longest_break)
   if runs.size > 1 { runs } else { none }
 }

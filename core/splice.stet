@@ -41,10 +41,13 @@ pub spec fn Stretch.holds(self, other: Stretch) -> Bool {
 pub fn runs(ranks: [Size], events: [Event], longest_break: LongestBreak) -> List<Stretch> {
   proved require is_rising(ranks), every rank in ranks { rank < events.size }
   claim if ranks.size > 0 { are_in_order(result, ranks[0], ranks[ranks.size - 1] + 1) }
+  claim (result.size > 1) == has_break(times_at(ranks, events), longest_break)
 
   var found = List<Stretch>(), first = 0
   for at, rank in ranks {
     invariant 0 <= first <= at
+    invariant (found.size > Int(at == ranks.size))
+      == any passed in 0..=at { is_break(times_at(ranks, events), passed, longest_break) }
     invariant if first == 0 {
       found.is_empty()
     } else {
@@ -60,6 +63,19 @@ pub fn runs(ranks: [Size], events: [Event], longest_break: LongestBreak) -> List
   }
 
   found
+}
+
+pub spec fn times_at(ranks: [Size], events: [Event]) -> [Int] {
+  ranks.map(rank => events.get(rank)?.time else 0)
+}
+
+// Whether there's a break just before times[at].
+pub spec fn is_break(times: [Int], at: Int, longest_break: Int) -> Bool {
+  0 < at < times.size and times[at] - times[at - 1] > longest_break
+}
+
+pub spec fn has_break(times: [Int], longest_break: Int) -> Bool {
+  any at in 1..times.size { is_break(times, at, longest_break) }
 }
 
 // The best division of the query's first few events, by its score and its last stretch.
