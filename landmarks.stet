@@ -319,6 +319,7 @@ fn Index.pieces_of(self, events: [Event], rules: Rules) -> List<Piece> {
   proved require timeline.is_query_timeline(events)
   claim lie_in_order(result, 0, events.size)
   claim every piece in result { @is_kept(piece, events, rules) }
+  claim every piece in result { not @can_be_cut(piece, events, rules) }
   claim every gap in 0..=result.size {
     @has_no_winner(events, start_of_gap(result, gap), end_of_gap(result, gap, events.size), rules)
   }
@@ -340,6 +341,10 @@ fn Index.pieces_at(self, events: [Event], stretches: [Stretch], rules: Rules) ->
     stretches.has(piece.stretch) and @is_kept(piece, events, rules)
   }
 
+  claim every piece: Piece {
+    if stretches.has(piece.stretch) and @is_kept(piece, events, rules) { result.has(piece) }
+  }
+
   stretches
     .map(stretch => @piece_at(events, stretch, rules))
     .filter(piece => outcome_of(piece.evidence.contenders, rules) is not :not_found)
@@ -350,6 +355,7 @@ fn Index.with_gaps_judged(self, pieces: [Piece], events: [Event], rules: Rules) 
   proved require timeline.is_query_timeline(events), lie_in_order(pieces, 0, events.size)
   claim lie_in_order(result, 0, events.size)
   claim every piece in pieces { result.has(piece) }
+  claim every piece in result { pieces.has(piece) or not @can_be_cut(piece, events, rules) }
   claim every piece in result { pieces.has(piece) or @is_kept(piece, events, rules) }
   claim every gap in 0..=result.size {
     @has_no_winner(events, start_of_gap(result, gap), end_of_gap(result, gap, events.size), rules)
@@ -363,6 +369,8 @@ fn Index.with_gaps_judged(self, pieces: [Piece], events: [Event], rules: Rules) 
     invariant lie_in_order(done, 0, reached)
     invariant lie_in_order(waiting.reversed(), reached, events.size)
     invariant every piece in pieces { done.has(piece) or waiting.has(piece) }
+    invariant every piece in done { pieces.has(piece) or not @can_be_cut(piece, events, rules) }
+    invariant every piece in waiting { pieces.has(piece) or not @can_be_cut(piece, events, rules) }
     invariant every piece in done { pieces.has(piece) or @is_kept(piece, events, rules) }
     invariant every piece in waiting { pieces.has(piece) or @is_kept(piece, events, rules) }
     invariant every gap, piece in done {
@@ -388,6 +396,11 @@ fn Index.cut_at_breaks(self, pieces: [Piece], events: [Event], rules: Rules) -> 
   proved require every piece in pieces { piece.is_among(events.size) }
   claim lie_in_order(result, end_of_gap(pieces, 0, events.size), start_of_gap(pieces, pieces.size))
   claim every piece in pieces { piece.has_break(events, rules) or result.has(piece) }
+  claim every piece in result { not piece.has_break(events, rules) }
+  claim if result.is_empty() {
+    every piece in pieces { not @can_be_cut(piece, events, rules) }
+  }
+
   claim every piece in result { pieces.has(piece) or @is_kept(piece, events, rules) }
 
   // The earliest piece that's waiting is the last in its list.
@@ -401,6 +414,11 @@ fn Index.cut_at_breaks(self, pieces: [Piece], events: [Event], rules: Rules) -> 
     )
     invariant every given in pieces {
       given.has_break(events, rules) or done.has(given) or waiting.has(given)
+    }
+
+    invariant every other in done { not other.has_break(events, rules) }
+    invariant if done.is_empty() and (every other in waiting { other.has_break(events, rules) }) {
+      every given in pieces { waiting.has(given) or not @can_be_cut(given, events, rules) }
     }
 
     invariant lie_in_order(done, start, end)
@@ -425,6 +443,12 @@ fn Piece.parts(self, events: [Event], rules: Rules) -> List<Stretch>? {
   claim if result is some(parts) {
     splice.are_in_order(parts, @stretch.start, @stretch.end)
       and every part in parts { part != @stretch }
+  }
+
+  claim if result is some(parts) {
+    every run: Stretch {
+      if @has_run(run, events, rules) { parts.has(run) }
+    }
   }
 
   longest_break = try rules.longest_break

@@ -42,10 +42,19 @@ pub fn runs(ranks: [Size], events: [Event], longest_break: LongestBreak) -> List
   proved require is_rising(ranks), every rank in ranks { rank < events.size }
   claim if ranks.size > 0 { are_in_order(result, ranks[0], ranks[ranks.size - 1] + 1) }
   claim (result.size > 1) == has_break(times_at(ranks, events), longest_break)
+  claim has_runs(result, ranks, ranks.size, events, longest_break)
 
   var found = List<Stretch>(), first = 0
   for at, rank in ranks {
     invariant 0 <= first <= at
+    invariant has_runs(found, ranks, at, events, longest_break)
+    invariant first == 0
+      or first == ranks.size
+      or is_break(times_at(ranks, events), first, longest_break)
+    invariant every passed in first + 1..=at {
+      not is_break(times_at(ranks, events), passed, longest_break)
+    }
+
     invariant (found.size > Int(at == ranks.size))
       == any passed in 0..=at { is_break(times_at(ranks, events), passed, longest_break) }
     invariant if first == 0 {
@@ -76,6 +85,30 @@ pub spec fn is_break(times: [Int], at: Int, longest_break: Int) -> Bool {
 
 pub spec fn has_break(times: [Int], longest_break: Int) -> Bool {
   any at in 1..times.size { is_break(times, at, longest_break) }
+}
+
+// Whether times[first..=last] has no break, and can't be made longer without one.
+pub spec fn is_run(times: [Int], first: Int, last: Int, longest_break: Int) -> Bool {
+  0 <= first <= last < times.size
+    and (first == 0 or is_break(times, first, longest_break))
+    and (last == times.size - 1 or is_break(times, last + 1, longest_break))
+    and every at in first + 1..=last { not is_break(times, at, longest_break) }
+}
+
+// Whether there's a stretch for each run that ends in ranks[..count].
+spec fn has_runs(
+  stretches: [Stretch],
+  ranks: [Size],
+  count: Int,
+  events: [Event],
+  longest_break: Int,
+) -> Bool {
+  count <= ranks.size and every last in 0..count {
+    every first in 0..=last {
+      not is_run(times_at(ranks, events), first, last, longest_break)
+        or any run in stretches { run.start == ranks[first] and run.end == ranks[last] + 1 }
+    }
+  }
 }
 
 // The best division of the query's first few events, by its score and its last stretch.

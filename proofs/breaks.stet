@@ -1,4 +1,4 @@
-// A longest break only cuts the segments whose winners have one.
+// A longest break cuts the segments whose winners have one, and no others.
 
 part of landmarks
 
@@ -55,6 +55,129 @@ pub proof fn a_segment_without_a_break_is_not_cut(index: Index, query: [Landmark
         }
       }
     }
+  }
+}
+
+// Whether `alone` lists the query's landmarks from the winner's first to its last of these, and
+// those are the ends of one of its runs.
+spec fn is_a_runs_part(
+  alone: [Landmark],
+  query: [Landmark],
+  decided: Verdict,
+  first: Int,
+  last: Int,
+  rules: Rules,
+) -> Bool {
+  decided is :found(winner)
+    and rules.longest_break is some(longest)
+    and splice.is_run(winners_times(decided, query), first, last, longest)
+    and query.get(winner.landmarks[first]) is some(earliest)
+    and query.get(winner.landmarks[last]) is some(latest)
+    and is_part(alone, query, earliest, latest)
+}
+
+// A break is never counted in a play that has a part which could have been a segment without one.
+pub proof fn a_break_only_stays_if_no_part_stands_alone(
+  index: Index,
+  query: [Landmark],
+  alone: [Landmark],
+  first: Int,
+  last: Int,
+  rules: Rules,
+) {
+  claim if index.split(query, rules) returns segments {
+    if index.locate(alone, rules) returns located {
+      every segment in segments {
+        if has_break(segment.verdict, query, rules)
+            and is_a_runs_part(alone, query, segment.verdict, first, last, rules) {
+          located is :not_found or has_break(located, alone, rules)
+        }
+      }
+    }
+  }
+
+  if index.locate(alone, rules) returns located {
+    order = timeline.in_order(query)
+    if index.segments_of(query, order, rules) returns segments {
+      events = events_of(query, order)
+      pieces = index.pieces_of(events, rules)
+      prove every at, segment in segments {
+        if has_break(segment.verdict, query, rules)
+            and is_a_runs_part(alone, query, segment.verdict, first, last, rules) {
+          located is :not_found or has_break(located, alone, rules)
+        }
+      } by {
+        piece = pieces[at]
+        prove index.reports_piece(segment, piece, query, order, rules)
+        a_segment_has_its_pieces_breaks(index, segment, piece, query, order, rules)
+        (start, ranks) = (piece.stretch.start, piece.evidence.contenders[0].ranks)
+        run = Stretch { start: start + ranks[first], end: start + ranks[last] + 1 }
+        prove piece.has_break(events, rules)
+        prove piece.has_run(run, events, rules)
+        a_run_does_not_stand_alone(index, query, order, piece, run, alone, rules)
+      }
+    }
+  }
+}
+
+// Whether the stretch goes from the first to the last event of one of the winner's runs.
+spec fn Piece.has_run(self, run: Stretch, events: [Event], rules: Rules) -> Bool {
+  place = @evidence.contenders.first() else return false
+  rules.longest_break is some(longest) and any last in 0..place.ranks.size {
+    any first in 0..=last {
+      splice.is_run(@winners_times(events, rules), first, last, longest)
+        and run.start == @stretch.start + place.ranks[first]
+        and run.end == @stretch.start + place.ranks[last] + 1
+    }
+  }
+}
+
+// Whether the piece has a break, and one of its parts is kept and has none.
+spec fn Index.can_be_cut(self, piece: Piece, events: [Event], rules: Rules) -> Bool {
+  piece.has_break(events, rules) and any part: Piece {
+    piece.has_run(part.stretch, events, rules)
+      and @is_kept(part, events, rules)
+      and not part.has_break(events, rules)
+  }
+}
+
+proof fn a_run_does_not_stand_alone(
+  index: Index,
+  query: [Landmark],
+  order: [Size],
+  piece: Piece,
+  run: Stretch,
+  alone: [Landmark],
+  rules: Rules,
+) {
+  require timeline.is_order_of(order, query), run.end <= order.size
+
+  spec events = events_of(query, order)
+
+  require piece.has_break(events, rules), piece.has_run(run, events, rules)
+  require not index.can_be_cut(piece, events, rules)
+  require is_part(alone, query, query[order[run.start]], query[order[run.end - 1]])
+
+  claim if index.locate(alone, rules) returns located {
+    located is :not_found or has_break(located, alone, rules)
+  }
+
+  if index.locate(alone, rules) returns located and located is not :not_found {
+    others = timeline.in_order(alone)
+    a_stretch_lines_up(query, order, run, alone, others)
+    events_ignore_positions(query, order[run.start..run.end], alone, others)
+    a_stretch_is_rebased(query, order, run)
+    part = Piece { stretch: run, evidence: index.evidence_of(events_of(alone, others), rules) }
+    prove index.reports_verdict(
+      located,
+      part.evidence.contenders,
+      others,
+      start_of(alone, others),
+      rules,
+    )
+    prove index.is_kept(part, events, rules)
+    prove part.has_break(events, rules)
+    prove have_same_breaks(winners_times(located, alone), part.winners_times(events, rules), rules)
   }
 }
 
