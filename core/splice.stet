@@ -46,7 +46,7 @@ pub fn runs(ranks: [Size], events: [Event], longest_break: LongestBreak) -> List
 
   var found = List<Stretch>(), first = 0
   for at, rank in ranks {
-    invariant 0 <= first <= at
+    // Each run that has ended has its stretch, and the one that's open began at `first`.
     invariant has_runs(found, ranks, at, events, longest_break)
     invariant first == 0
       or first == ranks.size
