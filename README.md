@@ -37,7 +37,7 @@ demo/main.stet is a longer example, with jitter, false peaks and a splice.
 
 A `Match` has the `recording`'s name, an `offset`, and the positions in the query of the `landmarks` that voted for it. Its `support()` is how many there are. **Recording time = query time + offset,** so making a query's times later by 5 lowers its offsets by 5. With a tolerance, an offset can be out by that much, even for an excerpt whose own landmarks are on time.
 
-A segment can have landmarks inside it that its winner doesn't explain, such as a short insert, or any amount of unknown material if the source carries on after it. The winner's `landmarks` say which it does explain. It may also reach past them, where it needs to in order to keep its verdict.
+A segment can have landmarks inside it that its winner doesn't explain, such as a short insert, or unknown material if the source carries on after it. Without a longest break, there can be any amount of that. The winner's `landmarks` say which it does explain. A segment may also reach past them, where it needs to in order to keep its verdict.
 
 A *gap* is all of the query's landmarks before the first segment, between two neighbours or after the last, or the whole query if there are no segments. The rest of a segment's last held notes falls in the gap after it, and gets a segment of its own if it can win by itself. So a dense signal's source may be followed by short segments of the same one, and a long chord may get a segment for each frame. A gap that's only ambiguous gets no segment.
 
@@ -57,6 +57,7 @@ A landmark *continues* an earlier one if it has the same label and is later by n
 | `min_margin` | 4 | How many more than its strongest rival it needs. |
 | `rivals` | `:other_places` | Another offset in the same recording is a rival too. With `:other_recordings` it isn't, so a repeated chorus can still win. |
 | `percentage` | none | How far the strongest match has to stand out from chance. It's a whole number of at least 101. Check one from outside with `Percentage.of(n)`. |
+| `longest_break` | none | How long a segment's winner may drop out before `split` cuts the segment there. It's a whole number of at least 1, in the same unit as times. Check one from outside with `LongestBreak.of(n)`. Only `split` uses it. |
 
 ## Refusing chance matches
 Chance matches get stronger with longer queries, larger libraries, fewer labels and more tolerance, so no fixed minimum support suits every query. In place of tuning that by hand, **give a percentage of 200.**
@@ -83,10 +84,26 @@ It has limits:
 - A very short query often has a chance level of 0, from which anything stands out. The minimum support still guards those, so keep it.
 - A signal that's much the same backwards, such as a steady beep, doesn't stand out even if it's in the library.
 
+## Ending a play where the song drops out
+If a presenter talks over a song and it then comes back, `split` gives one segment that takes in the talk. To get one for each time that the song is heard, give a longest break, as in `index.split(broadcast, Rules { longest_break: 80 })`. Make it longer than a song's landmarks are ever apart while it can be heard.
+
+A winner has a *break* wherever two neighbouring landmarks that it counts are more than that far apart, by the query's times. It makes no difference what lies between them, whether silence, other landmarks or the rest of a held note.
+
+- The breaks separate the winner's landmarks into runs. Each run gives a *part*, which is all of the query's landmarks from that run's first to its last.
+- Each part is judged by itself, like any segment. One that's not found is left out, and one whose own winner has a break is cut again.
+- An ambiguous segment has no winner, so it isn't cut.
+- The gaps that this leaves are judged too. A gap's winner gets a segment, which is cut in the same way.
+
+It has limits:
+- Stray matching landmarks in the talk can hide a break, since the winner counts them like any others.
+- A gap's winner keeps its breaks if cutting would leave nothing of it, since no gap may be left with a winner. By default, 5 landmarks of a song, a break and 5 more are one segment. The times of the winner's `landmarks` show where its breaks are.
+
 ## Speed
 bench/main.stet indexes 1,000 made-up recordings, with 3.6 million landmarks, in about 3 s and 1.2 GB. It then locates a noisy excerpt of 200 landmarks in about 17 ms. A query's time and memory grow with the number of matching pairs, so the worst case is a steady beep that's too slow to be one held note: 400 landmarks of it take about 0.3 s against 7,200, and 6 s against 144,000. `split` takes two or three times as long as locating each part of its query. Give `split` a very long query in parts, since 200,000 landmarks take about 5 GB more against that library.
 
 With a percentage, `locate`, `matches` and `split` take about twice as long, since they search backwards too. That search is skipped if nothing would be found anyway. It takes longer than the first only if the query has more matching pairs backwards than forwards.
+
+With a longest break, `split` also searches each part, and each gap again. That takes about half as long again if every segment is cut, and more if the limit is so short that most parts aren't found.
 
 ## What's proved
 - No call panics or runs forever, for any arguments that fit their types. It can still run out of memory, or take very long, as a long run of beeps does. The rest of this list holds for every call that doesn't run out of memory.
@@ -105,16 +122,20 @@ With a percentage, `locate`, `matches` and `split` take about twice as long, sin
 - With a percentage, each segment gives the chance level of the query's landmarks from its first to its last, and its winner, or the best of an ambiguous verdict, stands out from that. Without one, it gives none.
 - Segments are in time order and don't overlap, and a winner's landmarks lie inside its segment.
 - `locate`, under the same rules, names no winner for any gap that `split` leaves. It may still call one ambiguous.
+- Giving a longest break never changes what `locate` says.
+- Each segment that `split` gives without a longest break is still given with one, unchanged, if it's ambiguous or its winner has no break.
+- If a segment's winner still has a break, then `locate` says of each of its parts that it's not found, or names a winner that has a break too.
 
 The proofs take Stet's own library, such as its sorts, to work as it says. They don't say that `matches` or `locate` ever finds anything, which is left to the tests.
 
 ## What's only tested
-`matches`, `locate`, `split` and `chance_level` are compared with a slow, plain version on small generated libraries, with and without a percentage, and tried on a few large ones. That covers:
+`matches`, `locate`, `split` and `chance_level` are compared with a slow, plain version on small generated libraries, with and without a percentage or a longest break, and tried on a few large ones. That covers:
 - That `matches` misses no place, and no landmark that voted for one. So it's only tested that every rival in the library is among those that a winner is proved to lead, and with its full support. The same goes for the backward matches that set the chance level.
 - That each recording's best match is as strong as any offset in it, even if all of the landmarks are early or late. This is proved for the step that counts the votes, but not from end to end.
 - That a held note's first landmark does count toward a match, and that the rest use none of a fan-out.
 - That offsets within twice the tolerance are merged into one place, and which of them is reported.
 - That `split` cuts in the right places, and that a segment for a gap's winner can't lose its first or last landmark and keep its verdict.
+- That cutting at breaks gives every part that it should, and other segments only where a gap would have a winner.
 - The order of equally strong matches, which rival an ambiguous verdict names, and what `per_recording` keeps.
 - The defaults in the tables above.
 - How well noise is withstood, and how well 200 percent tells true matches from chance ones. All the test signals are made up, and none is real audio.
