@@ -106,27 +106,43 @@ With a percentage, `locate`, `matches` and `split` take about twice as long, sin
 With a longest break, `split` also searches each part, and each gap again. That takes about half as long again if every segment is cut, and more if the limit is so short that most parts aren't found.
 
 ## What's proved
-- No call panics or runs forever, for any arguments that fit their types. It can still run out of memory, or take very long, as a long run of beeps does. The rest of this list holds for every call that doesn't run out of memory.
+No call panics or runs forever, for any arguments that fit their types. It can still run out of memory, or take very long, as a long run of beeps does. The rules below hold for every call that doesn't run out of memory.
+
+The proofs don't say that a search ever finds anything. Where they speak of rivals or of the strongest match, they mean among those that `matches(query, 0)` lists, and it's only tested that it misses none. They also take Stet's own library, such as its sorts, to work as it says.
+
+**Shifts and order**
 - Shifting all of a query's times changes only the offsets that `matches`, `locate` and `split` report, and by exactly that amount.
 - Listing a query's landmarks in another order, or repeating some, gives the same answers, whose positions point to the same landmarks. Doing so to a recording gives the same index.
+
+**Matches**
 - A match never counts a query's landmark twice, even one that's listed twice, and never counts two for one landmark of the recording.
 - A match counts no landmark of a held note but its first. In a segment, that's the first inside the segment.
-- A match only counts a landmark if the recording that was added under that name starts a note with its label, within the tolerance of its time plus the offset.
+- A match only counts a landmark if the recording starts a note with the same label there, within the tolerance.
 - `matches` lists them strongest first, and none with less support than you asked for.
-- Without a percentage, `locate` names a winner exactly when one of all the matches that `matches(query, 0)` lists has the minimum support, and leads each of its rivals by the margin (or leads 0, if it has none). The winner is the strongest. Its rivals are the matches in other recordings, and with `:other_places`, those at other offsets in its own. If there's no winner, the verdict is ambiguous exactly when the strongest has the minimum support and a rival.
-- With a percentage, the same holds if the strongest match stands out from the query's chance level, and otherwise the verdict is not found. Giving or raising the percentage leaves `locate`'s verdict as it is, or turns it into not found.
-- With a percentage, `matches` lists exactly those that stand out, of the ones that it lists without it, and in the same order.
-- The chance level is the support of the strongest match that `matches` lists for the first landmarks of the query's notes with their times negated, or 0 if it lists none.
-- Shifting a query, reordering it or repeating its landmarks doesn't change its chance level. Nor does holding a note longer, short of running it into the next.
-- Each segment has the verdict that `locate` gives the query's landmarks from its first to its last, which is never `:not_found`. So its winner has the minimum support, and the margin over every rival that `matches` lists for those landmarks.
-- With a percentage, each segment gives the chance level of the query's landmarks from its first to its last, and its winner, or the best of an ambiguous verdict, stands out from that. Without one, it gives none.
-- Segments are in time order and don't overlap, and a winner's landmarks lie inside its segment.
-- `locate`, under the same rules, names no winner for any gap that `split` leaves. It may still call one ambiguous.
-- Giving a longest break never changes what `locate` says.
-- Each segment that `split` gives without a longest break is still given with one, unchanged, if it's ambiguous or its winner has no break.
-- If a segment's winner still has a break, then `locate` says of each of its parts that it's not found, or names a winner that has a break too.
 
-The proofs take Stet's own library, such as its sorts, to work as it says. They don't say that `matches` or `locate` ever finds anything, which is left to the tests.
+**Verdicts**
+- Without a percentage, `locate` names a winner exactly when the strongest match has the minimum support, and leads each of its rivals by the margin (or leads 0, if it has none). That match is the winner. Its rivals are the matches in other recordings, and with `:other_places`, those at other offsets in its own.
+- Without a percentage or a winner, the verdict is ambiguous exactly when the strongest match has the minimum support and a rival.
+- With a percentage, the same holds if the strongest match stands out from the query's chance level, and otherwise the verdict is not found.
+
+**Chance**
+- The chance level is the support of the strongest match that the first landmarks of the query's notes get with their times negated, or 0 if they get none.
+- Shifting a query, reordering it or repeating its landmarks doesn't change its chance level. Nor does holding a note longer, short of running it into the next.
+- Giving or raising the percentage leaves `locate`'s verdict as it is, or turns it into not found.
+- With a percentage, `matches` lists exactly those that stand out, of the ones that it lists without it, and in the same order.
+
+**Segments**
+
+A segment's landmarks are the query's from its first to its last, in order of time and then of label, however you listed them. Gaps and parts go by that order too. So a cut can fall inside a chord, and one segment can end at the very time that the next begins.
+- Segments are in that order and share no landmark, and a winner's landmarks lie inside its segment.
+- Each segment has the verdict that `locate` gives its landmarks alone, which is never `:not_found`. So its winner has the minimum support, and the margin over each rival for those landmarks.
+- With a percentage, each segment gives the chance level of its own landmarks, and its winner, or the best of an ambiguous verdict, stands out from that. Without one, it gives none.
+- `locate`, under the same rules, names no winner for any gap that `split` leaves. It may still call one ambiguous, so a gap can hold plays that aren't reported.
+
+**Breaks**
+- Giving a longest break never changes what `locate` says.
+- Giving one leaves a segment as it was, if it's ambiguous or its winner has no break.
+- A segment's winner can still have a break, and so take in talk. That only happens if each of its parts, located alone, is not found or has a winner with a break of its own.
 
 ## What's only tested
 `matches`, `locate`, `split` and `chance_level` are compared with a slow, plain version on small generated libraries, with and without a percentage or a longest break, and tried on a few large ones. That covers:
