@@ -1,0 +1,45 @@
+// With a percentage, a faint play isn't lost to the chance matches that crowd it.
+
+import landmarks { Index, Landmark, Rules }
+import ./model { order_of }
+import ./signals { described, index_of, shifted }
+
+// Landmarks this many ticks apart from time 0, whose labels start at `first` and change by `step`.
+fn run(size: Size, ticks: Int, first: Int, step: Int = 1) -> List<Landmark> {
+  List.filled_by(size, at => Landmark { time: ticks * at, label: first + step * at })
+}
+
+fn scale() -> List<Landmark> { run(200, 10, 0) }
+fn other() -> List<Landmark> { run(200, 10, 300) }
+fn rise() -> List<Landmark> { run(8, 6, 600) }
+
+// It has the rise backwards too, so the rise never stands out.
+fn library() -> Index {
+  index_of([scale(), other(), rise(), run(8, 6, 607, step: -1)])
+}
+
+fn faint_play(song: [Landmark]) -> List<Landmark> {
+  (song[..16].list() + [1, 51, 101].flat_map(delay => shifted(rise(), delay))).sorted_by(order_of)
+}
+
+fn both_plays() -> List<Landmark> { faint_play(scale()) + shifted(faint_play(other()), 200) }
+
+test "two faint plays are logged back to back, as each is alone" {
+  alone = library().split(faint_play(scale()), Rules { percentage: 200 })
+  expect described(alone) == ["0-39: 0 at 0 x16"]
+
+  together = library().split(both_plays(), Rules { percentage: 200 })
+  expect described(together) == ["0-39: 0 at 0 x16", "40-79: 1 at -200 x16"]
+  expect (alone + together).all(segment => segment.chance_level == 8)
+}
+
+test "without a percentage, the short matches are taken for the plays" {
+  expect described(library().split(both_plays())) == [
+    "1-12: 2 at -1 x8",
+    "14-25: 2 at -51 x8",
+    "27-38: 2 at -101 x8",
+    "41-52: 2 at -201 x8",
+    "54-65: 2 at -251 x8",
+    "67-78: 2 at -301 x8",
+  ]
+}
