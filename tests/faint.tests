@@ -1,8 +1,9 @@
 // With a percentage, a faint play isn't lost to the chance matches that crowd it.
 
 import landmarks { Index, Landmark, Rules }
+import random
 import ./model { order_of }
-import ./signals { described, index_of, shifted }
+import ./signals { described, index_of, outcome, shifted }
 
 // Landmarks this many ticks apart from time 0, whose labels start at `first` and change by `step`.
 fn run(size: Size, ticks: Int, first: Int, step: Int = 1) -> List<Landmark> {
@@ -42,4 +43,30 @@ test "without a percentage, the short matches are taken for the plays" {
     "54-65: 2 at -251 x8",
     "67-78: 2 at -301 x8",
   ]
+}
+
+test "each faint play that's located alone is logged, however strong chance is" (seed: Int) {
+  var rng = random.new(seed)
+  rules = Rules { min_support: 4 + rng.below(6), percentage: 200 }
+
+  // The decoy stands for chance. It's repeated all through each song, and is twice as dense.
+  decoy = run(rules.min_support + rng.below(40), 5, -100)
+  backwards = decoy.map(each => Landmark { ..each, time: -each.time })
+  songs = List.filled_by(1 + rng.below(8), number => {
+    run(decoy.size * (2 + rng.below(2)), 10, 1000 * number)
+  })
+
+  index = index_of(songs + [decoy, backwards])
+  var broadcast = List<Landmark>(), expected = List<Text>(), start = 0
+  for number, song in songs {
+    repeats = 2 * song.size / decoy.size
+    noise = List.filled_by(repeats, at => shifted(decoy, 1 + 5 * decoy.size * at))
+    play = shifted(song + noise.flat_map(each => each), start)
+    expected.push("{number} at {-start} x{song.size}")
+    expect outcome(index.locate(play, rules)) == expected[number]
+    broadcast.append(play)
+    start += 10 * song.size
+  }
+
+  expect index.split(broadcast, rules).map(segment => outcome(segment.verdict)) == expected
 }
