@@ -56,6 +56,9 @@
   the same way, as a query of its own. It judges each stretch as `locate` would judge those
   landmarks alone, and leaves out any that's then not found. The percentage and the longest break
   play no part in choosing the stretches.
+- With a percentage, `split` then divides each gap that's left again, as a query of its own, with
+  twice the minimum support, then the gaps that remain with four times, and so on. This only adds
+  segments, and comes before any cutting at breaks. The new gaps are judged under the given rules.
 - Of equally good divisions, `split` takes the one whose last stretch ends earliest, then the one
   where that's the stronger match's, and then the one where it's longest.
 - Such a segment runs from the first to the last landmark of the place that it was cut for, so there

@@ -77,10 +77,12 @@ fn log_plays(index: Index, broadcast: [Landmark]) {
 A query played backwards has the same labels and density, and should only match by chance. So its *chance level* is the support of the strongest match that the first landmarks of its notes get with their times negated, in any recording and however weak, or 0 if they get none. It doesn't depend on the rules. A match *stands out* if 100 times its support is at least the percentage times the chance level.
 
 - `locate` says not found if the strongest match doesn't stand out, even where it would have been ambiguous. A rival needn't stand out, and the margin is still counted over it.
-- `split` cuts the same stretches as without a percentage, and holds each of them and each gap to the chance level of its own landmarks alone.
+- `split` first cuts the same stretches as without a percentage, and holds each of them and each gap to the chance level of its own landmarks alone.
+- Short chance matches can crowd out a faint play. So `split` then divides each gap again, as a query of its own, with twice the minimum support, then the gaps that remain with four times, and so on. This only adds segments, and comes before any cutting at breaks. The new gaps are judged under your own rules.
 
 It has limits:
 - It estimates chance, and doesn't rule it out. An unknown query can be lucky forwards and unlucky backwards.
+- `split` can still miss a faint play that `locate` finds when it's given alone.
 - A very short query often has a chance level of 0, from which anything stands out. The minimum support still guards those, so keep it.
 - A signal that's much the same backwards, such as a steady beep, doesn't stand out even if it's in the library.
 

@@ -325,8 +325,9 @@ fn Index.pieces_of(self, events: [Event], rules: Rules) -> List<Piece> {
   }
 
   unlimited = Rules { ..rules, longest_break: none }
-  judged = @pieces_at(events, @stretches_of(events, unlimited), unlimited)
-  uncut = @with_gaps_judged(judged, events, unlimited)
+  judged = @pieces_at(events, @stretches_of(events, 0, events.size, unlimited), unlimited)
+  var uncut = @with_gaps_judged(judged, events, unlimited)
+  if rules.percentage is not none { uncut = @with_faint_plays(uncut, events, unlimited) }
   if rules.longest_break is none { return uncut }
 
   proof pieces_ignore_the_longest_break(self, uncut, events, rules)
@@ -348,6 +349,39 @@ fn Index.pieces_at(self, events: [Event], stretches: [Stretch], rules: Rules) ->
   stretches
     .map(stretch => @piece_at(events, stretch, rules))
     .filter(piece => outcome_of(piece.evidence.contenders, rules) is not :not_found)
+}
+
+// Many short chance matches can take a faint play's stretch, and then be left out. So this divides
+// the gaps again with twice the minimum support, then with four times, and so on.
+fn Index.with_faint_plays(self, pieces: [Piece], events: [Event], rules: Rules) -> List<Piece> {
+  proved require timeline.is_query_timeline(events), lie_in_order(pieces, 0, events.size)
+
+  var found = copy pieces, stricter = rules
+  while stricter.min_support <= events.size / 2 {
+    stricter.min_support *= 2
+    more = @with_gaps_divided(found, events, stricter) else break
+    if more.size > found.size { found = @with_gaps_judged(more, events, rules) }
+  }
+
+  found
+}
+
+// Divides each gap between the pieces, and adds the stretches that are found. Returns none if no
+// gap has a stretch at all, since a higher minimum support wouldn't give one either.
+fn Index.with_gaps_divided(self, pieces: [Piece], events: [Event], rules: Rules) -> List<Piece>? {
+  proved require timeline.is_query_timeline(events), lie_in_order(pieces, 0, events.size)
+
+  var done = List<Piece>(), has_stretch = false
+  for gap in 0..pieces.size + 1 {
+    start = done.last()?.stretch.end else 0
+    end = pieces.get(gap)?.stretch.start else events.size
+    stretches = @stretches_of(events, start, end, rules)
+    if not stretches.is_empty() { has_stretch = true }
+    done.append(@pieces_at(events, stretches, rules))
+    if pieces.get(gap) is some(next) { done.push(next) }
+  }
+
+  if has_stretch { done } else { none }
 }
 
 // Adds pieces in the gaps between these, until no gap has a winner.
@@ -535,18 +569,24 @@ fn outcome_of(contenders: [Place], rules: Rules) -> verdict.Outcome {
 
 // A place hides weaker ones at nearby offsets, even those in another part of the query, as when a
 // source comes back with its clock a little late. So each gap is searched again by itself.
-fn Index.stretches_of(self, events: [Event], rules: Rules) -> List<Stretch> {
-  proved require timeline.is_in_time_order(events)
-  claim splice.are_in_order(result, 0, events.size)
+fn Index.stretches_of(
+  self,
+  events: [Event],
+  start: Size,
+  end: Size,
+  rules: Rules,
+) -> List<Stretch> {
+  proved require timeline.is_in_time_order(events), start <= end <= events.size
+  claim splice.are_in_order(result, start, end)
 
   // The earliest stretch that's waiting is the last in its list.
-  var done = List<Stretch>(), waiting = List<Stretch>(), reached = 0
+  var done = List<Stretch>(), waiting = List<Stretch>(), reached = start
   loop {
-    decreases (events.size - reached, gap_end(waiting, events.size))
-    invariant 0 <= reached <= events.size and splice.are_in_order(done, 0, reached)
-    invariant splice.are_in_order(waiting.reversed(), reached, events.size)
+    decreases (end - reached, gap_end(waiting, end))
+    invariant start <= reached <= end and splice.are_in_order(done, start, reached)
+    invariant splice.are_in_order(waiting.reversed(), reached, end)
 
-    found = @stretches_between(events, reached, gap_end(waiting, events.size), rules)
+    found = @stretches_between(events, reached, gap_end(waiting, end), rules)
     if found.is_empty() {
       next = waiting.pop() else return done
       done.push(next)
@@ -557,7 +597,7 @@ fn Index.stretches_of(self, events: [Event], rules: Rules) -> List<Stretch> {
   }
 }
 
-fn gap_end(waiting: [Stretch], event_count: Size) -> Size { waiting.last()?.start else event_count }
+fn gap_end(waiting: [Stretch], end: Size) -> Size { waiting.last()?.start else end }
 
 fn Index.stretches_between(
   self,

@@ -2,7 +2,7 @@
 
 import landmarks { Index, Landmark, Rules }
 import ./model {
-  World, gaps_of, order_of, plain_cut_segments, plain_parts, worlds, worlds_with_breaks,
+  World, gaps_of, order_of, plain_parts, plain_uncut_segments, worlds, worlds_with_breaks,
 }
 import ./signals { index_of }
 
@@ -26,7 +26,7 @@ test "judging the gaps only adds segments, which reach no further than they need
   for world in worlds(seed) {
     World { recordings, query, settings, rules } = world
     index = index_of(recordings, settings)
-    (segments, cut) = (index.split(query, rules), plain_cut_segments(world))
+    (segments, cut) = (index.split(query, rules), plain_uncut_segments(world).1)
     expect cut.all(segment => segments.has(segment))
 
     for added in segments.filter(segment => not cut.has(segment)) {

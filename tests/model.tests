@@ -193,9 +193,9 @@ fn between(world: World, first: Landmark, last: Landmark) -> List<Landmark> {
   distinct_in_order(world.query).filter(each => order_of(first) <= order_of(each) <= order_of(last))
 }
 
-// The segments that come from cutting the query, before its gaps are judged.
-pub fn plain_cut_segments(world: World) -> List<Segment> {
-  plain_cuts(world, world.query)
+// The segments that come from cutting a part of the query, before its gaps are judged.
+fn plain_cut_segments(world: World, part: [Landmark]) -> List<Segment> {
+  plain_cuts(world, part)
     .map(((first, last)) => plain_segment(world, between(world, first, last)))
     .filter(segment => segment.verdict is not :not_found)
 }
@@ -252,15 +252,30 @@ fn plain_gap_segments(world: World, gap: [Landmark]) -> List<Segment> {
 fn plain_with_gaps(world: World, part: [Landmark], segments: [Segment]) -> List<Segment> {
   added = gaps_of(world.query, segments)
     .flat_map(gap => plain_gap_segments(world, gap.filter(each => part.has(each))))
-  (added + segments).sorted_by(segment => order_of(world.query[segment.first]))
+  in_time_order(world, added + segments)
+}
+
+// Returns the segments before any cutting at breaks, and then those of them that were stretches.
+pub fn plain_uncut_segments(given: World) -> (List<Segment>, List<Segment>) {
+  unlimited = World { ..given, rules: Rules { ..given.rules, longest_break: none } }
+  var world = copy unlimited, segments = List<Segment>(), stretches = List<Segment>()
+  while world.rules.min_support <= world.query.size {
+    added = gaps_of(world.query, segments).flat_map(gap => plain_cut_segments(world, gap))
+    stretches += added
+    segments = plain_with_gaps(world, world.query, in_time_order(world, segments + added))
+    if world.rules.percentage is none { break }
+    world.rules.min_support *= 2
+  }
+
+  (plain_with_gaps(unlimited, world.query, segments), stretches)
+}
+
+fn in_time_order(world: World, segments: [Segment]) -> List<Segment> {
+  segments.sorted_by(segment => order_of(world.query[segment.first]))
 }
 
 fn plain_segments(world: World) -> List<Segment> {
-  if world.rules.longest_break is none {
-    return plain_with_gaps(world, world.query, plain_cut_segments(world))
-  }
-
-  uncut = plain_segments(World { ..world, rules: Rules { ..world.rules, longest_break: none } })
+  (uncut, _) = plain_uncut_segments(world)
   plain_with_gaps(world, world.query, uncut.flat_map(segment => plain_parts(world, segment)))
 }
 
