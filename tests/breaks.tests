@@ -101,19 +101,37 @@ test "a break may last for nearly all of time" {
   expect divided(index_of([song]), song, 2 * far + 109) == ["0-9: 0 at 0 x10", "10-19: 0 at 0 x10"]
 }
 
-test "a play stays whole if none of its parts is found, since its gap would have a winner" {
-  expect divided(index_of([scale()]), steps(0, 4) + steps(20, 24), 50) == ["0-9: 0 at 0 x10"]
-  expect divided(index_of([scale()]), twice(), 9) == ["0-19: 0 at 0 x20"]
-
-  rules = Rules { longest_break: 50, percentage: 200 }
-  expect described(index_of([scale(), fall(5), fall(25)]).split(twice(), rules))
-    == ["0-19: 0 at 0 x20"]
+test "a play that's only found across its breaks is left out, though it's still located" {
+  (index, query) = (index_of([steps(0, 199)]), steps(0, 4) + steps(25, 29))
+  expect divided(index, query, 210) == ["0-9: 0 at 0 x10"]
+  expect divided(index, query, 209).is_empty()
+  expect outcome(index.locate(query, Rules { longest_break: 209 })) == "0 at 0 x10"
 }
 
-test "only the parts that would leave a winner in a gap stay together" {
+test "too short a limit loses a play" { expect divided(index_of([scale()]), twice(), 9).is_empty() }
+
+test "a play is left out if none of its parts stands out" {
+  rules = Rules { longest_break: 50, percentage: 200 }
+  expect index_of([scale(), fall(5), fall(25)]).split(twice(), rules).is_empty()
+}
+
+test "what's faintly heard of a song under talk isn't a play" {
+  talk = [20, 30, 40, 50].flat_map(first => steps(first, first + 1))
+  expect divided(index_of([steps(0, 199)]), steps(0, 9) + talk + steps(60, 69), 50)
+    == ["0-9: 0 at 0 x10", "18-27: 0 at 0 x10"]
+
   query = steps(0, 9) + steps(20, 24) + steps(35, 39) + steps(50, 59)
-  expect divided(index_of([scale()]), query, 50)
-    == ["0-9: 0 at 0 x10", "10-19: 0 at 0 x10", "20-29: 0 at 0 x10"]
+  expect divided(index_of([scale()]), query, 50) == ["0-9: 0 at 0 x10", "20-29: 0 at 0 x10"]
+}
+
+test "a play that's left out doesn't hide a weaker one beside it" {
+  index = index_of([scale(), steps(0, 59, base: 100), steps(0, 59, base: 200)])
+  broken = [0, 20, 40].flat_map(first => steps(first, first + 5, base: 200))
+  query = shifted(broken, -1000) + steps(0, 6) + steps(7, 16, base: 100) + steps(17, 46)
+  rules = Rules { min_margin: 3 }
+  expect described(index.split(query, rules)) == ["0-17: 2 at 1000 x18", "18-64: 0 at 0 x37"]
+  expect described(index.split(query, Rules { ..rules, longest_break: 50 }))
+    == ["25-34: 1 at 0 x10", "35-64: 0 at 0 x30"]
 }
 
 test "parts that aren't found are left out if their gap is only ambiguous" {
