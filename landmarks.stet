@@ -151,6 +151,7 @@ pub fn Index.split(self, query: [Landmark], rules: Rules = Rules {}) -> List<Seg
   }
 
   claim every segment in result { beats_its_chance(segment, rules) }
+  claim every segment in result { not has_break(segment.verdict, query, rules) }
   claim every i in 0..result.size {
     every j in 0..i { query[result[j].last].is_before(query[result[i].first]) }
   }

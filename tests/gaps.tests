@@ -16,6 +16,18 @@ test "locate names no winner for any gap that split leaves" (seed: Int) {
   }
 }
 
+test "no segment's winner drops out for more than the longest break" (seed: Int) {
+  for world in worlds_with_breaks(seed) {
+    World { recordings, query, settings, rules } = world
+    longest = rules.longest_break else panic("these worlds have one")
+    segments = index_of(recordings, settings).split(query, rules)
+    for winner in segments.filter_map(segment => segment.verdict.winner()) {
+      times = winner.landmarks.map(position => query[position].time)
+      for at in 1..times.size { expect times[at] - times[at - 1] <= longest }
+    }
+  }
+}
+
 // Gives a winner by its landmarks themselves, and not their positions.
 fn winner_of(index: Index, query: [Landmark], rules: Rules) -> (Text, Int, List<Landmark>)? {
   winner = try index.locate(query, rules).winner()
