@@ -1,11 +1,7 @@
 # Notes
 
 ## Open questions about the spec
-- Should a play be logged if it's only found across its breaks? Take 5 landmarks of a song, a break,
-  and 5 more. Neither part is found, so cutting leaves both out. But `locate` names the song for the
-  gap that this leaves, which rule 9 forbids. The longest break's ticket doesn't name rule 9, so the
-  rule is kept, and the play is one segment, with its break. To leave it out, rule 9 would have to
-  allow a gap whose winner has a break.
+None.
 
 ## Rules that must always hold
 1. If I shift all of my query's times, only the offsets change, and by exactly that amount.
@@ -19,7 +15,8 @@
 7. No call panics or runs forever, whatever landmarks, settings and rules I give it.
 8. A held note counts at most once toward a match, so no landmark of a recording is counted for two
    of my query's.
-9. `locate`, under the same rules, names no winner for any gap that `split` leaves.
+9. `locate`, under the same rules, names no winner for any gap that `split` leaves, unless that
+   winner has a break and cutting leaves nothing of it.
 10. With a percentage, no match is listed, and none is named as a winner or as the best of an
     ambiguous verdict, unless it stands out from the chance level of the landmarks that it was judged
     on.
@@ -29,6 +26,7 @@
     found.
 13. Giving a longest break never changes what `locate` says.
 14. A segment whose winner has no break isn't cut, and nor is an ambiguous one.
+15. With a longest break, no segment's winner has a break.
 
 ## Other rules
 - Another place in the same recording is a rival by default, so a chorus that comes twice is
@@ -91,4 +89,5 @@
   last. A part is judged by itself, is left out if it's not found, and is cut again if its own winner
   has a break.
 - The gaps are then judged again, and a segment that's added for a gap's winner is cut in the same
-  way. If that would leave nothing of it, it stays whole, for rule 9. No other winner has a break.
+  way. If that leaves nothing of it, what's on either side of it is still judged, as if each were a
+  gap. A weaker play inside its breaks isn't looked for.

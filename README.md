@@ -94,11 +94,11 @@ A winner has a *break* wherever two neighbouring landmarks that it counts are mo
 - The breaks separate the winner's landmarks into runs. Each run gives a *part*, which is all of the query's landmarks from that run's first to its last.
 - Each part is judged by itself, like any segment. One that's not found is left out, and one whose own winner has a break is cut again.
 - An ambiguous segment has no winner, so it isn't cut.
-- The gaps that this leaves are judged too. A gap's winner gets a segment, which is cut in the same way.
+- The gaps that this leaves are judged too. A gap's winner gets a segment, which is cut in the same way. So no segment's winner has a break.
 
 It has limits:
 - Stray matching landmarks in the talk can hide a break, since the winner counts them like any others.
-- A gap's winner keeps its breaks if cutting would leave nothing of it, since no gap may be left with a winner. By default, 5 landmarks of a song, a break and 5 more are one segment. The times of the winner's `landmarks` show where its breaks are.
+- **Too short a limit loses plays.** A play that's only found across its breaks is left out, even though `locate` finds it. By default, 5 landmarks of a song, a break and 5 more get no segment.
 
 ## Speed
 bench/main.stet indexes 1,000 made-up recordings, with 3.6 million landmarks, in about 3 s and 1.2 GB. It then locates a noisy excerpt of 200 landmarks in about 17 ms. A query's time and memory grow with the number of matching pairs, so the worst case is a steady beep that's too slow to be one held note: 400 landmarks of it take about 0.3 s against 7,200, and 6 s against 144,000. `split` takes two or three times as long as locating each part of its query. Give `split` a very long query in parts, since 200,000 landmarks take about 5 GB more against that library.

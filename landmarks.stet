@@ -138,8 +138,8 @@ pub fn Index.locate(self, query: [Landmark], rules: Rules = Rules {}) -> Verdict
 // each gets the verdict that `locate` gives its landmarks, and so that each winner has the margin.
 // proofs/gaps.stet claims that `locate` names no winner for any gap that they leave.
 //
-// With a longest break, a segment is cut at each of its winner's breaks. But one that's needed for
-// a gap's winner stays whole, if cutting would leave nothing of it.
+// With a longest break, a segment is cut at each of its winner's breaks. A gap may then have a
+// winner after all, but only one that has a break, and of which cutting leaves nothing.
 pub fn Index.split(self, query: [Landmark], rules: Rules = Rules {}) -> List<Segment> {
   claim every segment in result { @all_count_fairly(segment.verdict, query) }
   claim every segment in result {
@@ -385,7 +385,7 @@ fn Index.with_gaps_divided(self, pieces: [Piece], events: [Event], rules: Rules)
   if has_stretch { done } else { none }
 }
 
-// Adds pieces in the gaps between these, until no gap has a winner.
+// Adds pieces in the gaps between these, until no gap has a winner that survives cutting.
 fn Index.with_gaps_judged(self, pieces: [Piece], events: [Event], rules: Rules) -> List<Piece> {
   proved require timeline.is_query_timeline(events), lie_in_order(pieces, 0, events.size)
   claim lie_in_order(result, 0, events.size)
@@ -413,15 +413,38 @@ fn Index.with_gaps_judged(self, pieces: [Piece], events: [Event], rules: Rules) 
     }
 
     end = waiting.last()?.stretch.start else events.size
-    if @winning_piece(events, reached, end, rules) is some(piece) {
-      // If none of its parts is found, the piece stays whole, or the gap would keep its winner.
-      parts = @cut_at_breaks([piece], events, rules)
-      if parts.is_empty() { waiting.push(piece) } else { waiting.append(parts.reversed()) }
-    } else {
+    found = @plays_between(events, reached, end, rules)
+    if found.is_empty() {
       next = waiting.pop() else return done
       reached = next.stretch.end
       done.push(next)
+    } else {
+      waiting.append(found.reversed())
     }
+  }
+}
+
+// Returns what cutting leaves of a gap's winner. If that's nothing, it tries the gaps on either
+// side of that winner in the same way, so that a weaker play there isn't left out along with it.
+fn Index.plays_between(self, events: [Event], start: Size, end: Size, rules: Rules) -> List<Piece> {
+  proved require timeline.is_query_timeline(events), start <= end <= events.size
+
+  // The earliest piece that's left out is the last in its list.
+  var found = List<Piece>(), left_out = List<Piece>(), reached = start
+  loop {
+    if @winning_piece(events, reached, left_out.last()?.stretch.start else end, rules)
+        is some(piece) {
+      parts = @cut_at_breaks([piece], events, rules)
+      if parts.is_empty() {
+        left_out.push(piece)
+        continue
+      }
+
+      found.append(parts)
+    }
+
+    passed = left_out.pop() else return found
+    reached = passed.stretch.end
   }
 }
 

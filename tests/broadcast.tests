@@ -77,3 +77,19 @@ test "with a longest break of a second, a presenter's talk isn't counted as the 
     expect seconds_on_air(plays, broadcast) == [20, 20]
   }
 }
+
+test "talk isn't airtime even if a twentieth of the song can still be heard under it" {
+  songs = List.filled_by(20, number => sound(number, 70 * 40))
+  index = index_of(songs)
+  for number, played in songs {
+    var rng = random.new(number)
+    talk = shifted(sound(-1 - number, 30 * 40), 20 * 40)
+
+    // What's heard within a second of a play would rightly be taken as more of it.
+    faint = played.filter(peak => 21 * 40 <= peak.time < 49 * 40 and rng.below(20) == 0)
+    broadcast = played.filter(peak => not 20 * 40 <= peak.time < 50 * 40) + talk + faint
+    plays = index.split(broadcast, Rules { longest_break: 40 })
+    expect winners(plays) == ["{number}", "{number}"]
+    expect seconds_on_air(plays, broadcast) == [20, 20]
+  }
+}

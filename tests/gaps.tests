@@ -1,17 +1,25 @@
-// What split leaves out has no winner.
+// What split leaves out has no winner, unless cutting at its breaks leaves nothing of it.
 
-import landmarks { Index, Landmark, Rules }
+import landmarks { Index, Landmark, Rules, Segment }
 import ./model {
   World, gaps_of, order_of, plain_parts, plain_uncut_segments, worlds, worlds_with_breaks,
 }
 import ./signals { index_of }
 
-test "locate names no winner for any gap that split leaves" (seed: Int) {
+// Whether `locate` names a winner for the gap, and cutting leaves some or all of it.
+fn holds_a_play(index: Index, world: World, gap: [Landmark]) -> Bool {
+  verdict = index.locate(gap, world.rules)
+  if verdict is not :found(_) { return false }
+  whole = Segment { first: 0, last: gap.size - 1, verdict }
+  not plain_parts(World { ..world, query: gap }, whole).is_empty()
+}
+
+test "locate names no winner for any gap, unless cutting leaves nothing of it" (seed: Int) {
   for world in worlds(seed) + worlds_with_breaks(seed) {
     World { recordings, query, settings, rules } = world
     index = index_of(recordings, settings)
     for gap in gaps_of(query, index.split(query, rules)) {
-      expect index.locate(gap, rules) is not :found(_)
+      expect not holds_a_play(index, world, gap)
     }
   }
 }
@@ -62,7 +70,9 @@ test "cutting at breaks gives every part, and no more unless a gap would have a 
     (segments, parts) =
       (index.split(query, rules), uncut.flat_map(each => plain_parts(world, each)))
     expect parts.all(part => segments.has(part))
-    expect (segments != parts)
-      == gaps_of(query, parts).any(gap => index.locate(gap, rules) is :found(_))
+
+    gaps = gaps_of(query, parts)
+    if gaps.all(gap => index.locate(gap, rules) is not :found(_)) { expect segments == parts }
+    if gaps.any(gap => holds_a_play(index, world, gap)) { expect segments != parts }
   }
 }

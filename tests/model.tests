@@ -239,19 +239,27 @@ fn is_soon_after(earlier: Landmark, later: Landmark, longest: Int) -> Bool {
   order_of(earlier) < order_of(later) and later.time - earlier.time <= longest
 }
 
-// Gives a segment or its parts to a gap's winner, and then to those of the gaps that this leaves.
-fn plain_gap_segments(world: World, gap: [Landmark]) -> List<Segment> {
+// Returns what cutting leaves of a gap's winner, or else of the winners on either side of it.
+fn plain_plays(world: World, gap: [Landmark]) -> List<Segment> {
   if gap.is_empty() { return [] }
   :found(winner) = plain_segment(world, gap).verdict else return []
   segment = plain_trimmed(world, gap, winner)
   parts = plain_parts(world, segment)
-  plain_with_gaps(world, gap, if parts.is_empty() { [segment] } else { parts })
+  if not parts.is_empty() { return parts }
+  gaps_within(world, gap, [segment]).flat_map(side => plain_plays(world, side))
+}
+
+fn gaps_within(world: World, part: [Landmark], segments: [Segment]) -> List<List<Landmark>> {
+  gaps_of(world.query, segments).map(gap => gap.filter(each => part.has(each)))
 }
 
 // Returns these segments of a part of the query, along with those that their gaps get.
 fn plain_with_gaps(world: World, part: [Landmark], segments: [Segment]) -> List<Segment> {
-  added = gaps_of(world.query, segments)
-    .flat_map(gap => plain_gap_segments(world, gap.filter(each => part.has(each))))
+  added = gaps_within(world, part, segments).flat_map(gap => {
+    plays = plain_plays(world, gap)
+    if plays.is_empty() { plays } else { plain_with_gaps(world, gap, plays) }
+  })
+
   in_time_order(world, added + segments)
 }
 
