@@ -1,6 +1,6 @@
 // A note that's reported again and again while it lasts is taken as its first landmark alone.
 
-import landmarks { Landmark, Match, Settings }
+import landmarks { Landmark, Match, Segment, Settings }
 import random
 import ./signals { described, index_of, marks, outcome, scale, shifted, summary }
 
@@ -55,22 +55,26 @@ test "a splice of held notes is divided at their first landmarks" {
   expect described(index.split(query)) == ["0-27: 0 at 0 x10", "30-57: 1 at -100 x10"]
 }
 
-test "a note that a segment's start cuts begins at its first landmark inside the segment" {
+test "a note that began before a segment plays no part in it" {
   // Label 99 is held from long before the scale, but the recording only has it at time 1.
   index = index_of([scale() + marks([(1, 99)])], Settings { tolerance: 1 })
   query = held(marks([(-20, 99)]), 30) + scale()[..10].list()
   expect outcome(index.locate(query)) == "0 at 0 x10"
-
-  segments = index.split(query)
-  expect described(segments) == ["30-39: 0 at 0 x11"]
-  expect segments[0].verdict is :found(winner) and winner.landmarks[..3] == [30, 20, 31]
+  expect index.split(query) == [Segment { first: 30, last: 39, verdict: index.locate(query) }]
 }
 
-test "the rest of a held chord gets a segment of its own, if it can win by itself" {
+test "the rest of a held chord gets no segment, though it could win by itself" {
   chord = List.filled_by(8, label => Landmark { time: if label < 4 { 1 } else { 0 }, label })
   index = index_of([chord], Settings { tolerance: 1 })
-  expect index.split(held(chord, 3)).map(segment => outcome(segment.verdict))
-    == ["0 at 0 x8", "0 at -1 x8", "0 at -2 x8"]
+  expect described(index.split(held(chord, 3))) == ["12-9: 0 at 0 x8"]
+}
+
+test "a drone of twenty minutes is one segment, even with another landmark during it" {
+  chord = List.filled_by(12, label => Landmark { time: if label < 6 { 1 } else { 0 }, label })
+  drone = held(chord, 48_000).filter(each => each.time < 48_000)
+  query = if each(false, true) { drone + marks([(100, 99)]) } else { drone }
+  index = index_of([drone], Settings { tolerance: 1 })
+  expect described(index.split(query.sorted_by(each => each.time))) == ["0-9: 0 at 0 x10"]
 }
 
 // A few labels, each of which has time to be held and fall silent before it comes again.
