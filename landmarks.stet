@@ -8,6 +8,7 @@ must terminate
 part proofs/backwards
 part proofs/breaks
 part proofs/gaps
+part proofs/held_notes
 part proofs/order
 part proofs/percentage
 part proofs/pieces

@@ -2,6 +2,7 @@
 
 import landmarks { Landmark, Match, Segment, Settings }
 import random
+import ./model { World, plain_note_starts, worlds, worlds_with_breaks }
 import ./signals { described, index_of, marks, outcome, scale, shifted, summary }
 
 // Reports each landmark at its own time and those that follow, for this many ticks in all.
@@ -129,4 +130,14 @@ test "how long notes are held makes no difference to the chance level" (seed: In
   backwards = query.map(note => Landmark { ..note, time: -note.time })
   index = index_of([backwards.filter(_ => rng.chance(0.7))], settings)
   expect index.chance_level(sustained(query, edit rng, tolerance)) == index.chance_level(query)
+}
+
+test "a query is divided just as the first landmarks of its notes are" (seed: Int) {
+  for world in worlds(seed) + worlds_with_breaks(seed) {
+    World { recordings, query, settings, rules } = world
+    (index, starts) = (index_of(recordings, settings), plain_note_starts(query, settings.tolerance))
+
+    // Listing them first gives them the same positions in both.
+    expect index.split(starts + query, rules) == index.split(starts, rules)
+  }
 }

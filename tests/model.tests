@@ -14,8 +14,12 @@ fn continues_any(landmark: Landmark, list: [Landmark], tolerance: Int) -> Bool {
   )
 }
 
+pub fn plain_note_starts(list: [Landmark], tolerance: Int) -> List<Landmark> {
+  distinct_in_order(list.filter(each => not continues_any(each, list, tolerance)))
+}
+
 fn plain_pairs(list: [Landmark], fan_out: Int, tolerance: Int) -> List<(Landmark, Landmark)> {
-  ordered = distinct_in_order(list.filter(each => not continues_any(each, list, tolerance)))
+  ordered = plain_note_starts(list, tolerance)
   ordered.flat_map(first => {
     later = ordered.filter(other => other.time > first.time)
     later.first_items(fan_out).map(second => (first, second))
