@@ -27,6 +27,8 @@ None.
 13. Giving a longest break never changes what `locate` says.
 14. A segment whose winner has no break isn't cut, and nor is an ambiguous one.
 15. With a longest break, no segment's winner has a break.
+16. Dividing my query gives the same segments as dividing just the first landmarks of its notes, with
+    positions that point to the same landmarks.
 
 ## Other rules
 - Another place in the same recording is a rival by default, so a chorus that comes twice is
@@ -67,13 +69,13 @@ None.
   to its own chance level, so the segment's may differ from the gap's.
 - A gap that's only ambiguous gets no segment. So two equally strong sources that are each left out,
   and share a gap, stay left out.
-- A segment needn't take in the rest of its last held notes. That falls in the gap after it, and gets
-  a segment of its own if it can win there.
 - Without a longest break, a segment may span any amount of unknown material, if the same offset
   carries on after it.
 - A short insert near its host's edge may be missed. By default, 7 landmarks of A, 10 of B and then
   30 more of A are one segment of A.
-- If the start of a segment or a gap cuts a held note, the note begins at its first landmark inside.
+- In `split`, a landmark that continues a note of the whole query plays no part. Segments, parts and
+  gaps consist of the first landmarks of its notes, and every rule here about their verdicts or
+  chance levels speaks of those alone. Positions still point into the query as it was given.
 - A query's chance level is the support of the strongest match that the first landmarks of its held
   notes get with their times negated, or 0 if they get none. It doesn't depend on the rules.
 - A match stands out if 100 times its support is at least the percentage times the chance level,

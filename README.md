@@ -39,11 +39,13 @@ A `Match` has the `recording`'s name, an `offset`, and the positions in the quer
 
 A segment can have landmarks inside it that its winner doesn't explain, such as a short insert, or unknown material if the source carries on after it. Without a longest break, there can be any amount of that. The winner's `landmarks` say which it does explain. A segment may also reach past them, where it needs to in order to keep its verdict.
 
-A *gap* is all of the query's landmarks before the first segment, between two neighbours or after the last, or the whole query if there are no segments. The rest of a segment's last held notes falls in the gap after it, and gets a segment of its own if it can win by itself. So a dense signal's source may be followed by short segments of the same one, and a long chord may get a segment for each frame. A gap that's only ambiguous gets no segment.
+A *gap* is all of the query's landmarks before the first segment, between two neighbours or after the last, or the whole query if there are no segments. A gap that's only ambiguous gets no segment.
 
 Times are whole numbers in any one unit, less than 2^61 from zero. Check one from outside with `Time.of(n)`. A label is any Int. Landmarks may be in any order, and equal ones are taken as one.
 
 A landmark *continues* an earlier one if it has the same label and is later by no more than twice the tolerance. A chain of these is one *held note*, however long it lasts and whatever other labels come between. In recordings and queries alike, it's taken as its first landmark alone, and a match gives that one's position. The others aren't paired and use none of a fan-out. Without a tolerance, no note is held.
+
+`split` ignores every landmark that continues a note of the whole query. Wherever this page speaks of the landmarks of a segment, a part or a gap, it means the first landmarks of the query's notes alone. So a segment begins and ends on one, and a held chord is logged once. Positions still point into the query as you gave it.
 
 | `Settings` | Default | Meaning |
 |-|-|-|

@@ -138,6 +138,7 @@ pub fn Index.locate(self, query: [Landmark], rules: Rules = Rules {}) -> Verdict
 // recording explains is left out, unless it's inside a segment. proofs/segments.stet claims that
 // each gets the verdict that `locate` gives its landmarks, and so that each winner has the margin.
 // proofs/gaps.stet claims that `locate` names no winner for any gap that they leave.
+// Segments and gaps consist of the first landmarks of the query's notes, and the rest play no part.
 //
 // With a longest break, a segment is cut at each of its winner's breaks. A gap may then have a
 // winner after all, but only one that has a break, and of which cutting leaves nothing.
@@ -157,7 +158,13 @@ pub fn Index.split(self, query: [Landmark], rules: Rules = Rules {}) -> List<Seg
     every j in 0..i { query[result[j].last].is_before(query[result[i].first]) }
   }
 
-  @segments_of(query, timeline.in_order(query), rules)
+  @segments_of(query, note_starts_of(query, @settings.tolerance), rules)
+}
+
+// Returns the positions of the first landmarks of the query's notes, in time order.
+fn note_starts_of(query: [Landmark], tolerance: Tolerance) -> List<Size> {
+  positions = timeline.in_order(query)
+  timeline.note_starts(events_of(query, positions), tolerance).map(rank => positions[rank])
 }
 
 // Each function below searches the query's landmarks at some positions, which are in time order.

@@ -134,7 +134,7 @@ pub spec fn is_note_start(rank: Int, events: [Event], tolerance: Int) -> Bool {
 
 // Returns the ranks of the events that start a note, in order. Each of the others continues one,
 // since it's no more than twice the tolerance after an event with its label.
-fn note_starts(events: [Event], tolerance: Tolerance) -> List<Size> {
+pub fn note_starts(events: [Event], tolerance: Tolerance) -> List<Size> {
   proved require is_in_time_order(events)
   claim every rank in result { is_note_start(rank, events, tolerance) }
   claim if is_strictly_in_order(events) {

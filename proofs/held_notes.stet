@@ -4,8 +4,9 @@ part of landmarks
 
 // Whether `starts` lists the first landmarks of the query's notes, and no others.
 spec fn lists_note_starts(starts: [Landmark], query: [Landmark], tolerance: Int) -> Bool {
-  (every start in starts { starts_a_note(start, query, tolerance) })
-    and every landmark in query { starts.has(landmark) or not starts_a_note(landmark, query, tolerance) }
+  (every start in starts { starts_a_note(start, query, tolerance) }) and every landmark in query {
+    starts.has(landmark) or not starts_a_note(landmark, query, tolerance)
+  }
 }
 
 pub proof fn split_ignores_the_rest_of_each_note(

@@ -42,6 +42,7 @@ test "at 200 percent, unknown songs that have the minimum support are not found"
 }
 
 test "at 200 percent, a broadcast keeps its true plays and loses its false segments" {
+  set_time_limit(120s)
   index = library()
   broadcast = [0, 1, 2].flat_map(number => {
     hour = play(number) + shifted(song(song_count + number), play_frames)

@@ -2,7 +2,7 @@
 
 import landmarks { Index, Landmark, Rules, Segment }
 import ./model {
-  World, gaps_of, order_of, plain_parts, plain_uncut_segments, worlds, worlds_with_breaks,
+  World, between, gaps_of, plain_parts, plain_uncut_segments, worlds, worlds_with_breaks,
 }
 import ./signals { index_of }
 
@@ -18,7 +18,7 @@ test "locate names no winner for any gap, unless cutting leaves nothing of it" (
   for world in worlds(seed) + worlds_with_breaks(seed) {
     World { recordings, query, settings, rules } = world
     index = index_of(recordings, settings)
-    for gap in gaps_of(query, index.split(query, rules)) {
+    for gap in gaps_of(world, index.split(query, rules)) {
       expect not holds_a_play(index, world, gap)
     }
   }
@@ -50,9 +50,7 @@ test "judging the gaps only adds segments, which reach no further than they need
     expect cut.all(segment => segments.has(segment))
 
     for added in segments.filter(segment => not cut.has(segment)) {
-      (first, last) = (order_of(query[added.first]), order_of(query[added.last]))
-      part =
-        Set.of(query.filter(each => first <= order_of(each) <= last)).keys().sorted_by(order_of)
+      part = between(world, query[added.first], query[added.last])
       winner = winner_of(index, part, rules) else panic("only a winner is added")
       expect winner_of(index, part[1..], rules) != winner
       expect winner_of(index, part[..part.size - 1], rules) != winner
@@ -71,7 +69,7 @@ test "cutting at breaks gives every part, and no more unless a gap would have a 
       (index.split(query, rules), uncut.flat_map(each => plain_parts(world, each)))
     expect parts.all(part => segments.has(part))
 
-    gaps = gaps_of(query, parts)
+    gaps = gaps_of(world, parts)
     if gaps.all(gap => index.locate(gap, rules) is not :found(_)) { expect segments == parts }
     if gaps.any(gap => holds_a_play(index, world, gap)) { expect segments != parts }
   }

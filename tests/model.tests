@@ -167,12 +167,17 @@ fn plain_cuts(world: World, part: [Landmark]) -> List<(Landmark, Landmark)> {
   cuts + plain_cuts(world, rest)
 }
 
-// Returns the landmarks before each segment, and then those after the last.
-pub fn gaps_of(query: [Landmark], segments: [Segment]) -> List<List<Landmark>> {
-  var gaps = List<List<Landmark>>(), rest = distinct_in_order(query)
+// These are all that segments, parts and gaps consist of.
+pub fn notes_of(world: World) -> List<Landmark> {
+  plain_note_starts(world.query, world.settings.tolerance)
+}
+
+// Returns the notes before each segment, and then those after the last.
+pub fn gaps_of(world: World, segments: [Segment]) -> List<List<Landmark>> {
+  var gaps = List<List<Landmark>>(), rest = notes_of(world)
   for segment in segments {
-    gaps.push(rest.filter(each => order_of(each) < order_of(query[segment.first])))
-    rest.retain(each => order_of(each) > order_of(query[segment.last]))
+    gaps.push(rest.filter(each => order_of(each) < order_of(world.query[segment.first])))
+    rest.retain(each => order_of(each) > order_of(world.query[segment.last]))
   }
 
   gaps + [rest]
@@ -193,8 +198,8 @@ fn plain_segment(world: World, part: [Landmark]) -> Segment {
   }
 }
 
-fn between(world: World, first: Landmark, last: Landmark) -> List<Landmark> {
-  distinct_in_order(world.query).filter(each => order_of(first) <= order_of(each) <= order_of(last))
+pub fn between(world: World, first: Landmark, last: Landmark) -> List<Landmark> {
+  notes_of(world).filter(each => order_of(first) <= order_of(each) <= order_of(last))
 }
 
 // The segments that come from cutting a part of the query, before its gaps are judged.
@@ -254,7 +259,7 @@ fn plain_plays(world: World, gap: [Landmark]) -> List<Segment> {
 }
 
 fn gaps_within(world: World, part: [Landmark], segments: [Segment]) -> List<List<Landmark>> {
-  gaps_of(world.query, segments).map(gap => gap.filter(each => part.has(each)))
+  gaps_of(world, segments).map(gap => gap.filter(each => part.has(each)))
 }
 
 // Returns these segments of a part of the query, along with those that their gaps get.
@@ -272,7 +277,7 @@ pub fn plain_uncut_segments(given: World) -> (List<Segment>, List<Segment>) {
   unlimited = World { ..given, rules: Rules { ..given.rules, longest_break: none } }
   var world = copy unlimited, segments = List<Segment>(), stretches = List<Segment>()
   while world.rules.min_support <= world.query.size {
-    added = gaps_of(world.query, segments).flat_map(gap => plain_cut_segments(world, gap))
+    added = gaps_of(world, segments).flat_map(gap => plain_cut_segments(world, gap))
     stretches += added
     segments = plain_with_gaps(world, world.query, in_time_order(world, segments + added))
     if world.rules.percentage is none { break }

@@ -1,6 +1,6 @@
 import landmarks { Landmark, Match, Rules, Segment, Settings, Verdict }
 import random
-import ./model { World, crowded_world, order_of }
+import ./model { World, crowded_world, order_of, plain_note_starts }
 import ./signals { described, index_of, marks, outcome, scale, shifted, tune }
 
 // Landmarks from..from + size of a tune, moved so that they're landmarks at..at + size of a query.
@@ -205,11 +205,11 @@ test "a noisy splice is divided at its cut" {
 test "segments don't overlap, and each has the verdict that its landmarks get alone" (seed: Int) {
   World { recordings, query, settings, rules } = crowded_world(seed)
   index = index_of(recordings, settings)
-  segments = index.split(query, rules)
+  (segments, notes) = (index.split(query, rules), plain_note_starts(query, settings.tolerance))
   for at, segment in segments {
     (first, last) = (order_of(query[segment.first]), order_of(query[segment.last]))
     if at > 0 { expect order_of(query[segments[at - 1].last]) < first }
-    part = query.filter(landmark => first <= order_of(landmark) <= last)
+    part = notes.filter(landmark => first <= order_of(landmark) <= last)
     expect outcome(segment.verdict) == outcome(index.locate(part, rules))
     expect segment.verdict is not :not_found
     if segment.verdict is :found(winner) {
