@@ -2,7 +2,8 @@
 // of the plays, each of these tests would run far past its limit.
 
 import landmarks { Index, Landmark, Rules, Settings }
-import ./signals { described, index_of, marks, shifted }
+import random
+import ./signals { described, index_of, marks, outcome, shifted }
 
 const play_count = 8000
 
@@ -32,4 +33,47 @@ test "a jingle that only wins as a gap's winner is logged every time" {
   index = index_of([scale()], Settings { tolerance: 1 })
   expect described(index.split(repeated(barely_heard()), Rules { rivals: :other_recordings }))
     == List.filled_by(play_count, k => "{9 * k}-{9 * k + 8}: 0 at {-1000 * k} x8")
+}
+
+data Jingle { recording: List<Landmark>, play: List<Landmark>, settings: Settings, rules: Rules }
+
+// Each of these loses its stretch in a different way, and so is only found as a gap's winner.
+fn jingles() -> List<Jingle> {
+  needs_the_next = Jingle {
+    recording: scale(),
+    play: barely_heard(),
+    settings: Settings { tolerance: 1 },
+    rules: Rules { rivals: :other_recordings },
+  }
+
+  needs_the_one_before = Jingle {
+    ..needs_the_next,
+    play: barely_heard().map(each => Landmark { time: 160 - each.time, label: 16 - each.label }),
+  }
+
+  is_cut_too_short = Jingle {
+    recording: marks([(0, 1), (3, 2), (4, 3), (7, 4)]),
+    play: marks([(0, 2), (1, 1), (1, 3), (4, 2), (4, 4)]),
+    settings: Settings {},
+    rules: Rules { min_support: 1, min_margin: 3, rivals: :other_recordings },
+  }
+
+  [needs_the_next, needs_the_one_before, is_cut_too_short]
+}
+
+test "thousands of plays amid unknown material are each logged as they would be alone" {
+  Jingle { recording, play, settings, rules: plain } = jingles()[each(0..3)]
+  rules = each(plain, Rules { ..plain, percentage: 200 }, Rules { ..plain, longest_break: 50 })
+  index = index_of([recording], settings)
+
+  var rng = random.new(0), query = List<Landmark>(), expected = List<Text>()
+  for number in 0..play_count / 2 {
+    unknown =
+      List.filled_by(rng.below(1 << rng.below(5)), at => Landmark { time: 500 + 3 * at, label: -1 })
+    heard = shifted(play + unknown, 1000 * number)
+    expected.append(index.split(heard, rules).map(segment => outcome(segment.verdict)))
+    query.append(heard)
+  }
+
+  expect index.split(query, rules).map(segment => outcome(segment.verdict)) == expected
 }
