@@ -67,6 +67,8 @@ None.
   landmarks if that keeps the verdict. Otherwise it's the gap, trimmed until one landmark less at
   either end would change the verdict, which needn't be the shortest that would do. Each trim is held
   to its own chance level, so the segment's may differ from the gap's.
+- With `:other_recordings`, the winner's recording may have other plays in the gap that are just as
+  strong. They get their segments along with it, from first to last, and before any weaker one.
 - A gap that's only ambiguous gets no segment. So two equally strong sources that are each left out,
   and share a gap, stay left out.
 - Without a longest break, a segment may span any amount of unknown material, if the same offset

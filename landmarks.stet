@@ -432,27 +432,23 @@ fn Index.with_gaps_judged(self, pieces: [Piece], events: [Event], rules: Rules) 
   }
 }
 
-// Returns what cutting leaves of a gap's winner. If that's nothing, it tries the gaps on either
-// side of that winner in the same way, so that a weaker play there isn't left out along with it.
+// Returns what cutting leaves of a gap's winners. If that's nothing, it tries what's on either side
+// of each in the same way, so that a weaker play there isn't left out along with them.
 fn Index.plays_between(self, events: [Event], start: Size, end: Size, rules: Rules) -> List<Piece> {
   proved require timeline.is_query_timeline(events), start <= end <= events.size
 
   // The earliest piece that's left out is the last in its list.
   var found = List<Piece>(), left_out = List<Piece>(), reached = start
   loop {
-    if @winning_piece(events, reached, left_out.last()?.stretch.start else end, rules)
-        is some(piece) {
-      parts = @cut_at_breaks([piece], events, rules)
-      if parts.is_empty() {
-        left_out.push(piece)
-        continue
-      }
-
+    winners = @winning_pieces(events, reached, left_out.last()?.stretch.start else end, rules)
+    parts = @cut_at_breaks(winners, events, rules)
+    if parts.is_empty() and not winners.is_empty() {
+      left_out.append(winners.reversed())
+    } else {
       found.append(parts)
+      passed = left_out.pop() else return found
+      reached = passed.stretch.end
     }
-
-    passed = left_out.pop() else return found
-    reached = passed.stretch.end
   }
 }
 
@@ -522,6 +518,56 @@ fn Piece.parts(self, events: [Event], rules: Rules) -> List<Stretch>? {
   prove splice.times_at(winner.ranks, events) == @winners_times(events, rules)
   runs = splice.runs(winner.ranks, events, longest_break)
   if runs.size > 1 { runs } else { none }
+}
+
+// Returns pieces for a gap's winner, and for the other plays of its recording that are as strong.
+// Taking those one at a time would mean searching the whole gap again for each play of a jingle.
+fn Index.winning_pieces(
+  self,
+  events: [Event],
+  start: Size,
+  end: Size,
+  rules: Rules,
+) -> List<Piece> {
+  proved require timeline.is_query_timeline(events), start <= end <= events.size
+
+  piece = @winning_piece(events, start, end, rules) else return []
+
+  // Where other places are rivals, none is as strong as the winner.
+  if rules.rivals is :other_places { return [piece] }
+
+  as_strong = Rules { ..rules, min_support: piece.evidence.contenders[0].ranks.size }
+  before = @grown_pieces(events, start, piece.stretch.start, as_strong)
+  after = @grown_pieces(events, piece.stretch.end, end, as_strong)
+  before + [piece] + after
+}
+
+// Widens each stretch in start..end in turn, until it has a winner, and returns those winners'
+// pieces.
+fn Index.grown_pieces(self, events: [Event], start: Size, end: Size, rules: Rules) -> List<Piece> {
+  proved require timeline.is_query_timeline(events), start <= end <= events.size
+
+  var found = List<Piece>(), reached = start
+  for stretch in @stretches_between(events, start, end, rules) {
+    if stretch.start < reached { continue }
+    piece = @piece_around(events, stretch, Stretch { start: reached, end }, rules) else break
+    reached = piece.stretch.end
+    found.push(piece)
+  }
+
+  found
+}
+
+// Looks for a winner ever further around the core. Returns none if even the whole room has none.
+fn Index.piece_around(self, events: [Event], core: Stretch, room: Stretch, rules: Rules) -> Piece? {
+  proved require timeline.is_query_timeline(events), room.holds(core), room.end <= events.size
+
+  var around = core
+  loop {
+    if @winning_piece(events, around.start, around.end, rules) is some(piece) { return piece }
+    if around == room { return none }
+    around = around.widened(room)
+  }
 }
 
 // If the events in start..end have a winner, returns a piece of them that has the very same one. It

@@ -32,6 +32,14 @@ pub fn Stretch.trims(self, core: Stretch) -> List<Stretch> {
   trims.filter(trim => trim != self)
 }
 
+// Adds the stretch's own length at each end, as far as there's room.
+pub fn Stretch.widened(self, room: Stretch) -> Stretch {
+  proved require room.holds(self)
+
+  length = @end - @start
+  Stretch { start: max(@start - length, room.start), end: min(@end + length, room.end) }
+}
+
 pub spec fn Stretch.holds(self, other: Stretch) -> Bool {
   @start <= other.start and other.end <= @end
 }

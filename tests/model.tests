@@ -248,14 +248,43 @@ fn is_soon_after(earlier: Landmark, later: Landmark, longest: Int) -> Bool {
   order_of(earlier) < order_of(later) and later.time - earlier.time <= longest
 }
 
-// Returns what cutting leaves of a gap's winner, or else of the winners on either side of it.
+// Gives a segment to each place in the part that has the minimum support, from first to last, and
+// looks as far around each as that takes.
+fn plain_repeats(world: World, part: [Landmark]) -> List<Segment> {
+  found = plain_matches(world.recordings, part, world.settings)
+  var segments = List<Segment>(), rest = copy part
+  for (first, last) in plain_stretches(found, part, world.rules.min_support) {
+    start = rest.find(first) else continue
+    segment =
+      plain_widened(world, rest, start, start + between(world, first, last).size) else continue
+    rest.retain(each => order_of(each) > order_of(world.query[segment.last]))
+    segments.push(segment)
+  }
+
+  segments
+}
+
+fn plain_widened(world: World, room: [Landmark], start: Int, end: Int) -> Segment? {
+  part = room[start..end]
+  if plain_segment(world, part).verdict is :found(winner) {
+    return plain_trimmed(world, part, winner)
+  }
+
+  if part.size == room.size { return none }
+  plain_widened(world, room, max(start - part.size, 0), min(end + part.size, room.size))
+}
+
+// Returns what cutting leaves of a gap's winner and its equals, or else of the winners beside them.
 fn plain_plays(world: World, gap: [Landmark]) -> List<Segment> {
   if gap.is_empty() { return [] }
   :found(winner) = plain_segment(world, gap).verdict else return []
   segment = plain_trimmed(world, gap, winner)
-  parts = plain_parts(world, segment)
+  as_strong = World { ..world, rules: Rules { ..world.rules, min_support: winner.landmarks.size } }
+  equals = gaps_within(world, gap, [segment]).flat_map(side => plain_repeats(as_strong, side))
+  winners = in_time_order(world, equals + [segment])
+  parts = winners.flat_map(each => plain_parts(world, each))
   if not parts.is_empty() { return parts }
-  gaps_within(world, gap, [segment]).flat_map(side => plain_plays(world, side))
+  gaps_within(world, gap, winners).flat_map(side => plain_plays(world, side))
 }
 
 fn gaps_within(world: World, part: [Landmark], segments: [Segment]) -> List<List<Landmark>> {
