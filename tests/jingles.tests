@@ -35,6 +35,15 @@ test "a jingle that only wins as a gap's winner is logged every time" {
     == List.filled_by(play_count, k => "{9 * k}-{9 * k + 8}: 0 at {-1000 * k} x8")
 }
 
+test "a jingle is logged every time, even if a broken play that's as strong overlaps it" {
+  // The first passage's last part stands alone, and no part of the second does.
+  (heard, broken) = (scale()[..2] + scale()[10..18], scale()[30..35] + scale()[40..45])
+  query = repeated(heard + shifted(broken, -305))
+  rules = Rules { rivals: :other_recordings, longest_break: 50 }
+  expect index_of([scale()]).split(query, rules).map(segment => outcome(segment.verdict))
+    == List.filled_by(play_count, k => "0 at {-1000 * k} x8")
+}
+
 data Jingle { recording: List<Landmark>, play: List<Landmark>, settings: Settings, rules: Rules }
 
 // Each of these loses its stretch in a different way, and so is only found as a gap's winner.
