@@ -68,7 +68,8 @@ None.
   either end would change the verdict, which needn't be the shortest that would do. Each trim is held
   to its own chance level, so the segment's may differ from the gap's.
 - With `:other_recordings`, the winner's recording may have other plays in the gap that are just as
-  strong. They get their segments along with it, from first to last, and before any weaker one.
+  strong. They get their segments along with it, in order of offset, and each is trimmed from just
+  the landmarks that its pairs can reach. One that lies between two of those waits for its own gap.
 - A gap that's only ambiguous gets no segment. So two equally strong sources that are each left out,
   and share a gap, stay left out.
 - Without a longest break, a segment may span any amount of unknown material, if the same offset

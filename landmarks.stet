@@ -441,11 +441,11 @@ fn Index.plays_between(self, events: [Event], start: Size, end: Size, rules: Rul
   var found = List<Piece>(), left_out = List<Piece>(), reached = start
   loop {
     winners = @winning_pieces(events, reached, left_out.last()?.stretch.start else end, rules)
-    parts = @cut_at_breaks(winners, events, rules)
-    if parts.is_empty() and not winners.is_empty() {
+    plays = winners.filter(piece => piece.parts(events, rules) is none)
+    if plays.is_empty() and not winners.is_empty() {
       left_out.append(winners.reversed())
     } else {
-      found.append(parts)
+      found.append(plays)
       passed = left_out.pop() else return found
       reached = passed.stretch.end
     }
@@ -520,8 +520,9 @@ fn Piece.parts(self, events: [Event], rules: Rules) -> List<Stretch>? {
   if runs.size > 1 { runs } else { none }
 }
 
-// Returns pieces for a gap's winner, and for the other plays of its recording that are as strong.
-// Taking those one at a time would mean searching the whole gap again for each play of a jingle.
+// Returns the parts of a gap's winner, and those of its recording's other plays that are as strong.
+// Searching the whole gap again for each would take minutes on a jingle. They're taken in the order
+// that they would win in, or one that's left out could keep getting in the next winner's way.
 fn Index.winning_pieces(
   self,
   events: [Event],
@@ -531,43 +532,53 @@ fn Index.winning_pieces(
 ) -> List<Piece> {
   proved require timeline.is_query_timeline(events), start <= end <= events.size
 
-  piece = @winning_piece(events, start, end, rules) else return []
+  first = @winning_piece(events, start, end, rules) else return []
+  var earlier = List<Piece>(), later = @parts_or_whole(first, events, rules)
 
   // Where other places are rivals, none is as strong as the winner.
-  if rules.rivals is :other_places { return [piece] }
+  if rules.rivals is :other_places { return later }
 
-  as_strong = Rules { ..rules, min_support: piece.evidence.contenders[0].ranks.size }
-  before = @grown_pieces(events, start, piece.stretch.start, as_strong)
-  after = @grown_pieces(events, piece.stretch.end, end, as_strong)
-  before + [piece] + after
-}
+  as_strong = Rules { ..rules, min_support: first.evidence.contenders[0].ranks.size }
+  for place in @places_of(events[start..end], as_strong.min_support, none) {
+    core = Stretch {
+      start: start + place.ranks[0],
+      end: start + place.ranks[place.ranks.size - 1] + 1,
+    }
 
-// Widens each stretch in start..end in turn, until it has a winner, and returns those winners'
-// pieces.
-fn Index.grown_pieces(self, events: [Event], start: Size, end: Size, rules: Rules) -> List<Piece> {
-  proved require timeline.is_query_timeline(events), start <= end <= events.size
-
-  var found = List<Piece>(), reached = start
-  for stretch in @stretches_between(events, start, end, rules) {
-    if stretch.start < reached { continue }
-    piece = @piece_around(events, stretch, Stretch { start: reached, end }, rules) else break
-    reached = piece.stretch.end
-    found.push(piece)
+    taken_from = earlier.last()?.stretch.start else later[0].stretch.start
+    taken_to = later[later.size - 1].stretch.end
+    if @piece_around(events, core, start, taken_from, as_strong) is some(piece) {
+      earlier.append(@parts_or_whole(piece, events, rules).reversed())
+    } else if @piece_around(events, core, taken_to, end, as_strong) is some(piece) {
+      later.append(@parts_or_whole(piece, events, rules))
+    }
   }
 
-  found
+  earlier.reversed() + later
 }
 
-// Looks for a winner ever further around the core. Returns none if even the whole room has none.
-fn Index.piece_around(self, events: [Event], core: Stretch, room: Stretch, rules: Rules) -> Piece? {
-  proved require timeline.is_query_timeline(events), room.holds(core), room.end <= events.size
+// If cutting leaves nothing of the piece, it stays whole, to mark what has been tried.
+fn Index.parts_or_whole(self, piece: Piece, events: [Event], rules: Rules) -> List<Piece> {
+  proved require timeline.is_query_timeline(events), piece.is_among(events.size)
 
-  var around = core
-  loop {
-    if @winning_piece(events, around.start, around.end, rules) is some(piece) { return piece }
-    if around == room { return none }
-    around = around.widened(room)
-  }
+  parts = @cut_at_breaks([piece], events, rules)
+  if parts.is_empty() { [piece] } else { parts }
+}
+
+// If the core is in start..end, looks for a winner among the events there that its pairs can reach.
+fn Index.piece_around(
+  self,
+  events: [Event],
+  core: Stretch,
+  start: Size,
+  end: Size,
+  rules: Rules,
+) -> Piece? {
+  proved require timeline.is_query_timeline(events), end <= events.size
+
+  if core.start < start or end < core.end { return none }
+  reach = core.reach(events, @settings.query_fan_out)
+  @winning_piece(events, max(reach.start, start), min(reach.end, end), rules)
 }
 
 // If the events in start..end have a winner, returns a piece of them that has the very same one. It

@@ -1,7 +1,7 @@
 // Finds where a query changes from one source to another, or its source drops out.
 
 import ./peaks { is_rising, rises_by_one_or_more }
-import ./timeline { Event }
+import ./timeline { Event, is_in_time_order }
 import ./verdict { LongestBreak, Threshold }
 import ./voting { Place }
 
@@ -32,12 +32,17 @@ pub fn Stretch.trims(self, core: Stretch) -> List<Stretch> {
   trims.filter(trim => trim != self)
 }
 
-// Adds the stretch's own length at each end, as far as there's room.
-pub fn Stretch.widened(self, room: Stretch) -> Stretch {
-  proved require room.holds(self)
+// Widens the stretch to take in every event that one of its own could be paired with. A fan-out is
+// counted from the end of a chord.
+pub fn Stretch.reach(self, events: [Event], fan_out: Size) -> Stretch {
+  proved require is_in_time_order(events), @end <= events.size
+  claim result.holds(self) and result.end <= events.size
 
-  length = @end - @start
-  Stretch { start: max(@start - length, room.start), end: min(@end + length, room.end) }
+  (earliest, latest) = (events[max(@start - fan_out, 0)].time, events[@end - 1].time)
+  Stretch {
+    start: events.partition_point(event => event.time < earliest),
+    end: min(events.partition_point(event => event.time <= latest) + fan_out, events.size),
+  }
 }
 
 pub spec fn Stretch.holds(self, other: Stretch) -> Bool {

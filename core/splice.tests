@@ -1,4 +1,5 @@
 import random
+import ./timeline { pairs }
 
 // Each letter is an event that supports that place, and any other character supports none.
 fn cut(picture: Str, min_support: Threshold) -> Text {
@@ -39,6 +40,20 @@ test runs_in {
   ".aa..aa.", 3   => "aa..aa"
   ".aa..aa.", 2   => "aa|aa"
   "a..a.a...a", 2 => "a|a.a|a"
+}
+
+test "a stretch's reach has both ends of each pair that its events are in" (seed: Int) {
+  var rng = random.new(seed)
+  times = List.filled_by(1 + rng.below(30), _ => rng.below(15)).sorted()
+  events = List.filled_by(times.size, rank => Event { time: times[rank], label: rank })
+  (start, fan_out) = (rng.below(events.size), 1 + rng.below(4))
+  stretch = Stretch { start, end: start + 1 + rng.below(events.size - start) }
+  reach = stretch.reach(events, fan_out)
+  for pair in pairs(events, fan_out, 0) {
+    if [pair.first, pair.second].any(rank => stretch.start <= rank < stretch.end) {
+      expect reach.start <= pair.first and pair.second < reach.end
+    }
+  }
 }
 
 fn score_of(places: [Place], start: Int, end: Int, min_support: Int) -> Int? {

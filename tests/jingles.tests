@@ -44,6 +44,20 @@ test "a jingle is logged every time, even if a broken play that's as strong over
     == List.filled_by(play_count, k => "0 at {-1000 * k} x8")
 }
 
+test "thousands of equal excerpts of one recording are logged, if the earliest wins first too" {
+  var recording = List<Landmark>(), query = List<Landmark>()
+  for k in 0..play_count {
+    recording += scale()[..20]
+      .map(each => Landmark { time: each.time + 2000 * k, label: each.label + 20 * k })
+    query += barely_heard()
+      .map(each => Landmark { time: each.time + 1000 * k, label: each.label + 20 * k })
+  }
+
+  index = index_of([recording], Settings { tolerance: 1 })
+  expect described(index.split(query, Rules { rivals: :other_recordings }))
+    == List.filled_by(play_count, k => "{9 * k}-{9 * k + 8}: 0 at {1000 * k} x8")
+}
+
 data Jingle { recording: List<Landmark>, play: List<Landmark>, settings: Settings, rules: Rules }
 
 // Each of these loses its stretch in a different way, and so is only found as a gap's winner.

@@ -248,42 +248,46 @@ fn is_soon_after(earlier: Landmark, later: Landmark, longest: Int) -> Bool {
   order_of(earlier) < order_of(later) and later.time - earlier.time <= longest
 }
 
-// Gives a segment to each place in the part that has the minimum support, from first to last, and
-// looks as far around each as that takes.
-fn plain_repeats(world: World, part: [Landmark]) -> List<Segment> {
-  found = plain_matches(world.recordings, part, world.settings)
-  var segments = List<Segment>(), rest = copy part
-  for (first, last) in plain_stretches(found, part, world.rules.min_support) {
-    start = rest.find(first) else continue
-    segment =
-      plain_widened(world, rest, start, start + between(world, first, last).size) else continue
-    rest.retain(each => order_of(each) > order_of(world.query[segment.last]))
-    segments.push(segment)
-  }
-
-  segments
+// Returns the part's winner, with as little around it as will do.
+fn plain_winning_segment(world: World, part: [Landmark]) -> Segment? {
+  if part.is_empty() { return none }
+  plain_trimmed(world, part, try plain_segment(world, part).verdict.winner())
 }
 
-fn plain_widened(world: World, room: [Landmark], start: Int, end: Int) -> Segment? {
-  part = room[start..end]
-  if plain_segment(world, part).verdict is :found(winner) {
-    return plain_trimmed(world, part, winner)
-  }
-
-  if part.size == room.size { return none }
-  plain_widened(world, room, max(start - part.size, 0), min(end + part.size, room.size))
+// Whether b is among the next fan_out notes after a's time, or isn't after it at all.
+fn is_in_reach(world: World, a: Landmark, b: Landmark) -> Bool {
+  notes_of(world).count(each => a.time < each.time and order_of(each) <= order_of(b))
+    <= world.settings.query_fan_out
 }
 
-// Returns what cutting leaves of a gap's winner and its equals, or else of the winners beside them.
+fn plain_parts_or_whole(world: World, segment: Segment) -> List<Segment> {
+  parts = plain_parts(world, segment)
+  if parts.is_empty() { [segment] } else { parts }
+}
+
+// Takes a gap's winner, and then each match that's as strong and is to one side of all those taken.
+fn plain_winners(world: World, gap: [Landmark]) -> List<Segment> {
+  var taken = plain_parts_or_whole(world, plain_winning_segment(world, gap) else return [])
+  found = plain_matches(world.recordings, gap, world.settings)
+  as_strong = World { ..world, rules: Rules { ..world.rules, min_support: found[0].support() } }
+  for equal in found.filter(each => each.support() == found[0].support()) {
+    (first, last) = (gap[equal.landmarks[0]], gap[equal.landmarks[equal.support() - 1]])
+    sides = gaps_within(world, gap, taken)
+    for side in [sides[0], sides[taken.size]].filter(each => each.has(first) and each.has(last)) {
+      near = side.filter(each => is_in_reach(world, each, first) and is_in_reach(world, last, each))
+      segment = plain_winning_segment(as_strong, near) else continue
+      taken = in_time_order(world, taken + plain_parts_or_whole(world, segment))
+    }
+  }
+
+  taken
+}
+
+// Returns what cutting leaves of a gap's winners, or else of the winners beside them.
 fn plain_plays(world: World, gap: [Landmark]) -> List<Segment> {
-  if gap.is_empty() { return [] }
-  :found(winner) = plain_segment(world, gap).verdict else return []
-  segment = plain_trimmed(world, gap, winner)
-  as_strong = World { ..world, rules: Rules { ..world.rules, min_support: winner.landmarks.size } }
-  equals = gaps_within(world, gap, [segment]).flat_map(side => plain_repeats(as_strong, side))
-  winners = in_time_order(world, equals + [segment])
+  winners = plain_winners(world, gap)
   parts = winners.flat_map(each => plain_parts(world, each))
-  if not parts.is_empty() { return parts }
+  if winners.is_empty() or not parts.is_empty() { return parts }
   gaps_within(world, gap, winners).flat_map(side => plain_plays(world, side))
 }
 
