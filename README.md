@@ -31,11 +31,13 @@ demo/main.stet is a longer example, with jitter, false peaks and a splice.
 | `Index(settings)` | Makes an empty library, in memory. The settings are optional. |
 | `add(name, landmarks)` | Adds a recording. It fails with `NameTaken` if `has(name)`. |
 | `locate(query, rules)` | Returns a `Verdict`: `:found(winner)`, `:ambiguous(best, rival)` or `:not_found`. Its `winner()` is none unless it's found. The rules are optional. |
-| `split(query, rules)` | Returns the `Segment`s of a spliced query, in time order. Each has a `verdict`, and the positions in the query of its `first` and `last` landmarks. If the rules have a percentage, it has its own `chance_level` too, and otherwise that's none. |
+| `split(query, rules)` | Returns the `Segment`s of a spliced query, in time order. Each has a `verdict`, and the positions in the query of its `first` and `last` landmarks. If the rules have a percentage, it has its own `chance_level` too, and otherwise that's none. Without a percentage it can name the wrong recording, so give one (see below). |
 | `matches(query, min_support, per_recording, percentage)` | Lists every match with that much support, strongest first, and names no winner. `per_recording` is an optional limit. With the optional `percentage`, it lists only those that stand out. |
 | `chance_level(query)` | Estimates the support that the query could get by chance. |
 
 A `Match` has the `recording`'s name, an `offset`, and the positions in the query of the `landmarks` that voted for it. Its `support()` is how many there are. **Recording time = query time + offset,** so making a query's times later by 5 lowers its offsets by 5. With a tolerance, an offset can be out by that much, even for an excerpt whose own landmarks are on time.
+
+**Give `split` a percentage,** such as `Rules { percentage: 200 }` (see "Refusing chance matches"). Without one, nothing tells a chance match from a short true play. So `split` can cut a faint play into short chance matches, name the wrong recordings as their winners and never name the right one, even though `locate` finds it.
 
 A segment can have landmarks inside it that its winner doesn't explain, such as a short insert, or unknown material if the source carries on after it. Without a longest break, there can be any amount of that. The winner's `landmarks` say which it does explain. A segment may also reach past them, where it needs to in order to keep its verdict.
 
