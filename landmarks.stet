@@ -154,6 +154,10 @@ pub fn Index.split(self, query: [Landmark], rules: Rules = Rules {}) -> List<Seg
 
   claim every segment in result { beats_its_chance(segment, rules) }
   claim every segment in result { not has_break(segment.verdict, query, rules) }
+  claim every segment in result {
+    are_note_starts([segment.first, segment.last], query, @settings.tolerance)
+  }
+
   claim every i in 0..result.size {
     every j in 0..i { query[result[j].last].is_before(query[result[i].first]) }
   }
@@ -163,6 +167,8 @@ pub fn Index.split(self, query: [Landmark], rules: Rules = Rules {}) -> List<Seg
 
 // Returns the positions of the first landmarks of the query's notes, in time order.
 fn note_starts_of(query: [Landmark], tolerance: Tolerance) -> List<Size> {
+  claim is_order_of_notes(result, query, tolerance)
+
   positions = timeline.in_order(query)
   timeline.note_starts(events_of(query, positions), tolerance).map(rank => positions[rank])
 }
@@ -178,6 +184,10 @@ fn Index.segments_of(self, query: [Landmark], positions: [Size], rules: Rules) -
 
   claim every segment in result { segment.verdict is not :not_found }
   claim every segment in result { beats_its_chance(segment, rules) }
+  claim every at, segment in result { not has_break(segment.verdict, query, rules) } by {
+    a_segment_has_its_pieces_breaks(self, segment, pieces[at], query, positions, rules)
+  }
+
   claim every segment in result {
     @all_count_fairly(segment.verdict, query) and holds_its_winner(segment, query)
   }
@@ -328,10 +338,8 @@ fn Index.pieces_of(self, events: [Event], rules: Rules) -> List<Piece> {
   proved require timeline.is_query_timeline(events)
   claim lie_in_order(result, 0, events.size)
   claim every piece in result { @is_kept(piece, events, rules) }
-  claim every piece in result { not @can_be_cut(piece, events, rules) }
-  claim every gap in 0..=result.size {
-    @has_no_winner(events, start_of_gap(result, gap), end_of_gap(result, gap, events.size), rules)
-  }
+  claim every piece in result { not piece.has_break(events, rules) }
+  claim @leave_out_no_play(result, events, rules)
 
   unlimited = Rules { ..rules, longest_break: none }
   judged = @pieces_at(events, @stretches_of(events, 0, events.size, unlimited), unlimited)
@@ -339,7 +347,7 @@ fn Index.pieces_of(self, events: [Event], rules: Rules) -> List<Piece> {
   if rules.percentage is not none { uncut = @with_faint_plays(uncut, events, unlimited) }
   if rules.longest_break is none { return uncut }
 
-  proof pieces_ignore_the_longest_break(self, uncut, events, rules)
+  proof looser_rules_keep_them(self, uncut, events, unlimited, rules)
   @with_gaps_judged(@cut_at_breaks(uncut, events, rules), events, rules)
 }
 
@@ -364,11 +372,21 @@ fn Index.pieces_at(self, events: [Event], stretches: [Stretch], rules: Rules) ->
 // the gaps again with twice the minimum support, then with four times, and so on.
 fn Index.with_faint_plays(self, pieces: [Piece], events: [Event], rules: Rules) -> List<Piece> {
   proved require timeline.is_query_timeline(events), lie_in_order(pieces, 0, events.size)
+  claim lie_in_order(result, 0, events.size)
+  claim every piece in result { pieces.has(piece) or @is_kept(piece, events, rules) }
+  claim result == pieces or @leave_out_no_play(result, events, rules)
 
   var found = copy pieces, stricter = rules
   while stricter.min_support <= events.size / 2 {
+    decreases events.size - stricter.min_support
+    invariant is_as_strict(stricter, rules)
+    invariant lie_in_order(found, 0, events.size)
+    invariant every piece in found { pieces.has(piece) or @is_kept(piece, events, rules) }
+    invariant found == pieces or @leave_out_no_play(found, events, rules)
+
     stricter.min_support *= 2
     more = @with_gaps_divided(found, events, stricter) else break
+    proof looser_rules_keep_them(self, more, events, stricter, rules)
     if more.size > found.size { found = @with_gaps_judged(more, events, rules) }
   }
 
@@ -379,9 +397,16 @@ fn Index.with_faint_plays(self, pieces: [Piece], events: [Event], rules: Rules) 
 // gap has a stretch at all, since a higher minimum support wouldn't give one either.
 fn Index.with_gaps_divided(self, pieces: [Piece], events: [Event], rules: Rules) -> List<Piece>? {
   proved require timeline.is_query_timeline(events), lie_in_order(pieces, 0, events.size)
+  claim if result is some(more) {
+    lie_in_order(more, 0, events.size)
+      and every piece in more { pieces.has(piece) or @is_kept(piece, events, rules) }
+  }
 
   var done = List<Piece>(), has_stretch = false
   for gap in 0..pieces.size + 1 {
+    invariant lie_in_order(done, 0, end_of_gap(pieces, gap, events.size))
+    invariant every piece in done { pieces.has(piece) or @is_kept(piece, events, rules) }
+
     start = done.last()?.stretch.end else 0
     end = pieces.get(gap)?.stretch.start else events.size
     stretches = @stretches_of(events, start, end, rules)
@@ -398,11 +423,9 @@ fn Index.with_gaps_judged(self, pieces: [Piece], events: [Event], rules: Rules) 
   proved require timeline.is_query_timeline(events), lie_in_order(pieces, 0, events.size)
   claim lie_in_order(result, 0, events.size)
   claim every piece in pieces { result.has(piece) }
-  claim every piece in result { pieces.has(piece) or not @can_be_cut(piece, events, rules) }
+  claim every piece in result { pieces.has(piece) or not piece.has_break(events, rules) }
   claim every piece in result { pieces.has(piece) or @is_kept(piece, events, rules) }
-  claim every gap in 0..=result.size {
-    @has_no_winner(events, start_of_gap(result, gap), end_of_gap(result, gap, events.size), rules)
-  }
+  claim @leave_out_no_play(result, events, rules)
 
   // The earliest piece that's waiting is the last in its list.
   var done = List<Piece>(), waiting = pieces.reversed(), reached = 0
@@ -412,12 +435,12 @@ fn Index.with_gaps_judged(self, pieces: [Piece], events: [Event], rules: Rules) 
     invariant lie_in_order(done, 0, reached)
     invariant lie_in_order(waiting.reversed(), reached, events.size)
     invariant every piece in pieces { done.has(piece) or waiting.has(piece) }
-    invariant every piece in done { pieces.has(piece) or not @can_be_cut(piece, events, rules) }
-    invariant every piece in waiting { pieces.has(piece) or not @can_be_cut(piece, events, rules) }
+    invariant every piece in done { pieces.has(piece) or not piece.has_break(events, rules) }
+    invariant every piece in waiting { pieces.has(piece) or not piece.has_break(events, rules) }
     invariant every piece in done { pieces.has(piece) or @is_kept(piece, events, rules) }
     invariant every piece in waiting { pieces.has(piece) or @is_kept(piece, events, rules) }
     invariant every gap, piece in done {
-      @has_no_winner(events, start_of_gap(done, gap), piece.stretch.start, rules)
+      @holds_no_play(events, start_of_gap(done, gap), piece.stretch.start, rules)
     }
 
     end = waiting.last()?.stretch.start else events.size
@@ -436,12 +459,29 @@ fn Index.with_gaps_judged(self, pieces: [Piece], events: [Event], rules: Rules) 
 // of each in the same way, so that a weaker play there isn't left out along with them.
 fn Index.plays_between(self, events: [Event], start: Size, end: Size, rules: Rules) -> List<Piece> {
   proved require timeline.is_query_timeline(events), start <= end <= events.size
+  claim lie_in_order(result, start, end)
+  claim every piece in result {
+    @is_kept(piece, events, rules) and not piece.has_break(events, rules)
+  }
+
+  claim if result.is_empty() { @holds_no_play(events, start, end, rules) }
 
   // The earliest piece that's left out is the last in its list.
   var found = List<Piece>(), left_out = List<Piece>(), reached = start
   loop {
+    decreases (end - reached, left_out.last()?.stretch.start else end)
+    invariant start <= reached <= end and lie_in_order(found, start, reached)
+    invariant lie_in_order(left_out.reversed(), reached, end)
+    invariant every piece in found {
+      @is_kept(piece, events, rules) and not piece.has_break(events, rules)
+    }
+
+    invariant (reached == start and left_out.is_empty())
+      or @holds_no_play(events, start, end, rules)
+
     winners = @winning_pieces(events, reached, left_out.last()?.stretch.start else end, rules)
     plays = winners.filter(piece => piece.parts(events, rules) is none)
+    prove every piece in winners { piece.has_break(events, rules) or plays.has(piece) }
     if plays.is_empty() and not winners.is_empty() {
       left_out.append(winners.reversed())
     } else {
@@ -460,7 +500,7 @@ fn Index.cut_at_breaks(self, pieces: [Piece], events: [Event], rules: Rules) -> 
   claim every piece in pieces { piece.has_break(events, rules) or result.has(piece) }
   claim every piece in result { not piece.has_break(events, rules) }
   claim if result.is_empty() {
-    every piece in pieces { not @can_be_cut(piece, events, rules) }
+    every piece in pieces { not @survives_cutting(piece, events, rules) }
   }
 
   claim every piece in result { pieces.has(piece) or @is_kept(piece, events, rules) }
@@ -479,8 +519,9 @@ fn Index.cut_at_breaks(self, pieces: [Piece], events: [Event], rules: Rules) -> 
     }
 
     invariant every other in done { not other.has_break(events, rules) }
-    invariant if done.is_empty() and (every other in waiting { other.has_break(events, rules) }) {
-      every given in pieces { waiting.has(given) or not @can_be_cut(given, events, rules) }
+    invariant if done.is_empty()
+        and (every other in waiting { not @survives_cutting(other, events, rules) }) {
+      every given in pieces { not @survives_cutting(given, events, rules) }
     }
 
     invariant lie_in_order(done, start, end)
@@ -531,6 +572,11 @@ fn Index.winning_pieces(
   rules: Rules,
 ) -> List<Piece> {
   proved require timeline.is_query_timeline(events), start <= end <= events.size
+  claim lie_in_order(result, start, end)
+  claim every piece in result { @is_kept(piece, events, rules) }
+  claim if (every piece in result { piece.has_break(events, rules) }) {
+    @holds_no_play(events, start, end, rules)
+  }
 
   first = @winning_piece(events, start, end, rules) else return []
   var earlier = List<Piece>(), later = @parts_or_whole(first, events, rules)
@@ -540,6 +586,12 @@ fn Index.winning_pieces(
 
   as_strong = Rules { ..rules, min_support: first.evidence.contenders[0].ranks.size }
   for place in @places_of(events[start..end], as_strong.min_support, none) {
+    invariant later.size > 0 and lie_in_order(later, start, end)
+    invariant lie_in_order(earlier.reversed(), start, later[0].stretch.start)
+    invariant every piece in earlier { @is_kept(piece, events, rules) }
+    invariant every piece in later { @is_kept(piece, events, rules) }
+    invariant not later[0].has_break(events, rules) or @holds_no_play(events, start, end, rules)
+
     core = Stretch {
       start: start + place.ranks[0],
       end: start + place.ranks[place.ranks.size - 1] + 1,
@@ -548,8 +600,10 @@ fn Index.winning_pieces(
     taken_from = earlier.last()?.stretch.start else later[0].stretch.start
     taken_to = later[later.size - 1].stretch.end
     if @piece_around(events, core, start, taken_from, as_strong) is some(piece) {
+      proof looser_rules_keep_them(self, [piece], events, as_strong, rules)
       earlier.append(@parts_or_whole(piece, events, rules).reversed())
     } else if @piece_around(events, core, taken_to, end, as_strong) is some(piece) {
+      proof looser_rules_keep_them(self, [piece], events, as_strong, rules)
       later.append(@parts_or_whole(piece, events, rules))
     }
   }
@@ -560,6 +614,9 @@ fn Index.winning_pieces(
 // If cutting leaves nothing of the piece, it stays whole, to mark what has been tried.
 fn Index.parts_or_whole(self, piece: Piece, events: [Event], rules: Rules) -> List<Piece> {
   proved require timeline.is_query_timeline(events), piece.is_among(events.size)
+  claim result.size > 0 and lie_in_order(result, piece.stretch.start, piece.stretch.end)
+  claim every part in result { part == piece or @is_kept(part, events, rules) }
+  claim if result[0].has_break(events, rules) { not @survives_cutting(piece, events, rules) }
 
   parts = @cut_at_breaks([piece], events, rules)
   if parts.is_empty() { [piece] } else { parts }
@@ -575,6 +632,9 @@ fn Index.piece_around(
   rules: Rules,
 ) -> Piece? {
   proved require timeline.is_query_timeline(events), end <= events.size
+  claim if result is some(piece) {
+    start <= piece.stretch.start and piece.stretch.end <= end and @is_kept(piece, events, rules)
+  }
 
   if core.start < start or end < core.end { return none }
   reach = core.reach(events, @settings.query_fan_out)
@@ -587,21 +647,24 @@ fn Index.winning_piece(self, events: [Event], start: Size, end: Size, rules: Rul
   proved require timeline.is_query_timeline(events), start <= end <= events.size
   claim if result is some(piece) {
     start <= piece.stretch.start and piece.stretch.end <= end and @is_kept(piece, events, rules)
-  } else {
-    @has_no_winner(events, start, end, rules)
   }
+
+  claim @holds_no_play(events, start, end, rules)
+    or (result is some(piece) and @survives_cutting(piece, events, rules))
 
   if start == end { return none }
   var piece = @piece_at(events, Stretch { start, end }, rules)
   winner = try piece.winner(events, rules)
   core = Stretch { start: winner.ranks[0], end: winner.ranks[winner.ranks.size - 1] + 1 }
 
+  spec whole = piece
   var untried = piece.stretch.trims(core).reversed()
   while untried.pop() is some(stretch) {
     decreases (piece.stretch.end - piece.stretch.start, untried.size)
     invariant start <= piece.stretch.start
       and piece.stretch.end <= end
       and @is_kept(piece, events, rules)
+    invariant piece.winner(events, rules) == winner
     invariant every trim in untried {
       piece.stretch.holds(trim) and trim.holds(core) and trim != piece.stretch
     }
@@ -613,6 +676,7 @@ fn Index.winning_piece(self, events: [Event], start: Size, end: Size, rules: Rul
     }
   }
 
+  proof cutting_goes_by_the_winner(self, whole, piece, events, rules)
   piece
 }
 

@@ -38,8 +38,9 @@ pub proof fn a_segment_without_a_break_is_not_cut(index: Index, query: [Landmark
     }
   }
 
-  (order, unlimited) = (timeline.in_order(query), Rules { ..rules, longest_break: none })
-  if index.segments_of(query, order, unlimited) returns before {
+  unlimited = Rules { ..rules, longest_break: none }
+  if note_starts_of(query, index.settings.tolerance) returns order
+      and index.segments_of(query, order, unlimited) returns before {
     if index.segments_of(query, order, rules) returns after {
       events = events_of(query, order)
       (uncut, pieces) = (index.pieces_of(events, unlimited), index.pieces_of(events, rules))
@@ -51,68 +52,6 @@ pub proof fn a_segment_without_a_break_is_not_cut(index: Index, query: [Landmark
         if pieces.find(uncut[at]) is some(kept) {
           a_piece_has_one_segment(index, segment, after[kept], uncut[at], query, order, rules)
         }
-      }
-    }
-  }
-}
-
-// Whether `alone` lists the query's landmarks from the winner's first to its last of these, and
-// those are the ends of one of its runs.
-spec fn is_a_runs_part(
-  alone: [Landmark],
-  query: [Landmark],
-  decided: Verdict,
-  first: Int,
-  last: Int,
-  rules: Rules,
-) -> Bool {
-  decided is :found(winner)
-    and rules.longest_break is some(longest)
-    and splice.is_run(winners_times(decided, query), first, last, longest)
-    and query.get(winner.landmarks[first]) is some(earliest)
-    and query.get(winner.landmarks[last]) is some(latest)
-    and is_part(alone, query, earliest, latest)
-}
-
-// A break is never counted in a play that has a part which could have been a segment without one.
-pub proof fn a_break_only_stays_if_no_part_stands_alone(
-  index: Index,
-  query: [Landmark],
-  alone: [Landmark],
-  first: Int,
-  last: Int,
-  rules: Rules,
-) {
-  claim if index.split(query, rules) returns segments {
-    if index.locate(alone, rules) returns located {
-      every segment in segments {
-        if has_break(segment.verdict, query, rules)
-            and is_a_runs_part(alone, query, segment.verdict, first, last, rules) {
-          located is :not_found or has_break(located, alone, rules)
-        }
-      }
-    }
-  }
-
-  if index.locate(alone, rules) returns located {
-    order = timeline.in_order(query)
-    if index.segments_of(query, order, rules) returns segments {
-      events = events_of(query, order)
-      pieces = index.pieces_of(events, rules)
-      prove every at, segment in segments {
-        if has_break(segment.verdict, query, rules)
-            and is_a_runs_part(alone, query, segment.verdict, first, last, rules) {
-          located is :not_found or has_break(located, alone, rules)
-        }
-      } by {
-        piece = pieces[at]
-        prove index.reports_piece(segment, piece, query, order, rules)
-        a_segment_has_its_pieces_breaks(index, segment, piece, query, order, rules)
-        (start, ranks) = (piece.stretch.start, piece.evidence.contenders[0].ranks)
-        run = Stretch { start: start + ranks[first], end: start + ranks[last] + 1 }
-        prove piece.has_break(events, rules)
-        prove piece.has_run(run, events, rules)
-        a_run_does_not_stand_alone(index, query, order, piece, run, alone, rules)
       }
     }
   }
@@ -130,53 +69,43 @@ spec fn Piece.has_run(self, run: Stretch, events: [Event], rules: Rules) -> Bool
   }
 }
 
-// Whether the piece has a break, and one of its parts is kept and has none.
-spec fn Index.can_be_cut(self, piece: Piece, events: [Event], rules: Rules) -> Bool {
-  piece.has_break(events, rules) and any part: Piece {
-    piece.has_run(part.stretch, events, rules)
+// Whether the piece has no break, or else has a part that's kept and survives in its turn.
+spec fn Index.survives_cutting(self, piece: Piece, events: [Event], rules: Rules) -> Bool {
+  decreases piece.stretch.end - piece.stretch.start
+
+  not piece.has_break(events, rules) or any part: Piece {
+    piece.stretch.holds(part.stretch)
+      and part.stretch != piece.stretch
+      and piece.has_run(part.stretch, events, rules)
       and @is_kept(part, events, rules)
-      and not part.has_break(events, rules)
+      and @survives_cutting(part, events, rules)
   }
 }
 
-proof fn a_run_does_not_stand_alone(
+proof fn a_run_is_shorter(piece: Piece, events: [Event], rules: Rules) {
+  require piece.is_among(events.size), piece.has_break(events, rules)
+  claim every run: Stretch {
+    if piece.has_run(run, events, rules) { piece.stretch.holds(run) and run != piece.stretch }
+  }
+}
+
+proof fn cutting_goes_by_the_winner(
   index: Index,
-  query: [Landmark],
-  order: [Size],
-  piece: Piece,
-  run: Stretch,
-  alone: [Landmark],
+  a: Piece,
+  b: Piece,
+  events: [Event],
   rules: Rules,
 ) {
-  require timeline.is_order_of(order, query), run.end <= order.size
+  require a.is_among(events.size), b.is_among(events.size)
+  require a.winner(events, rules) is some(winner) and b.winner(events, rules) == winner
+  claim if index.survives_cutting(a, events, rules) { index.survives_cutting(b, events, rules) }
 
-  spec events = events_of(query, order)
-
-  require piece.has_break(events, rules), piece.has_run(run, events, rules)
-  require not index.can_be_cut(piece, events, rules)
-  require is_part(alone, query, query[order[run.start]], query[order[run.end - 1]])
-
-  claim if index.locate(alone, rules) returns located {
-    located is :not_found or has_break(located, alone, rules)
+  prove a.winners_times(events, rules) == b.winners_times(events, rules)
+  prove every run: Stretch {
+    if a.has_run(run, events, rules) { b.has_run(run, events, rules) }
   }
 
-  if index.locate(alone, rules) returns located and located is not :not_found {
-    others = timeline.in_order(alone)
-    a_stretch_lines_up(query, order, run, alone, others)
-    events_ignore_positions(query, order[run.start..run.end], alone, others)
-    a_stretch_is_rebased(query, order, run)
-    part = Piece { stretch: run, evidence: index.evidence_of(events_of(alone, others), rules) }
-    prove index.reports_verdict(
-      located,
-      part.evidence.contenders,
-      others,
-      start_of(alone, others),
-      rules,
-    )
-    prove index.is_kept(part, events, rules)
-    prove part.has_break(events, rules)
-    prove have_same_breaks(winners_times(located, alone), part.winners_times(events, rules), rules)
-  }
+  if b.has_break(events, rules) { a_run_is_shorter(b, events, rules) }
 }
 
 proof fn a_piece_without_a_break_is_not_cut(index: Index, events: [Event], rules: Rules) {
@@ -226,17 +155,4 @@ proof fn a_segment_has_its_pieces_breaks(
     piece.winners_times(events_of(query, order), rules),
     rules,
   )
-}
-
-proof fn pieces_ignore_the_longest_break(
-  index: Index,
-  pieces: [Piece],
-  events: [Event],
-  rules: Rules,
-) {
-  require every piece in pieces {
-    index.is_kept(piece, events, Rules { ..rules, longest_break: none })
-  }
-
-  claim every piece in pieces { index.is_kept(piece, events, rules) }
 }

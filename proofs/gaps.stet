@@ -1,15 +1,24 @@
-// What `split` leaves out has no winner.
+// What `split` leaves out has no winner, unless that has a break and cutting leaves nothing of it.
 
 part of landmarks
 
-// Whether `alone` lists the query's landmarks in this gap, and no others. Gap 0 comes before the
-// first segment, and gap `segments.size` after the last.
-spec fn is_gap(alone: [Landmark], query: [Landmark], segments: [Segment], gap: Int) -> Bool {
+// Whether `alone` lists the starts of the query's notes in this gap, and no other landmarks. Gap 0
+// comes before the first segment, and gap `segments.size` after the last.
+spec fn Index.is_gap(
+  self,
+  alone: [Landmark],
+  query: [Landmark],
+  segments: [Segment],
+  gap: Int,
+) -> Bool {
   (every landmark in alone {
-    query.has(landmark) and lies_in_gap(landmark, query, segments, gap)
+    starts_a_note(landmark, query, @settings.tolerance)
+      and lies_in_gap(landmark, query, segments, gap)
   })
     and every landmark in query {
-      alone.has(landmark) or not lies_in_gap(landmark, query, segments, gap)
+      alone.has(landmark)
+        or not (starts_a_note(landmark, query, @settings.tolerance)
+          and lies_in_gap(landmark, query, segments, gap))
     }
 }
 
@@ -20,28 +29,77 @@ spec fn lies_in_gap(landmark: Landmark, query: [Landmark], segments: [Segment], 
       or (query.get(segments[gap].first) is some(first) and landmark.is_before(first)))
 }
 
-pub proof fn no_gap_has_a_winner(index: Index, query: [Landmark], alone: [Landmark], rules: Rules) {
+// The landmarks from one that a winner counts to another. Those two are numbered among the
+// winner's.
+data Part { landmarks: List<Landmark>, first: Size, last: Size }
+
+// Whether the part is just what lies from the start to the end of one of the winner's runs.
+spec fn Index.is_a_runs_part(
+  self,
+  part: Part,
+  whole: [Landmark],
+  decided: Verdict,
+  rules: Rules,
+) -> Bool {
+  decided is :found(winner)
+    and rules.longest_break is some(longest)
+    and splice.is_run(winners_times(decided, whole), part.first, part.last, longest)
+    and whole.get(winner.landmarks[part.first]) is some(earliest)
+    and whole.get(winner.landmarks[part.last]) is some(latest)
+    and @is_part(part.landmarks, whole, earliest, latest)
+}
+
+// Whether the parts show that cutting leaves something of `whole`. Each is cut from the one before,
+// `locate` refuses none of them, and the last has no break. If there are none, `whole` has no
+// break.
+spec fn Index.survives_through(self, whole: [Landmark], parts: [Part], rules: Rules) -> Bool {
+  decreases parts.size
+
+  if not (@locate(whole, rules) returns _) { return false }
+  located = @locate(whole, rules)
+  located is not :not_found
+    and has_break(located, whole, rules) == (parts.size > 0)
+    and (parts.size == 0
+      or (@is_a_runs_part(parts[0], whole, located, rules)
+        and @survives_through(parts[0].landmarks, parts[1..], rules)))
+}
+
+// With no parts, this says that a gap's winner has a break, so there's none without a longest
+// break.
+pub proof fn no_gap_has_a_winner_that_survives(
+  index: Index,
+  query: [Landmark],
+  alone: [Landmark],
+  parts: [Part],
+  rules: Rules,
+) {
   claim if index.split(query, rules) returns segments {
-    if index.locate(alone, rules) returns located {
+    if index.locate(alone, rules) returns :found(_) {
       every gap in 0..=segments.size {
-        if is_gap(alone, query, segments, gap) { located is not :found(_) }
+        if index.is_gap(alone, query, segments, gap) {
+          not index.survives_through(alone, parts, rules)
+        }
       }
     }
   }
 
-  if index.locate(alone, rules) returns located {
-    order = timeline.in_order(query)
-    if index.segments_of(query, order, rules) returns segments {
+  if index.locate(alone, rules) returns :found(_) and index.survives_through(alone, parts, rules) {
+    if note_starts_of(query, index.settings.tolerance) returns order
+        and index.segments_of(query, order, rules) returns segments {
       pieces = index.pieces_of(events_of(query, order), rules)
-      prove every gap in 0..=segments.size {
-        if is_gap(alone, query, segments, gap) { located is not :found(_) }
-      } by {
-        if is_gap(alone, query, segments, gap) {
+      prove every gap in 0..=segments.size { not index.is_gap(alone, query, segments, gap) } by {
+        if index.is_gap(alone, query, segments, gap) {
           (start, end) = (start_of_gap(pieces, gap), end_of_gap(pieces, gap, order.size))
-          prove index.has_no_winner(events_of(query, order), start, end, rules)
-          a_gap_is_a_part(query, order, segments, gap, start, end, alone)
+          prove index.holds_no_play(events_of(query, order), start, end, rules)
+          a_gap_is_a_part(index, query, order, segments, gap, start, end, alone)
           if start < end {
-            a_stretch_has_no_winner(index, query, order, Stretch { start, end }, alone, rules)
+            piece = Piece {
+              stretch: Stretch { start, end },
+              evidence: index.evidence_of(events_of(alone, timeline.in_order(alone)), rules),
+            }
+
+            a_piece_is_located_alone(index, query, order, piece, alone, rules)
+            a_piece_survives_as_its_landmarks_do(index, query, order, piece, alone, parts, rules)
           }
         }
       }
@@ -50,6 +108,7 @@ pub proof fn no_gap_has_a_winner(index: Index, query: [Landmark], alone: [Landma
 }
 
 proof fn a_gap_is_a_part(
+  index: Index,
   query: [Landmark],
   order: [Size],
   segments: [Segment],
@@ -58,8 +117,8 @@ proof fn a_gap_is_a_part(
   end: Int,
   alone: [Landmark],
 ) {
-  require timeline.is_order_of(order, query), 0 <= start <= end <= order.size
-  require 0 <= gap <= segments.size, is_gap(alone, query, segments, gap)
+  require is_order_of_notes(order, query, index.settings.tolerance), 0 <= start <= end <= order.size
+  require 0 <= gap <= segments.size, index.is_gap(alone, query, segments, gap)
   require if gap == 0 {
     start == 0
   } else {
@@ -75,7 +134,7 @@ proof fn a_gap_is_a_part(
   claim if start == end {
     alone.size == 0
   } else {
-    is_part(alone, query, query[order[start]], query[order[end - 1]])
+    index.is_part(alone, query, query[order[start]], query[order[end - 1]])
   }
 
   // The order is strict, so lying between two segments is having a rank between theirs.
@@ -84,21 +143,149 @@ proof fn a_gap_is_a_part(
   }
 }
 
-proof fn a_stretch_has_no_winner(
+// Whether `alone` lists the piece's landmarks, and the piece has their evidence.
+spec fn Index.is_piece_for(
+  self,
+  piece: Piece,
+  alone: [Landmark],
+  query: [Landmark],
+  order: [Size],
+  rules: Rules,
+) -> Bool {
+  is_order_of_notes(order, query, @settings.tolerance)
+    and piece.stretch.end <= order.size
+    and @is_part(
+      alone,
+      query,
+      query[order[piece.stretch.start]],
+      query[order[piece.stretch.end - 1]],
+    )
+    and @is_evidence_of(piece.evidence, events_of(alone, timeline.in_order(alone)), rules)
+}
+
+proof fn a_piece_is_located_alone(
+  index: Index,
+  query: [Landmark],
+  order: [Size],
+  piece: Piece,
+  alone: [Landmark],
+  rules: Rules,
+) {
+  require index.is_piece_for(piece, alone, query, order, rules)
+
+  spec others = timeline.in_order(alone)
+  claim lines_up(query, order[piece.stretch.start..piece.stretch.end], alone, others)
+  claim if index.locate(alone, rules) returns located {
+    index.reports_verdict(
+      located,
+      piece.evidence.contenders,
+      others,
+      start_of(alone, others),
+      rules,
+    ) and (located is :not_found or index.is_kept(piece, events_of(query, order), rules))
+  }
+
+  cut = piece.stretch
+  a_stretch_lines_up(index, query, order, cut, alone, others)
+  events_ignore_positions(query, order[cut.start..cut.end], alone, others)
+  a_stretch_is_rebased(query, order, cut)
+}
+
+proof fn a_piece_has_its_landmarks_breaks(
+  index: Index,
+  query: [Landmark],
+  order: [Size],
+  piece: Piece,
+  alone: [Landmark],
+  others: [Size],
+  located: Verdict,
+  rules: Rules,
+) {
+  require timeline.are_in_order(order, query), piece.stretch.end <= order.size
+  require lines_up(query, order[piece.stretch.start..piece.stretch.end], alone, others)
+  require index.reports_verdict(
+    located,
+    piece.evidence.contenders,
+    others,
+    start_of(alone, others),
+    rules,
+  )
+  claim have_same_breaks(
+    winners_times(located, alone),
+    piece.winners_times(events_of(query, order), rules),
+    rules,
+  )
+}
+
+proof fn a_piece_survives_as_its_landmarks_do(
+  index: Index,
+  query: [Landmark],
+  order: [Size],
+  piece: Piece,
+  alone: [Landmark],
+  parts: [Part],
+  rules: Rules,
+) {
+  require index.is_piece_for(piece, alone, query, order, rules)
+  require index.survives_through(alone, parts, rules)
+  decreases parts.size
+  claim index.is_kept(piece, events_of(query, order), rules)
+  claim index.survives_cutting(piece, events_of(query, order), rules)
+
+  if index.locate(alone, rules) returns located {
+    events = events_of(query, order)
+    a_piece_is_located_alone(index, query, order, piece, alone, rules)
+    a_piece_has_its_landmarks_breaks(
+      index,
+      query,
+      order,
+      piece,
+      alone,
+      timeline.in_order(alone),
+      located,
+      rules,
+    )
+    prove piece.has_break(events, rules) == (parts.size > 0)
+    if parts.first() is some(part) {
+      (start, ranks) = (piece.stretch.start, piece.evidence.contenders[0].ranks)
+      run = Stretch { start: start + ranks[part.first], end: start + ranks[part.last] + 1 }
+      prove piece.has_run(run, events, rules)
+      a_run_is_shorter(piece, events, rules)
+      a_part_of_a_part_is_a_part(index, query, order, piece.stretch, alone, run, part.landmarks)
+      prove index.survives_through(part.landmarks, parts[1..], rules)
+      prove index.locate(part.landmarks, rules) returns _
+      inner = Piece {
+        stretch: run,
+        evidence: index.evidence_of(
+          events_of(part.landmarks, timeline.in_order(part.landmarks)),
+          rules,
+        ),
+      }
+
+      a_piece_survives_as_its_landmarks_do(
+        index,
+        query,
+        order,
+        inner,
+        part.landmarks,
+        parts[1..],
+        rules,
+      )
+    }
+  }
+}
+
+proof fn a_part_of_a_part_is_a_part(
   index: Index,
   query: [Landmark],
   order: [Size],
   cut: Stretch,
   alone: [Landmark],
-  rules: Rules,
+  run: Stretch,
+  part: [Landmark],
 ) {
-  require timeline.is_order_of(order, query), cut.end <= order.size
-  require is_part(alone, query, query[order[cut.start]], query[order[cut.end - 1]])
-  require index.has_no_winner(events_of(query, order), cut.start, cut.end, rules)
-  claim if index.locate(alone, rules) returns located { located is not :found(_) }
-
-  others = timeline.in_order(alone)
-  a_stretch_lines_up(query, order, cut, alone, others)
-  events_ignore_positions(query, order[cut.start..cut.end], alone, others)
-  a_stretch_is_rebased(query, order, cut)
+  require timeline.are_in_order(order, query), cut.holds(run), cut.end <= order.size
+  require index.is_part(alone, query, query[order[cut.start]], query[order[cut.end - 1]])
+  require index.is_part(part, alone, query[order[run.start]], query[order[run.end - 1]])
+  claim index.is_part(part, query, query[order[run.start]], query[order[run.end - 1]])
 }

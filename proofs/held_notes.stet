@@ -19,4 +19,61 @@ pub proof fn split_ignores_the_rest_of_each_note(
   claim if index.split(query, rules) returns a {
     if index.split(starts, rules) returns b { same_segments(query, a, starts, b) }
   }
+
+  split_goes_by_the_notes(index, query, starts, rules)
+}
+
+// Whether the positions are those of the first landmarks of all the query's notes, in time order.
+spec fn is_order_of_notes(positions: [Size], query: [Landmark], tolerance: Int) -> Bool {
+  timeline.are_in_order(positions, query)
+    and are_note_starts(positions, query, tolerance)
+    and every landmark in query {
+      not starts_a_note(landmark, query, tolerance) or any at in positions { query[at] == landmark }
+    }
+}
+
+spec fn has_same_notes(query: [Landmark], other: [Landmark], tolerance: Int) -> Bool {
+  every landmark: Landmark {
+    starts_a_note(landmark, query, tolerance) == starts_a_note(landmark, other, tolerance)
+  }
+}
+
+proof fn split_goes_by_the_notes(index: Index, query: [Landmark], other: [Landmark], rules: Rules) {
+  require has_same_notes(query, other, index.settings.tolerance)
+  claim if index.split(query, rules) returns a {
+    if index.split(other, rules) returns b { same_segments(query, a, other, b) }
+  }
+
+  tolerance = index.settings.tolerance
+  if note_starts_of(query, tolerance) returns positions {
+    if note_starts_of(other, tolerance) returns others {
+      notes_line_up(query, positions, other, others, tolerance)
+      segments_ignore_positions(index, query, positions, other, others, rules)
+    }
+  }
+}
+
+proof fn notes_line_up(
+  query: [Landmark],
+  positions: [Size],
+  other: [Landmark],
+  others: [Size],
+  tolerance: Int,
+) {
+  require has_same_notes(query, other, tolerance)
+  require is_order_of_notes(positions, query, tolerance),
+    is_order_of_notes(others, other, tolerance)
+  claim lines_up(query, positions, other, others)
+
+  a = positions.map(at => query[at])
+  b = others.map(at => other[at])
+  prove every landmark in a {
+    starts_a_note(landmark, query, tolerance) and b.has(landmark)
+  }
+
+  prove every landmark in b {
+    starts_a_note(landmark, other, tolerance) and a.has(landmark)
+  }
+
+  same_members_sorted(a, b, (x, y) => x.is_before(y))
 }

@@ -171,9 +171,7 @@ pub proof fn split_ignores_the_order(
     if index.split(other, rules) returns b { same_segments(query, a, other, b) }
   }
 
-  (positions, others) = (timeline.in_order(query), timeline.in_order(other))
-  orders_line_up(query, positions, other, others)
-  segments_ignore_positions(index, query, positions, other, others, rules)
+  split_goes_by_the_notes(index, query, other, rules)
 }
 
 // Whether the two lists of positions pick the same landmarks, in time order.

@@ -42,13 +42,45 @@ spec fn Index.is_kept(self, piece: Piece, events: [Event], rules: Rules) -> Bool
     and outcome_of(piece.evidence.contenders, rules) is not :not_found
 }
 
-spec fn Index.has_no_winner(self, events: [Event], start: Int, end: Int, rules: Rules) -> Bool {
+// Whether the rules judge a query alike, except that the first may ask for more support.
+spec fn is_as_strict(stricter: Rules, rules: Rules) -> Bool {
+  stricter.min_support >= rules.min_support
+    and rules
+      == Rules { ..stricter, min_support: rules.min_support, longest_break: rules.longest_break }
+}
+
+proof fn looser_rules_keep_them(
+  index: Index,
+  pieces: [Piece],
+  events: [Event],
+  stricter: Rules,
+  rules: Rules,
+) {
+  require is_as_strict(stricter, rules)
+  claim every piece in pieces {
+    if index.is_kept(piece, events, stricter) { index.is_kept(piece, events, rules) }
+  }
+}
+
+// Whether the events in start..end have no winner, or one of which cutting leaves nothing.
+spec fn Index.holds_no_play(self, events: [Event], start: Int, end: Int, rules: Rules) -> Bool {
   if not (timeline.is_query_timeline(events) and 0 <= start < end <= events.size) {
     return start == end
   }
 
-  if @evidence_of(timeline.rebased(events[start..end]), rules) returns evidence {
-    outcome_of(evidence.contenders, rules) is not :found
+  every whole: Piece {
+    if whole.stretch.start == start
+        and whole.stretch.end == end
+        and @is_kept(whole, events, rules) {
+      outcome_of(whole.evidence.contenders, rules) is not :found
+        or not @survives_cutting(whole, events, rules)
+    }
+  }
+}
+
+spec fn Index.leave_out_no_play(self, pieces: [Piece], events: [Event], rules: Rules) -> Bool {
+  every gap in 0..=pieces.size {
+    @holds_no_play(events, start_of_gap(pieces, gap), end_of_gap(pieces, gap, events.size), rules)
   }
 }
 

@@ -2,11 +2,21 @@
 
 part of landmarks
 
-// Whether `alone` lists the query's landmarks from first to last, and no others.
-spec fn is_part(alone: [Landmark], query: [Landmark], first: Landmark, last: Landmark) -> Bool {
-  (every landmark in alone { query.has(landmark) and lies_between(landmark, first, last) })
+// Whether `alone` lists the starts of the query's notes from first to last, and no other landmarks.
+spec fn Index.is_part(
+  self,
+  alone: [Landmark],
+  query: [Landmark],
+  first: Landmark,
+  last: Landmark,
+) -> Bool {
+  (every landmark in alone {
+    starts_a_note(landmark, query, @settings.tolerance) and lies_between(landmark, first, last)
+  })
     and every landmark in query {
-      alone.has(landmark) or not lies_between(landmark, first, last)
+      alone.has(landmark)
+        or not (starts_a_note(landmark, query, @settings.tolerance)
+          and lies_between(landmark, first, last))
     }
 }
 
@@ -15,7 +25,8 @@ spec fn lies_between(landmark: Landmark, first: Landmark, last: Landmark) -> Boo
 }
 
 // Whether the segment has the verdict that `locate` gives `alone`, if that lists its landmarks.
-spec fn is_judged_as(
+spec fn Index.is_judged_as(
+  self,
   segment: Segment,
   query: [Landmark],
   alone: [Landmark],
@@ -23,7 +34,7 @@ spec fn is_judged_as(
 ) -> Bool {
   segment.first < query.size
     and segment.last < query.size
-    and (not is_part(alone, query, query[segment.first], query[segment.last])
+    and (not @is_part(alone, query, query[segment.first], query[segment.last])
       or same_verdict(query, segment.verdict, alone, located))
 }
 
@@ -35,15 +46,17 @@ pub proof fn a_segment_is_located_alone(
 ) {
   claim if index.split(query, rules) returns segments {
     if index.locate(alone, rules) returns located {
-      every segment in segments { is_judged_as(segment, query, alone, located) }
+      every segment in segments { index.is_judged_as(segment, query, alone, located) }
     }
   }
 
   if index.locate(alone, rules) returns located {
-    order = timeline.in_order(query)
-    if index.segments_of(query, order, rules) returns segments {
+    if note_starts_of(query, index.settings.tolerance) returns order
+        and index.segments_of(query, order, rules) returns segments {
       pieces = index.pieces_of(events_of(query, order), rules)
-      prove every at, segment in segments { is_judged_as(segment, query, alone, located) } by {
+      prove every at, segment in segments {
+        index.is_judged_as(segment, query, alone, located)
+      } by {
         a_stretch_is_located_alone(index, query, order, pieces[at], segment, alone, rules)
       }
     }
@@ -61,7 +74,7 @@ pub proof fn a_segment_gives_its_own_chance_level(
   claim if index.split(query, rules) returns segments {
     if index.chance_level(alone) returns level {
       every segment in segments {
-        if is_part(alone, query, query[segment.first], query[segment.last]) {
+        if index.is_part(alone, query, query[segment.first], query[segment.last]) {
           segment.chance_level == level
         }
       }
@@ -69,16 +82,16 @@ pub proof fn a_segment_gives_its_own_chance_level(
   }
 
   if index.chance_level(alone) returns level {
-    order = timeline.in_order(query)
-    if index.segments_of(query, order, rules) returns segments {
+    if note_starts_of(query, index.settings.tolerance) returns order
+        and index.segments_of(query, order, rules) returns segments {
       pieces = index.pieces_of(events_of(query, order), rules)
       prove every at, segment in segments {
-        if is_part(alone, query, query[segment.first], query[segment.last]) {
+        if index.is_part(alone, query, query[segment.first], query[segment.last]) {
           segment.chance_level == level
         }
       } by {
         (cut, others) = (pieces[at].stretch, timeline.in_order(alone))
-        a_stretch_lines_up(query, order, cut, alone, others)
+        a_stretch_lines_up(index, query, order, cut, alone, others)
         events_ignore_positions(query, order[cut.start..cut.end], alone, others)
         a_stretch_is_rebased(query, order, cut)
         prove index.is_kept(pieces[at], events_of(query, order), rules)
@@ -100,7 +113,7 @@ pub proof fn a_segments_winner_has_the_margin(
       if index.matches(alone, 0) returns all {
         every segment in segments {
           if segment.verdict is :found(winner)
-              and is_part(alone, query, query[segment.first], query[segment.last]) {
+              and index.is_part(alone, query, query[segment.first], query[segment.last]) {
             verdict.deserves_to_win(winner, all, rules)
           }
         }
@@ -120,17 +133,18 @@ proof fn a_stretch_is_located_alone(
   alone: [Landmark],
   rules: Rules,
 ) {
-  require timeline.is_order_of(order, query), index.is_kept(piece, events_of(query, order), rules)
+  require is_order_of_notes(order, query, index.settings.tolerance),
+    index.is_kept(piece, events_of(query, order), rules)
   require index.reports_piece(segment, piece, query, order, rules)
   claim if index.locate(alone, rules) returns located {
-    is_judged_as(segment, query, alone, located)
+    index.is_judged_as(segment, query, alone, located)
   }
 
   cut = piece.stretch
-  if is_part(alone, query, query[order[cut.start]], query[order[cut.end - 1]]) {
+  if index.is_part(alone, query, query[order[cut.start]], query[order[cut.end - 1]]) {
     if index.locate(alone, rules) returns located {
       others = timeline.in_order(alone)
-      a_stretch_lines_up(query, order, cut, alone, others)
+      a_stretch_lines_up(index, query, order, cut, alone, others)
       events_ignore_positions(query, order[cut.start..cut.end], alone, others)
       a_stretch_is_rebased(query, order, cut)
       prove index.reports_verdict(
@@ -145,16 +159,17 @@ proof fn a_stretch_is_located_alone(
 }
 
 proof fn a_stretch_lines_up(
+  index: Index,
   query: [Landmark],
   order: [Size],
   cut: Stretch,
   alone: [Landmark],
   others: [Size],
 ) {
-  require timeline.is_order_of(order, query),
+  require is_order_of_notes(order, query, index.settings.tolerance),
     timeline.is_order_of(others, alone),
     cut.end <= order.size
-  require is_part(alone, query, query[order[cut.start]], query[order[cut.end - 1]])
+  require index.is_part(alone, query, query[order[cut.start]], query[order[cut.end - 1]])
   claim lines_up(query, order[cut.start..cut.end], alone, others)
 
   a = order[cut.start..cut.end].map(at => query[at])

@@ -142,7 +142,10 @@ pub proof fn split_follows_a_shift(
   }
 
   timeline_ignores_a_shift(query, later, shift)
-  segments_follow_a_shift(index, query, later, timeline.in_order(query), shift, rules)
+  events_ignore_a_shift(query, later, timeline.in_order(query), shift)
+  if note_starts_of(query, index.settings.tolerance) returns positions {
+    segments_follow_a_shift(index, query, later, positions, shift, rules)
+  }
 }
 
 proof fn segments_follow_a_shift(
