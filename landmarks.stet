@@ -404,9 +404,6 @@ fn Index.with_gaps_divided(self, pieces: [Piece], events: [Event], rules: Rules)
 
   var done = List<Piece>(), has_stretch = false
   for gap in 0..pieces.size + 1 {
-    invariant lie_in_order(done, 0, end_of_gap(pieces, gap, events.size))
-    invariant every piece in done { pieces.has(piece) or @is_kept(piece, events, rules) }
-
     start = done.last()?.stretch.end else 0
     end = pieces.get(gap)?.stretch.start else events.size
     stretches = @stretches_of(events, start, end, rules)

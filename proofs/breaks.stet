@@ -104,8 +104,6 @@ proof fn cutting_goes_by_the_winner(
   prove every run: Stretch {
     if a.has_run(run, events, rules) { b.has_run(run, events, rules) }
   }
-
-  if b.has_break(events, rules) { a_run_is_shorter(b, events, rules) }
 }
 
 proof fn a_piece_without_a_break_is_not_cut(index: Index, events: [Event], rules: Rules) {

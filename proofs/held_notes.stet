@@ -67,13 +67,6 @@ proof fn notes_line_up(
 
   a = positions.map(at => query[at])
   b = others.map(at => other[at])
-  prove every landmark in a {
-    starts_a_note(landmark, query, tolerance) and b.has(landmark)
-  }
-
-  prove every landmark in b {
-    starts_a_note(landmark, other, tolerance) and a.has(landmark)
-  }
 
   same_members_sorted(a, b, (x, y) => x.is_before(y))
 }
