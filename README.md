@@ -41,7 +41,7 @@ A `Match` has the `recording`'s name, an `offset`, and the positions in the quer
 
 A segment can have landmarks inside it that its winner doesn't explain, such as a short insert, or unknown material if the source carries on after it. Without a longest break, there can be any amount of that. The winner's `landmarks` say which it does explain. A segment may also reach past them, where it needs to in order to keep its verdict.
 
-A *gap* is all of the query's landmarks before the first segment, between two neighbours or after the last, or the whole query if there are no segments. A gap that's only ambiguous gets no segment.
+A *gap* is all of the query's notes before the first segment, between two neighbours or after the last, or the whole query if there are no segments. A gap that's only ambiguous gets no segment.
 
 Times are whole numbers in any one unit, less than 2^61 from zero. Check one from outside with `Time.of(n)`. A label is any Int. Landmarks may be in any order, and equal ones are taken as one.
 
@@ -95,7 +95,7 @@ If a presenter talks over a song and it then comes back, `split` gives one segme
 
 A winner has a *break* wherever two neighbouring landmarks that it counts are more than that far apart, by the query's times. It makes no difference what lies between them, whether silence, other landmarks or the rest of a held note.
 
-- The breaks separate the winner's landmarks into runs. Each run gives a *part*, which is all of the query's landmarks from that run's first to its last.
+- The breaks separate the winner's landmarks into runs. Each run gives a *part*, which is all of the query's notes from that run's first to its last.
 - Each part is judged by itself, like any segment. One that's not found is left out, and one whose own winner has a break is cut again.
 - An ambiguous segment has no winner, so it isn't cut.
 - The gaps that this leaves are judged too. A gap's winner gets a segment, which is cut in the same way. So no segment's winner has a break.
@@ -107,9 +107,13 @@ It has limits:
 ## Speed
 bench/main.stet indexes 1,000 made-up recordings, with 3.6 million landmarks, in about 3 s and 1.2 GB. It then locates a noisy excerpt of 200 landmarks in about 17 ms. A query's time and memory grow with the number of matching pairs, so the worst case is a steady beep that's too slow to be one held note: 400 landmarks of it take about 0.3 s against 7,200, and 6 s against 144,000. `split` takes two or three times as long as locating each part of its query. Give `split` a very long query in parts, since 200,000 landmarks take about 5 GB more against that library.
 
-With a percentage, `locate`, `matches` and `split` take about twice as long, since they search backwards too. That search is skipped if nothing would be found anyway. It takes longer than the first only if the query has more matching pairs backwards than forwards.
+With a percentage, `locate` and `matches` take about twice as long, since they search backwards too. That search is skipped if nothing would be found anyway. It takes longer than the first only if the query has more matching pairs backwards than forwards.
+
+A percentage also doubles `split`'s time, if the plays are clear and leave little between them. Beyond that, it divides the gaps again for each doubling of the minimum support, until no match in them is that strong. Against 100 songs whose labels bunch low, 200 percent made it about four times as slow on faint plays, and five times on unknown material. Two minutes of faint plays took about 6 s, of which 2 s went on dividing again.
 
 With a longest break, `split` also searches each part, and each gap again. That takes about half as long again if every segment is cut, and more if the limit is so short that most parts aren't found.
+
+The time for a repeated jingle grows about as the number of plays does. With `:other_recordings`, 8,000 plays of ten landmarks take about 0.25 s against one short recording, and 512,000 take 20 s.
 
 ## What's proved
 No call panics or runs forever, for any arguments that fit their types. It can still run out of memory, or take very long, as a long run of beeps does. The rules below hold for every call that doesn't run out of memory.
@@ -122,7 +126,7 @@ The proofs don't say that a search ever finds anything. Where they speak of riva
 
 **Matches**
 - A match never counts a query's landmark twice, even one that's listed twice, and never counts two for one landmark of the recording.
-- A match counts no landmark of a held note but its first. In a segment, that's the first inside the segment.
+- A match counts no landmark of a held note but its first.
 - A match only counts a landmark if the recording starts a note with the same label there, within the tolerance.
 - `matches` lists them strongest first, and none with less support than you asked for.
 
@@ -139,16 +143,17 @@ The proofs don't say that a search ever finds anything. Where they speak of riva
 
 **Segments**
 
-A segment's landmarks are the query's from its first to its last, in order of time and then of label, however you listed them. Gaps and parts go by that order too. So a cut can fall inside a chord, and one segment can end at the very time that the next begins.
+A segment's landmarks are those that start the query's notes, from its first to its last, in order of time and then of label, however you listed them. Gaps and parts go by that order too. So a cut can fall inside a chord, and one segment can end at the very time that the next begins.
 - Segments are in that order and share no landmark, and a winner's landmarks lie inside its segment.
+- A segment begins and ends on the first landmark of a note. Dividing a query gives the same segments as dividing just the first landmarks of its notes, with positions that point to the same landmarks.
 - Each segment has the verdict that `locate` gives its landmarks alone, which is never `:not_found`. So its winner has the minimum support, and the margin over each rival for those landmarks.
 - With a percentage, each segment gives the chance level of its own landmarks, and its winner, or the best of an ambiguous verdict, stands out from that. Without one, it gives none.
-- `locate`, under the same rules, names no winner for any gap that `split` leaves. It may still call one ambiguous, so a gap can hold plays that aren't reported.
+- `locate`, under the same rules, names no winner for any gap that `split` leaves, unless that winner has a break and cutting leaves nothing of it. Any gap can still hold plays that aren't reported, even one that's not found.
 
 **Breaks**
 - Giving a longest break never changes what `locate` says.
 - Giving one leaves a segment as it was, if it's ambiguous or its winner has no break.
-- A segment's winner can still have a break, and so take in talk. That only happens if each of its parts, located alone, is not found or has a winner with a break of its own.
+- With one, no segment's winner has a break.
 
 ## What's only tested
 `matches`, `locate`, `split` and `chance_level` are compared with a slow, plain version on small generated libraries, with and without a percentage or a longest break, and tried on a few large ones. That covers:
@@ -158,6 +163,8 @@ A segment's landmarks are the query's from its first to its last, in order of ti
 - That offsets within twice the tolerance are merged into one place, and which of them is reported.
 - That `split` cuts in the right places, and that a segment for a gap's winner can't lose its first or last landmark and keep its verdict.
 - That cutting at breaks gives every part that it should, and other segments only where a gap would have a winner.
+- That with a percentage, the gaps are divided again as this page says, and that this only adds segments.
+- That a jingle that's played thousands of times, or a chord that's held for minutes, is divided in seconds.
 - The order of equally strong matches, which rival an ambiguous verdict names, and what `per_recording` keeps.
 - The defaults in the tables above.
 - How well noise is withstood, and how well 200 percent tells true matches from chance ones. All the test signals are made up, and none is real audio.
