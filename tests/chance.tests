@@ -1,18 +1,10 @@
 // A query's chance level, and the matches that stand out from it.
 
 import landmarks { Index, Landmark, Percentage, Rules, Settings }
-import ./signals { described, index_of, marks, outcome, shifted, summary }
+import ./signals { described, fall, index_of, marks, outcome, scale, shifted, steps, summary }
 
-// Landmarks 10 ticks apart from time 0, whose labels start at `first` and change by `step`.
-fn run(size: Size, first: Int, step: Int) -> List<Landmark> {
-  List.filled_by(size, at => Landmark { time: 10 * at, label: first + step * at })
-}
-
-fn scale() -> List<Landmark> { run(30, 0, 1) }
-fn other() -> List<Landmark> { run(20, 100, 1) }
-fn fall(from: Int) -> List<Landmark> { run(6, from, -1) }
-fn twelve() -> List<Landmark> { run(12, 0, 1) }
-fn beeps(size: Size) -> List<Landmark> { run(size, 7, 0) }
+fn twelve() -> List<Landmark> { scale(12) }
+fn beeps(size: Size) -> List<Landmark> { steps(0, size - 1, base: 7, slope: 0) }
 
 // Each odd label is also at the five times after it.
 fn twelve_held() -> List<Landmark> {
@@ -29,24 +21,24 @@ fn twelve_between_the_ends_of_time() -> List<Landmark> {
 }
 
 test "the chance level is the strongest support that the query gets backwards" {
-  expect index_of([scale(), fall(5)]).chance_level(twelve()) == 6
-  expect index_of([scale(), fall(5)[..2].list()]).chance_level(twelve()) == 2
+  expect index_of([scale(30), fall(5)]).chance_level(twelve()) == 6
+  expect index_of([scale(30), fall(5)[..2].list()]).chance_level(twelve()) == 2
   expect index_of([beeps(20)]).chance_level(beeps(10)) == 10
 }
 
 test "the chance level is 0 if nothing matches backwards" {
-  expect index_of([scale()]).chance_level(twelve()) == 0
-  expect index_of([scale(), fall(5)]).chance_level([]) == 0
-  expect index_of([scale(), fall(5)]).chance_level(marks([(0, 0)])) == 0
+  expect index_of([scale(30)]).chance_level(twelve()) == 0
+  expect index_of([scale(30), fall(5)]).chance_level([]) == 0
+  expect index_of([scale(30), fall(5)]).chance_level(marks([(0, 0)])) == 0
   expect Index().chance_level(twelve()) == 0
 }
 
 test "a held note is played backwards by its first landmark, and not its last" {
-  expect index_of([scale(), fall(5)], Settings { tolerance: 1 }).chance_level(twelve_held()) == 6
+  expect index_of([scale(30), fall(5)], Settings { tolerance: 1 }).chance_level(twelve_held()) == 6
 }
 
 test "a query that spans all of time can be played backwards" {
-  expect index_of([scale(), fall(5)]).chance_level(twelve_between_the_ends_of_time()) == 6
+  expect index_of([scale(30), fall(5)]).chance_level(twelve_between_the_ends_of_time()) == 6
 }
 
 test "a chord that's played backwards is still paired by its lowest labels" {
@@ -61,14 +53,14 @@ test "a percentage is at least 101" {
 }
 
 test "only the matches that stand out are listed" {
-  index = index_of([scale(), scale()[..9].list(), fall(5)])
+  index = index_of([scale(30), scale(9), fall(5)])
   expect index.matches(twelve(), 0, percentage: 150).map(summary) == ["0 at 0 x12", "1 at 0 x9"]
   expect index.matches(twelve(), 0, percentage: each(151, 200)).map(summary) == ["0 at 0 x12"]
   expect index.matches(twelve(), 0, percentage: each(201, Int.max_value())).is_empty()
 }
 
 test "the minimum support and the limit for each recording still apply" {
-  index = index_of([scale() + shifted(scale()[..10], 1000), scale()[..9].list(), fall(5)])
+  index = index_of([scale(30) + shifted(scale(10), 1000), scale(9), fall(5)])
   expect index.matches(twelve(), 10, percentage: 150).map(summary)
     == ["0 at 0 x12", "0 at 1000 x10"]
   expect index.matches(twelve(), 0, per_recording: 1, percentage: 150).map(summary)
@@ -80,25 +72,25 @@ fn located(index: Index, query: [Landmark], percentage: Percentage?) -> Text {
 }
 
 test "a winner has to stand out, and exactly the percentage is enough" {
-  index = index_of([scale(), fall(5)])
+  index = index_of([scale(30), fall(5)])
   query = if each(true, false) { twelve() } else { twelve_between_the_ends_of_time() }
   expect located(index, query, 200) == "0 at 0 x12"
   expect located(index, query, 201) == "not found"
 }
 
 test "a winner of held notes has to stand out too" {
-  index = index_of([scale(), fall(5)], Settings { tolerance: 1 })
+  index = index_of([scale(30), fall(5)], Settings { tolerance: 1 })
   expect located(index, twelve_held(), 200) == "0 at 0 x12"
   expect located(index, twelve_held(), 201) == "not found"
 }
 
 test "the largest percentage is only met if the chance level is 0" {
-  expect located(index_of([scale()]), twelve(), Int.max_value()) == "0 at 0 x12"
-  expect located(index_of([scale(), fall(5)]), twelve(), Int.max_value()) == "not found"
+  expect located(index_of([scale(30)]), twelve(), Int.max_value()) == "0 at 0 x12"
+  expect located(index_of([scale(30), fall(5)]), twelve(), Int.max_value()) == "not found"
 }
 
 test "the best of an ambiguous verdict has to stand out, but its rival needn't" {
-  index = index_of([scale(), scale()[..9].list(), fall(5)])
+  index = index_of([scale(30), scale(9), fall(5)])
   expect located(index, twelve(), 200) == "0 at 0 x12 or 1 at 0 x9"
   expect located(index, twelve(), 201) == "not found"
 }
@@ -117,10 +109,10 @@ fn divided(index: Index, query: [Landmark], percentage: Percentage?) -> List<(Te
   List.filled_by(segments.size, at => (texts[at], segments[at].chance_level))
 }
 
-fn scale_then_other() -> List<Landmark> { scale()[..10].list() + shifted(other()[..10], 100) }
+fn scale_then_other() -> List<Landmark> { scale(10) + shifted(steps(0, 9, base: 100), 100) }
 
 test "each segment is held to the chance level of its own landmarks, and gives it" {
-  (index, query) = (index_of([scale(), other(), fall(5)]), scale_then_other())
+  (index, query) = (index_of([scale(30), steps(0, 19, base: 100), fall(5)]), scale_then_other())
   (first, second) = ("0-9: 0 at 0 x10", "10-19: 1 at -100 x10")
   expect index.chance_level(query) == 6
   expect divided(index, query, 150) == [(first, 6), (second, 0)]
@@ -129,8 +121,8 @@ test "each segment is held to the chance level of its own landmarks, and gives i
 }
 
 test "stretches that don't stand out can leave a gap whose winner does" {
-  index = index_of([scale(), other(), fall(5), fall(25), fall(105)])
-  query = scale_then_other() + scale()[20..].list()
+  index = index_of([scale(30), steps(0, 19, base: 100), fall(5), fall(25), fall(105)])
+  query = scale_then_other() + steps(20, 29)
   expect described(index.split(query))
     == ["0-9: 0 at 0 x10", "10-19: 1 at -100 x10", "20-29: 0 at 0 x10"]
   expect divided(index, query, 200) == [("0-29: 0 at 0 x20", 6)]

@@ -3,30 +3,24 @@
 import landmarks { Index, Landmark, Rules }
 import random
 import ./model { order_of }
-import ./signals { described, index_of, outcome, shifted }
+import ./signals { described, index_of, outcome, scale, shifted, steps }
 
-// Landmarks this many ticks apart from time 0, whose labels start at `first` and change by `step`.
-fn run(size: Size, ticks: Int, first: Int, step: Int = 1) -> List<Landmark> {
-  List.filled_by(size, at => Landmark { time: ticks * at, label: first + step * at })
-}
-
-fn scale() -> List<Landmark> { run(200, 10, 0) }
-fn other() -> List<Landmark> { run(200, 10, 300) }
-fn rise() -> List<Landmark> { run(8, 6, 600) }
+fn other() -> List<Landmark> { steps(0, 199, base: 300) }
+fn rise() -> List<Landmark> { steps(0, 7, base: 600, ticks: 6) }
 
 // It has the rise backwards too, so the rise never stands out.
 fn library() -> Index {
-  index_of([scale(), other(), rise(), run(8, 6, 607, step: -1)])
+  index_of([scale(200), other(), rise(), steps(0, 7, base: 607, slope: -1, ticks: 6)])
 }
 
 fn faint_play(song: [Landmark]) -> List<Landmark> {
   (song[..16].list() + [1, 51, 101].flat_map(delay => shifted(rise(), delay))).sorted_by(order_of)
 }
 
-fn both_plays() -> List<Landmark> { faint_play(scale()) + shifted(faint_play(other()), 200) }
+fn both_plays() -> List<Landmark> { faint_play(scale(200)) + shifted(faint_play(other()), 200) }
 
 test "two faint plays are logged back to back, as each is alone" {
-  alone = library().split(faint_play(scale()), Rules { percentage: 200 })
+  alone = library().split(faint_play(scale(200)), Rules { percentage: 200 })
   expect described(alone) == ["0-39: 0 at 0 x16"]
 
   together = library().split(both_plays(), Rules { percentage: 200 })
@@ -50,10 +44,10 @@ test "each faint play that's located alone is logged, however strong chance is" 
   rules = Rules { min_support: 4 + rng.below(6), percentage: 200 }
 
   // The decoy stands for chance. It's repeated all through each song, and is twice as dense.
-  decoy = run(rules.min_support + rng.below(40), 5, -100)
+  decoy = steps(0, rules.min_support + rng.below(40) - 1, base: -100, ticks: 5)
   backwards = decoy.map(each => Landmark { ..each, time: -each.time })
   songs = List.filled_by(1 + rng.below(8), number => {
-    run(decoy.size * (2 + rng.below(2)), 10, 1000 * number)
+    steps(0, decoy.size * (2 + rng.below(2)) - 1, base: 1000 * number)
   })
 
   index = index_of(songs + [decoy, backwards])

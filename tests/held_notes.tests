@@ -3,7 +3,7 @@
 import landmarks { Landmark, Match, Segment, Settings }
 import random
 import ./model { World, plain_note_starts, worlds, worlds_with_breaks }
-import ./signals { described, index_of, marks, outcome, scale, shifted, summary }
+import ./signals { described, index_of, marks, outcome, scale, shifted, steps, summary }
 
 // Reports each landmark at its own time and those that follow, for this many ticks in all.
 fn held(notes: [Landmark], ticks: Size) -> List<Landmark> {
@@ -18,15 +18,15 @@ test "a few held notes don't make a winner" {
 }
 
 test "a query's held notes are matched by their first landmarks" {
-  index = index_of([scale()], Settings { tolerance: 1 })
+  index = index_of([scale(20)], Settings { tolerance: 1 })
   firsts: List<Size> = List.filled_by(10, note => 5 * note)
-  expect index.locate(held(shifted(scale()[5..15], -50), 5))
+  expect index.locate(held(shifted(steps(5, 14), -50), 5))
     == :found(Match { recording: "0", offset: 50, landmarks: firsts })
 }
 
 test "a recording's held notes are matched by their first landmarks" {
-  index = index_of([held(scale(), 5)], Settings { tolerance: 1 })
-  expect outcome(index.locate(shifted(scale()[5..15], -50))) == "0 at 50 x10"
+  index = index_of([held(scale(20), 5)], Settings { tolerance: 1 })
+  expect outcome(index.locate(shifted(steps(5, 14), -50))) == "0 at 50 x10"
 }
 
 fn interrupted_note() -> List<Landmark> { marks([(0, 1), (1, 2), (2, 1), (4, 1), (7, 1), (20, 3)]) }
@@ -50,16 +50,16 @@ test "the rest of a held note uses none of a fan-out, however long it lasts" {
 }
 
 test "a splice of held notes is divided at their first landmarks" {
-  other = scale().map(note => Landmark { ..note, label: 100 + note.label })
-  index = index_of([scale(), other], Settings { tolerance: 1 })
-  query = held(scale()[..10], 3) + held(shifted(other[..10], 100), 3)
+  other = steps(0, 19, base: 100)
+  index = index_of([scale(20), other], Settings { tolerance: 1 })
+  query = held(scale(10), 3) + held(shifted(other[..10], 100), 3)
   expect described(index.split(query)) == ["0-27: 0 at 0 x10", "30-57: 1 at -100 x10"]
 }
 
 test "a note that began before a segment plays no part in it" {
   // Label 99 is held from long before the scale, but the recording only has it at time 1.
-  index = index_of([scale() + marks([(1, 99)])], Settings { tolerance: 1 })
-  query = held(marks([(-20, 99)]), 30) + scale()[..10].list()
+  index = index_of([scale(20) + marks([(1, 99)])], Settings { tolerance: 1 })
+  query = held(marks([(-20, 99)]), 30) + scale(10)
   expect outcome(index.locate(query)) == "0 at 0 x10"
   expect index.split(query) == [Segment { first: 30, last: 39, verdict: index.locate(query) }]
 }

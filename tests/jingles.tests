@@ -3,53 +3,44 @@
 
 import landmarks { Index, Landmark, Rules, Settings }
 import random
-import ./signals { described, index_of, marks, outcome, shifted }
+import ./signals { barely_the_scale, described, index_of, marks, outcome, scale, shifted, steps }
 
 const play_count = 8000
-
-fn scale() -> List<Landmark> {
-  List.filled_by(200, step => Landmark { time: 10 * step, label: step })
-}
 
 fn repeated(play: [Landmark]) -> List<Landmark> {
   List.filled_by(play_count, number => shifted(play, 1000 * number)).flat_map(each => each)
 }
 
-fn talked_over() -> List<Landmark> { scale()[..5] + scale()[25..30] }
-
-// The eighth landmark is only paired with the ninth, which is too late to count.
-fn barely_heard() -> List<Landmark> {
-  marks([(-1, 0), (11, 1), (19, 2), (31, 3), (39, 4), (51, 5), (59, 6), (151, 15), (163, 16)])
-}
+fn talked_over() -> List<Landmark> { steps(0, 4) + steps(25, 29) }
 
 test "a jingle that's always talked over is always left out" {
-  (index, query) = (index_of([scale()]), repeated(talked_over()))
+  (index, query) = (index_of([scale(200)]), repeated(talked_over()))
   rules = Rules { rivals: :other_recordings }
   expect index.split(query, rules).size == play_count
   expect index.split(query, Rules { ..rules, longest_break: 50 }).is_empty()
 }
 
 test "a jingle that only wins as a gap's winner is logged every time" {
-  index = index_of([scale()], Settings { tolerance: 1 })
-  expect described(index.split(repeated(barely_heard()), Rules { rivals: :other_recordings }))
+  index = index_of([scale(200)], Settings { tolerance: 1 })
+  expect described(index.split(repeated(barely_the_scale()), Rules { rivals: :other_recordings }))
     == List.filled_by(play_count, k => "{9 * k}-{9 * k + 8}: 0 at {-1000 * k} x8")
 }
 
 test "a jingle is logged every time, even if a broken play that's as strong overlaps it" {
   // The first passage's last part stands alone, and no part of the second does.
-  (heard, broken) = (scale()[..2] + scale()[10..18], scale()[30..35] + scale()[40..45])
+  (heard, broken) = (steps(0, 1) + steps(10, 17), steps(30, 34) + steps(40, 44))
   query = repeated(heard + shifted(broken, -305))
   rules = Rules { rivals: :other_recordings, longest_break: 50 }
-  expect index_of([scale()]).split(query, rules).map(segment => outcome(segment.verdict))
+  expect index_of([scale(200)]).split(query, rules).map(segment => outcome(segment.verdict))
     == List.filled_by(play_count, k => "0 at {-1000 * k} x8")
 }
 
 test "thousands of equal excerpts of one recording are logged, if the earliest wins first too" {
   var recording = List<Landmark>(), query = List<Landmark>()
   for k in 0..play_count {
-    recording += scale()[..20]
+    recording += scale(20)
       .map(each => Landmark { time: each.time + 2000 * k, label: each.label + 20 * k })
-    query += barely_heard()
+    query += barely_the_scale()
       .map(each => Landmark { time: each.time + 1000 * k, label: each.label + 20 * k })
   }
 
@@ -63,15 +54,16 @@ data Jingle { recording: List<Landmark>, play: List<Landmark>, settings: Setting
 // Each of these loses its stretch in a different way, and so is only found as a gap's winner.
 fn jingles() -> List<Jingle> {
   needs_the_next = Jingle {
-    recording: scale(),
-    play: barely_heard(),
+    recording: scale(200),
+    play: barely_the_scale(),
     settings: Settings { tolerance: 1 },
     rules: Rules { rivals: :other_recordings },
   }
 
   needs_the_one_before = Jingle {
     ..needs_the_next,
-    play: barely_heard().map(each => Landmark { time: 160 - each.time, label: 16 - each.label }),
+    play: barely_the_scale()
+      .map(each => Landmark { time: 160 - each.time, label: 16 - each.label }),
   }
 
   is_cut_too_short = Jingle {

@@ -13,9 +13,31 @@ pub fn tune(seed: Int, size: Size) -> List<Landmark> {
   List.filled_by(size, step => Landmark { time: step * 10, label: rng.below(500) })
 }
 
-// Twenty landmarks, 10 ticks apart, whose labels rise from 0.
-pub fn scale() -> List<Landmark> {
-  List.filled_by(20, step => Landmark { time: step * 10, label: step })
+// The landmarks (ticks * i, base + slope * i), for i from first to last.
+pub fn steps(
+  first: Int,
+  last: Int,
+  base: Int = 0,
+  slope: Int = 1,
+  ticks: Int = 10,
+) -> List<Landmark> {
+  List.filled_by(last + 1 - first, at => Landmark {
+    time: ticks * (first + at),
+    label: base + slope * (first + at),
+  })
+}
+
+// This many landmarks, 10 ticks apart, whose labels rise from 0.
+pub fn scale(size: Size) -> List<Landmark> { steps(0, size - 1) }
+
+// Six landmarks whose labels fall, so that they match six of the scale's when it's played
+// backwards.
+pub fn fall(from: Int) -> List<Landmark> { steps(0, 5, base: from, slope: -1) }
+
+// With a tolerance of 1, eight of these match the scale. The eighth is only paired with the ninth,
+// which is too late to count.
+pub fn barely_the_scale() -> List<Landmark> {
+  marks([(-1, 0), (11, 1), (19, 2), (31, 3), (39, 4), (51, 5), (59, 6), (151, 15), (163, 16)])
 }
 
 pub fn shifted(query: [Landmark], shift: Int) -> List<Landmark> {

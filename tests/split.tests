@@ -1,7 +1,7 @@
 import landmarks { Landmark, Match, Rules, Segment, Settings, Verdict }
 import random
 import ./model { World, crowded_world, order_of, plain_note_starts }
-import ./signals { described, index_of, marks, outcome, scale, shifted, tune }
+import ./signals { barely_the_scale, described, index_of, marks, outcome, scale, shifted, tune }
 
 // Landmarks from..from + size of a tune, moved so that they're landmarks at..at + size of a query.
 fn piece(seed: Int, from: Int, size: Int, at: Int) -> List<Landmark> {
@@ -52,13 +52,8 @@ test "a source whose clock drifts is followed from start to end" {
     == ["0-49: 0 at 0 x50", "50-199: 0 at -2 x150"]
 }
 
-// Eight landmarks of the scale. The eighth is only paired with a ninth, which is too late to count.
-fn barely_the_scale() -> List<Landmark> {
-  marks([(-1, 0), (11, 1), (19, 2), (31, 3), (39, 4), (51, 5), (59, 6), (151, 15), (163, 16)])
-}
-
 test "a segment reaches past its winner's landmarks, if one of their pairs does" {
-  index = index_of([scale()], Settings { tolerance: 1 })
+  index = index_of([scale(20)], Settings { tolerance: 1 })
   verdict: Verdict =
     :found(Match { recording: "0", offset: 0, landmarks: [0, 1, 2, 3, 4, 5, 6, 7] })
   expect index.locate(barely_the_scale()) == verdict
@@ -66,7 +61,7 @@ test "a segment reaches past its winner's landmarks, if one of their pairs does"
 }
 
 test "a winner is found in any gap, without the unknown material around it" {
-  index = index_of([scale(), tune(1, 300), tune(2, 300)], Settings { tolerance: 1 })
+  index = index_of([scale(20), tune(1, 300), tune(2, 300)], Settings { tolerance: 1 })
   unknown = List.filled_by(50, step => Landmark { time: 10 * step, label: -1 })
   gap = shifted(unknown, 200) + shifted(barely_the_scale(), 750) + shifted(unknown, 1000)
   (before, after) = (piece(1, 0, 20, 0), piece(2, 150, 20, 150))
