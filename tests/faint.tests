@@ -2,7 +2,7 @@
 
 import landmarks { Index, Landmark, Rules }
 import random
-import ./model { order_of }
+import ./plain { order_of }
 import ./signals { described, index_of, outcome, scale, shifted, steps }
 
 fn other() -> List<Landmark> { steps(0, 199, base: 300) }

@@ -1,10 +1,9 @@
 // What split leaves out has no winner, unless cutting at its breaks leaves nothing of it.
 
 import landmarks { Index, Landmark, Rules, Segment }
-import ./model {
-  World, between, gaps_of, plain_parts, plain_uncut_segments, worlds, worlds_with_breaks,
-}
+import ./plain { between, gaps_of, plain_parts, plain_uncut }
 import ./signals { index_of }
+import ./worlds { World, worlds, worlds_with_breaks }
 
 // Whether `locate` names a winner for the gap, and cutting leaves some or all of it.
 fn holds_a_play(index: Index, world: World, gap: [Landmark]) -> Bool {
@@ -46,10 +45,10 @@ test "judging the gaps only adds segments, which reach no further than they need
   for world in worlds(seed) {
     World { recordings, query, settings, rules } = world
     index = index_of(recordings, settings)
-    (segments, cut) = (index.split(query, rules), plain_uncut_segments(world).1)
-    expect cut.all(segment => segments.has(segment))
+    (segments, stretches) = (index.split(query, rules), plain_uncut(world).from_stretches)
+    expect stretches.all(segment => segments.has(segment))
 
-    for added in segments.filter(segment => not cut.has(segment)) {
+    for added in segments.filter(segment => not stretches.has(segment)) {
       part = between(world, query[added.first], query[added.last])
       winner = winner_of(index, part, rules) else panic("only a winner is added")
       expect winner_of(index, part[1..], rules) != winner

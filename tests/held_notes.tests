@@ -2,8 +2,9 @@
 
 import landmarks { Landmark, Match, Segment, Settings }
 import random
-import ./model { World, plain_note_starts, worlds, worlds_with_breaks }
+import ./plain { plain_note_starts }
 import ./signals { described, index_of, marks, outcome, scale, shifted, steps, summary }
+import ./worlds { World, worlds, worlds_with_breaks }
 
 // Reports each landmark at its own time and those that follow, for this many ticks in all.
 fn held(notes: [Landmark], ticks: Size) -> List<Landmark> {

@@ -2,8 +2,8 @@
 
 import landmarks { Index, Landmark, Match, Rules, Segment, Verdict }
 import random
-import ./model { World, crowded_world, without_and_with_a_percentage }
 import ./signals { index_of, outcome, shifted, summary }
+import ./worlds { World, crowded_world, without_and_with_a_percentage }
 
 fn moved(found: Match, shift: Int) -> Match { Match { ..found, offset: found.offset - shift } }
 

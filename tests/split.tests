@@ -1,7 +1,8 @@
 import landmarks { Landmark, Match, Rules, Segment, Settings, Verdict }
 import random
-import ./model { World, crowded_world, order_of, plain_note_starts }
+import ./plain { order_of, plain_note_starts }
 import ./signals { barely_the_scale, described, index_of, marks, outcome, scale, shifted, tune }
+import ./worlds { World, crowded_world }
 
 // Landmarks from..from + size of a tune, moved so that they're landmarks at..at + size of a query.
 fn piece(seed: Int, from: Int, size: Int, at: Int) -> List<Landmark> {
