@@ -1,7 +1,7 @@
 // A segment is cut where its winner drops out for longer than the longest break.
 
 import landmarks { Index, Landmark, LongestBreak, Rules, Settings }
-import ./signals { described, fall, index_of, outcome, scale, shifted, steps }
+import ./signals { described, fall, index_of, other_scale, outcome, scale, shifted, steps }
 
 fn twice() -> List<Landmark> { steps(0, 9) + steps(20, 29) }
 
@@ -138,4 +138,18 @@ test "another source that played in a break gets a segment, if it wins the gap" 
   expect described(index.split(query, rules)) == ["0-46: 0 at 0 x37"]
   expect described(index.split(query, Rules { ..rules, longest_break: 50 }))
     == ["7-16: 1 at 0 x10", "17-46: 0 at 0 x30"]
+}
+
+test "an insert near its host's edge is missed, and a longest break loses that edge too" {
+  index = index_of([scale(200), other_scale(200)])
+  query = steps(0, 6) + other_scale(200)[7..=16].list() + steps(17, 46)
+  expect divided(index, query, none) == ["0-46: 0 at 0 x37"]
+  expect divided(index, query, 50) == ["17-46: 0 at 0 x30"]
+}
+
+test "a weaker play inside the break of one that's left out isn't looked for" {
+  index = index_of([scale(200), other_scale(200)])
+  query = steps(0, 6) + other_scale(200)[15..=22].list() + steps(30, 36)
+  expect divided(index, query, none) == ["0-21: 0 at 0 x14"]
+  expect divided(index, query, 50).is_empty()
 }

@@ -103,6 +103,14 @@ test "a steady beep doesn't stand out, even if it's in the library" {
   expect index.split(beeps(10), Rules { ..rules, percentage: 101 }).is_empty()
 }
 
+test "a song that's mostly a regular beat needs a lower percentage than 200" {
+  song = shifted(steps(0, 19, ticks: 15), 1) + shifted(steps(0, 29, base: 900, slope: 0), 5)
+  index = index_of([song])
+  expect index.chance_level(song) == 30
+  expect located(index, song, 166) == "0 at 0 x50"
+  expect located(index, song, each(167, 200)) == "not found"
+}
+
 fn divided(index: Index, query: [Landmark], percentage: Percentage?) -> List<(Text, Size?)> {
   segments = index.split(query, Rules { percentage })
   texts = described(segments)

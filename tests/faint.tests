@@ -3,21 +3,22 @@
 import landmarks { Index, Landmark, Rules }
 import random
 import ./plain { order_of }
-import ./signals { described, index_of, outcome, scale, shifted, steps }
+import ./signals { described, index_of, other_scale, outcome, scale, shifted, steps }
 
-fn other() -> List<Landmark> { steps(0, 199, base: 300) }
 fn rise() -> List<Landmark> { steps(0, 7, base: 600, ticks: 6) }
 
 // It has the rise backwards too, so the rise never stands out.
 fn library() -> Index {
-  index_of([scale(200), other(), rise(), steps(0, 7, base: 607, slope: -1, ticks: 6)])
+  index_of([scale(200), other_scale(200), rise(), steps(0, 7, base: 607, slope: -1, ticks: 6)])
 }
 
 fn faint_play(song: [Landmark]) -> List<Landmark> {
   (song[..16].list() + [1, 51, 101].flat_map(delay => shifted(rise(), delay))).sorted_by(order_of)
 }
 
-fn both_plays() -> List<Landmark> { faint_play(scale(200)) + shifted(faint_play(other()), 200) }
+fn both_plays() -> List<Landmark> {
+  faint_play(scale(200)) + shifted(faint_play(other_scale(200)), 200)
+}
 
 test "two faint plays are logged back to back, as each is alone" {
   alone = library().split(faint_play(scale(200)), Rules { percentage: 200 })
@@ -26,6 +27,13 @@ test "two faint plays are logged back to back, as each is alone" {
   together = library().split(both_plays(), Rules { percentage: 200 })
   expect described(together) == ["0-39: 0 at 0 x16", "40-79: 1 at -200 x16"]
   expect (alone + together).all(segment => segment.chance_level == 8)
+}
+
+test "faint plays are cut at their breaks like any others" {
+  segments = library().split(both_plays(), Rules { percentage: 200, longest_break: 10 })
+  expect described(segments) == ["0-39: 0 at 0 x16", "40-79: 1 at -200 x16"]
+  expect segments.all(segment => segment.chance_level == 8)
+  expect library().split(both_plays(), Rules { percentage: 200, longest_break: 9 }).is_empty()
 }
 
 test "without a percentage, the short matches are taken for the plays" {

@@ -1,8 +1,8 @@
 // A note that's reported again and again while it lasts is taken as its first landmark alone.
 
-import landmarks { Landmark, Match, Segment, Settings }
+import landmarks { Landmark, Match, Rules, Segment, Settings }
 import random
-import ./plain { plain_note_starts }
+import ./plain { order_of, plain_note_starts }
 import ./signals { described, index_of, marks, outcome, scale, shifted, steps, summary }
 import ./worlds { World, worlds, worlds_with_breaks }
 
@@ -77,6 +77,32 @@ test "a drone of twenty minutes is one segment, even with another landmark durin
   query = if each(false, true) { drone + marks([(100, 99)]) } else { drone }
   index = index_of([drone], Settings { tolerance: 1 })
   expect described(index.split(query.sorted_by(each => each.time))) == ["0-9: 0 at 0 x10"]
+}
+
+// Labels 0 to 3 are held for this many ticks, and then labels 4 to 7 for as long.
+fn two_chords(ticks: Size) -> List<Landmark> {
+  notes = List.filled_by(8, label => Landmark { time: if label < 4 { 0 } else { ticks }, label })
+  held(notes, ticks).sorted_by(order_of)
+}
+
+test "an excerpt that starts inside a held chord can be given to another recording" {
+  (slow, fast) = (two_chords(100), two_chords(20))
+  index = index_of([slow, fast], Settings { tolerance: 1 })
+  query = slow.filter(each => each.time >= 80)
+  expect outcome(index.locate(query, each(Rules {}, Rules { percentage: 200 }))) == "1 at -80 x8"
+  expect index.matches(query, 0).map(summary) == ["1 at -80 x8"]
+}
+
+test "a steady tone can outvote the song, unless a tolerance makes it one note" {
+  tone = marks([(0, 999)])
+  (recordings, query) = ([scale(200), held(tone, 200)], scale(10) + held(tone, 91))
+  exact = index_of(recordings)
+  expect outcome(exact.locate(query)) == "1 at 0 x91 or 1 at 1 x91"
+  expect outcome(exact.locate(query, Rules { percentage: 200 })) == "not found"
+
+  tolerant = index_of(recordings, Settings { tolerance: 1 })
+  expect outcome(tolerant.locate(query)) == "0 at 0 x10"
+  expect outcome(tolerant.locate(query, Rules { percentage: 200 })) == "0 at 0 x10"
 }
 
 // A few labels, each of which has time to be held and fall silent before it comes again.

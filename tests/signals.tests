@@ -30,6 +30,9 @@ pub fn steps(
 // This many landmarks, 10 ticks apart, whose labels rise from 0.
 pub fn scale(size: Size) -> List<Landmark> { steps(0, size - 1) }
 
+// The same, with labels that rise from 300.
+pub fn other_scale(size: Size) -> List<Landmark> { steps(0, size - 1, base: 300) }
+
 // Six landmarks whose labels fall, so that they match six of the scale's when it's played
 // backwards.
 pub fn fall(from: Int) -> List<Landmark> { steps(0, 5, base: from, slope: -1) }

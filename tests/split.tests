@@ -1,7 +1,9 @@
 import landmarks { Landmark, Match, Rules, Segment, Settings, Verdict }
 import random
 import ./plain { order_of, plain_note_starts }
-import ./signals { barely_the_scale, described, index_of, marks, outcome, scale, shifted, tune }
+import ./signals {
+  barely_the_scale, described, index_of, marks, other_scale, outcome, scale, shifted, tune,
+}
 import ./worlds { World, crowded_world }
 
 // Landmarks from..from + size of a tune, moved so that they're landmarks at..at + size of a query.
@@ -85,6 +87,13 @@ test "a cut within one recording makes two segments" {
   query = piece(0, 200, 10, 0) + piece(0, 20, 10, 10)
   expect described(index_of(three_tunes()).split(query))
     == ["0-9: 0 at 2000 x10", "10-19: 0 at 100 x10"]
+}
+
+test "a cut can fall inside a chord" {
+  query = scale(10) + shifted(other_scale(10), 90)
+  segments = index_of([scale(200), other_scale(200)]).split(query)
+  expect described(segments) == ["0-9: 0 at 0 x10", "10-19: 1 at -90 x10"]
+  expect query[segments[0].last].time == 90 and query[segments[1].first].time == 90
 }
 
 test "every source is found, however many there are and whatever the minimum support" {
