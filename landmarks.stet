@@ -134,14 +134,12 @@ pub fn Index.locate(self, query: [Landmark], rules: Rules = Rules {}) -> Verdict
   @verdict_on(query, timeline.in_order(query), rules)
 }
 
-// Divides a query that was spliced from several sources into segments, in time order. What no
-// recording explains is left out, unless it's inside a segment. proofs/segments.stet claims that
-// each gets the verdict that `locate` gives its landmarks, and so that each winner has the margin.
-// proofs/gaps.stet claims that `locate` names no winner for any gap that they leave.
-// Segments and gaps consist of the first landmarks of the query's notes, and the rest play no part.
+// Divides a query that was spliced from several sources into segments, in time order. It takes only
+// the first landmark of each note. With a longest break, a segment is cut at its winner's breaks.
 //
-// With a longest break, a segment is cut at each of its winner's breaks. A gap may then have a
-// winner after all, but only one that has a break, and of which cutting leaves nothing.
+// Each segment has the verdict that `locate` gives its landmarks alone (proofs/segments.stet). What
+// no segment takes in is a gap. If `locate` names a winner for a gap, then that winner has a break,
+// and cutting leaves nothing of it (proofs/gaps.stet).
 pub fn Index.split(self, query: [Landmark], rules: Rules = Rules {}) -> List<Segment> {
   claim every segment in result { @all_count_fairly(segment.verdict, query) }
   claim every segment in result {

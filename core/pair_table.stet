@@ -3,13 +3,14 @@
 import ./timeline { Event, EventTime, Tolerance, has_note_at, is_in_time_order, pairs }
 
 // The time from a pair's first landmark to its second.
-pub type Gap = Int where 0 < it < 3 << 61
+pub type Spacing = Int where 0 < it < 3 << 61
 
-// One place where a pair occurs. Its landmarks are at time and time + gap.
-pub data Posting { recording: Size, time: EventTime, gap: Gap } where gap < (1 << 62) - time
+// One place where a pair occurs. Its landmarks are at time and time + spacing.
+pub data Posting { recording: Size, time: EventTime, spacing: Spacing }
+  where spacing < (1 << 62) - time
 
-// Gaps that are close share a band, so that a lookup reads at most three lists, whatever the
-// tolerance. With no tolerance, each gap has a band of its own.
+// Spacings that are close share a band, so that a lookup reads at most three lists, whatever the
+// tolerance. With no tolerance, each spacing has a band of its own.
 type PairKey { first_label: Int, second_label: Int, band: Int }
 
 // Recordings are numbered from 0 as they're added, so each list of postings is in their order.
@@ -37,7 +38,7 @@ pub spec fn Posting.is_real(
 ) -> Bool {
   @recording < recordings.size
     and has_note_at(recordings[@recording], first_label, @time, tolerance)
-    and has_note_at(recordings[@recording], second_label, @time + @gap, tolerance)
+    and has_note_at(recordings[@recording], second_label, @time + @spacing, tolerance)
 }
 
 pub fn PairTable.new(tolerance: Tolerance) -> PairTable {
@@ -54,15 +55,15 @@ pub fn PairTable.add_recording(edit self, events: [Event], fan_out: Size) {
   for pair in pairs(events, fan_out, @tolerance) {
     first = events[pair.first]
     second = events[pair.second]
-    gap = second.time - first.time
-    key = PairKey { first_label: first.label, second_label: second.label, band: @band_of(gap) }
-    posting = Posting { recording, time: first.time, gap }
+    spacing = second.time - first.time
+    key = PairKey { first_label: first.label, second_label: second.label, band: @band_of(spacing) }
+    posting = Posting { recording, time: first.time, spacing }
     @postings.get_or_insert(key, []).push(posting)
   }
 }
 
 // Returns lists that hold every pair like this one, each in order of recording. They may also hold
-// pairs whose gaps are a little too far off, so test each with gaps_agree.
+// pairs whose spacings are a little too far off, so test each with spacings_agree.
 pub fn PairTable.lookup(self, first: Event, second: Event) -> List<[Posting]> {
   proved require first.time < second.time
   claim every list in result {
@@ -71,9 +72,9 @@ pub fn PairTable.lookup(self, first: Event, second: Event) -> List<[Posting]> {
     }
   }
 
-  gap = second.time - first.time
+  spacing = second.time - first.time
   var lists = List<[Posting]>()
-  for band in @band_of(gap - @gap_slack())..=@band_of(gap + @gap_slack()) {
+  for band in @band_of(spacing - @spacing_slack())..=@band_of(spacing + @spacing_slack()) {
     key = PairKey { first_label: first.label, second_label: second.label, band }
     if @postings.get(key) is some(list) { lists.push(list[..]) }
   }
@@ -81,9 +82,11 @@ pub fn PairTable.lookup(self, first: Event, second: Event) -> List<[Posting]> {
   lists
 }
 
-pub fn PairTable.gaps_agree(self, a: Gap, b: Gap) -> Bool { (a - b).abs() <= @gap_slack() }
+pub fn PairTable.spacings_agree(self, a: Spacing, b: Spacing) -> Bool {
+  (a - b).abs() <= @spacing_slack()
+}
 
 // One end of a pair may be early and the other late.
-fn PairTable.gap_slack(self) -> Int { 2 * @tolerance }
+fn PairTable.spacing_slack(self) -> Int { 2 * @tolerance }
 
-fn PairTable.band_of(self, gap: Int) -> Int { gap.floor_div(@gap_slack() + 1) }
+fn PairTable.band_of(self, spacing: Int) -> Int { spacing.floor_div(@spacing_slack() + 1) }

@@ -12,7 +12,7 @@ test "a pair is found by its labels and spacing, in every recording that has it"
   expect table.lookup(event(0, 1), event(13, 2)).is_empty()
 }
 
-test "a lookup finds each gap that's within twice the tolerance" {
+test "a lookup finds each spacing that's within twice the tolerance" {
   tolerance = each(0..4)
   stored = each(1..16)
   wanted = each(1..16)
@@ -20,6 +20,6 @@ test "a lookup finds each gap that's within twice the tolerance" {
   table.add_recording([event(0, 1), event(stored, 2)], 1)
 
   lists = table.lookup(event(0, 1), event(wanted, 2))
-  count = lists.sum(list => list.count(posting => table.gaps_agree(posting.gap, wanted)))
+  count = lists.sum(list => list.count(posting => table.spacings_agree(posting.spacing, wanted)))
   expect count == Int((stored - wanted).abs() <= 2 * tolerance)
 }

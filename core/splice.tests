@@ -9,7 +9,9 @@ fn cut(picture: Str, min_support: Threshold) -> Text {
   }
 
   places = ranks.values().map(each => Place { recording: 0, offset: 0, ranks: each })
-  divide(places, picture.size, min_support).map(part => picture[part.start..part.end]).join("|")
+  divide(places, picture.size, min_support)
+    .map(stretch => picture[stretch.start..stretch.end])
+    .join("|")
 }
 
 test cut {

@@ -75,13 +75,14 @@ pub fn judge(matches: [Match], rules: Rules) -> Verdict {
   }
 }
 
-// A part of a spliced query. Its verdict is found or ambiguous, and is decided by this part alone.
+// A spliced query's notes from one landmark to another. Its verdict is found or ambiguous, and is
+// decided by those notes alone.
 pub data Segment {
-  // The positions in the query of the part's earliest and latest landmarks.
+  // The positions in the query of the segment's earliest and latest landmarks.
   first: Size,
   last: Size,
   verdict: Verdict,
-  // The chance level of the part alone, if the rules have a percentage.
+  // The chance level of the segment alone, if the rules have a percentage.
   chance_level: Size? = none,
 }
 

@@ -2,7 +2,7 @@
 
 part proofs/shortlist
 
-import ./pair_table { Gap, PairTable, Posting }
+import ./pair_table { PairTable, Posting, Spacing }
 import ./peaks {
   Offset, Vote, find_peaks, is_in_offset_order, is_rising, ranks_are_the_voters, separate,
 }
@@ -38,7 +38,7 @@ pub data Search {
 }
 
 // One end of a query's pair, with the pairs in one recording that may be like it.
-type Hit { recording: Size, rank: Size, gap: Gap, is_second: Bool, postings: [Posting] }
+type Hit { recording: Size, rank: Size, spacing: Spacing, is_second: Bool, postings: [Posting] }
 
 // Returns the places with enough support, strongest first. Ties are in order of recording, and then
 // of offset.
@@ -125,12 +125,12 @@ fn find_hits(table: PairTable, events: [Event], fan_out: Size) -> List<Hit> {
   for pair in pairs(events, fan_out, table.tolerance) {
     invariant every hit in hits { hit.is_real(table, events) }
 
-    gap = events[pair.second].time - events[pair.first].time
+    spacing = events[pair.second].time - events[pair.first].time
     for list in table.lookup(events[pair.first], events[pair.second]) {
       for postings in list.chunks_by(posting => posting.recording) {
         recording = postings[0].recording
-        hits.push(Hit { recording, rank: pair.first, gap, is_second: false, postings })
-        hits.push(Hit { recording, rank: pair.second, gap, is_second: true, postings })
+        hits.push(Hit { recording, rank: pair.first, spacing, is_second: false, postings })
+        hits.push(Hit { recording, rank: pair.second, spacing, is_second: true, postings })
       }
     }
   }
@@ -168,8 +168,8 @@ fn cast_votes(table: PairTable, events: [Event], hits: [Hit]) -> List<Vote> {
       }
 
       for posting in hit.postings {
-        if not table.gaps_agree(posting.gap, hit.gap) { continue }
-        times.push(if hit.is_second { posting.time + posting.gap } else { posting.time })
+        if not table.spacings_agree(posting.spacing, hit.spacing) { continue }
+        times.push(if hit.is_second { posting.time + posting.spacing } else { posting.time })
       }
     }
 
@@ -187,7 +187,7 @@ spec fn Hit.is_real(self, table: PairTable, events: [Event]) -> Bool {
   @recording < table.recordings.size
     and is_note_start(@rank, events, table.tolerance)
     and every posting in @postings {
-      time = if @is_second { posting.time + posting.gap } else { posting.time }
+      time = if @is_second { posting.time + posting.spacing } else { posting.time }
       has_note_at(table.recordings[@recording], events[@rank].label, time, table.tolerance)
     }
 }

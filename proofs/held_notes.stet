@@ -1,4 +1,4 @@
-// A landmark that continues a note of the query plays no part in dividing it.
+// A landmark that continues a note of the query is ignored in dividing it.
 
 part of landmarks
 

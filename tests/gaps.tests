@@ -49,10 +49,10 @@ test "judging the gaps only adds segments, which reach no further than they need
     expect stretches.all(segment => segments.has(segment))
 
     for added in segments.filter(segment => not stretches.has(segment)) {
-      part = between(world, query[added.first], query[added.last])
-      winner = winner_of(index, part, rules) else panic("only a winner is added")
-      expect winner_of(index, part[1..], rules) != winner
-      expect winner_of(index, part[..part.size - 1], rules) != winner
+      notes = between(world, query[added.first], query[added.last])
+      winner = winner_of(index, notes, rules) else panic("only a winner is added")
+      expect winner_of(index, notes[1..], rules) != winner
+      expect winner_of(index, notes[..notes.size - 1], rules) != winner
     }
   }
 }

@@ -57,7 +57,7 @@ test "a splice of held notes is divided at their first landmarks" {
   expect described(index.split(query)) == ["0-27: 0 at 0 x10", "30-57: 1 at -100 x10"]
 }
 
-test "a note that began before a segment plays no part in it" {
+test "a note that began before a segment doesn't count in it" {
   // Label 99 is held from long before the scale, but the recording only has it at time 1.
   index = index_of([scale(20) + marks([(1, 99)])], Settings { tolerance: 1 })
   query = held(marks([(-20, 99)]), 30) + scale(10)

@@ -36,7 +36,7 @@ fn answers(index: Index, query: [Landmark], rules: Rules) -> List<Text> {
   matches =
     index.matches(query, 0).map(found => "{summary(found)} {found.landmarks.map(at => query[at])}")
   segments = index.split(query, rules).map(
-    part => "{query[part.first]} {query[part.last]} {outcome(part.verdict)} {part.chance_level else -1}"
+    each => "{query[each.first]} {query[each.last]} {outcome(each.verdict)} {each.chance_level else -1}"
   )
   matches + segments + [outcome(index.locate(query, rules)), "{index.chance_level(query)}"]
 }

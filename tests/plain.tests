@@ -154,13 +154,13 @@ fn plain_stretches(
   divisions[ordered.size].stretches
 }
 
-// Divides a part of the query, and then each gap that this leaves.
-fn plain_cuts(world: World, part: [Landmark]) -> List<(Landmark, Landmark)> {
-  found = plain_matches(world.recordings, part, world.settings)
-  stretches = plain_stretches(found, part, world.rules.min_support)
+// Divides some of the query's notes, and then each gap that this leaves.
+fn plain_cuts(world: World, notes: [Landmark]) -> List<(Landmark, Landmark)> {
+  found = plain_matches(world.recordings, notes, world.settings)
+  stretches = plain_stretches(found, notes, world.rules.min_support)
   if stretches.is_empty() { return [] }
 
-  var cuts = List<(Landmark, Landmark)>(), rest = copy part
+  var cuts = List<(Landmark, Landmark)>(), rest = copy notes
   for (first, last) in stretches {
     cuts.append(plain_cuts(world, rest.filter(each => order_of(each) < order_of(first))))
     cuts.push((first, last))
@@ -187,15 +187,16 @@ pub fn gaps_of(world: World, segments: [Segment]) -> List<List<Landmark>> {
 }
 
 // Judges a run of the query's landmarks, which are in time order.
-fn plain_segment(world: World, part: [Landmark]) -> Segment {
-  positions: List<Size> = part.map(each => world.query.find(each) else panic("it's from the query"))
-  found = plain_matches(world.recordings, part, world.settings)
+fn plain_segment(world: World, notes: [Landmark]) -> Segment {
+  positions: List<Size> =
+    notes.map(each => world.query.find(each) else panic("it's from the query"))
+  found = plain_matches(world.recordings, notes, world.settings)
     .map(each => Match { ..each, landmarks: each.landmarks.map(at => positions[at]) })
 
-  level = plain_chance_level(world.recordings, part, world.settings)
+  level = plain_chance_level(world.recordings, notes, world.settings)
   Segment {
     first: positions[0],
-    last: positions[part.size - 1],
+    last: positions[notes.size - 1],
     verdict: plain_verdict(found, level, world.rules),
     chance_level: world.rules.percentage.map(_ => level),
   }
@@ -205,17 +206,17 @@ pub fn between(world: World, first: Landmark, last: Landmark) -> List<Landmark> 
   notes_of(world).filter(each => order_of(first) <= order_of(each) <= order_of(last))
 }
 
-// The segments that come from cutting a part of the query, before its gaps are judged.
-fn plain_cut_segments(world: World, part: [Landmark]) -> List<Segment> {
-  plain_cuts(world, part)
+// The segments that come from dividing some of the query's notes, before its gaps are judged.
+fn plain_cut_segments(world: World, notes: [Landmark]) -> List<Segment> {
+  plain_cuts(world, notes)
     .map(((first, last)) => plain_segment(world, between(world, first, last)))
     .filter(segment => segment.verdict is not :not_found)
 }
 
-// Shortens a part that has this winner, for as long as it can keep it.
-fn plain_trimmed(world: World, part: [Landmark], winner: Match) -> Segment {
-  counted = winner.landmarks.filter_map(position => part.find(world.query[position]))
-  (before, after) = (counted[0], part.size - 1 - counted[counted.size - 1])
+// Trims notes that have this winner, for as long as they can keep it.
+fn plain_trimmed(world: World, notes: [Landmark], winner: Match) -> Segment {
+  counted = winner.landmarks.filter_map(position => notes.find(world.query[position]))
+  (before, after) = (counted[0], notes.size - 1 - counted[counted.size - 1])
   var cuts: List<(Int, Int)> = [(before, after)], most = max(before, after)
   while most > 0 {
     cuts += [(min(most, before), 0), (0, min(most, after))]
@@ -223,13 +224,13 @@ fn plain_trimmed(world: World, part: [Landmark], winner: Match) -> Segment {
   }
 
   for (head, tail) in cuts.filter(cut => cut != (0, 0)) {
-    shorter = part[head..part.size - tail]
+    shorter = notes[head..notes.size - tail]
     if plain_segment(world, shorter).verdict == :found(winner) {
       return plain_trimmed(world, shorter, winner)
     }
   }
 
-  plain_segment(world, part)
+  plain_segment(world, notes)
 }
 
 // Cuts a segment at each of its winner's breaks, and then each part that's found in the same way.
@@ -251,10 +252,10 @@ fn is_soon_after(earlier: Landmark, later: Landmark, longest: Int) -> Bool {
   order_of(earlier) < order_of(later) and later.time - earlier.time <= longest
 }
 
-// Returns the part's winner, with as little around it as will do.
-fn plain_winning_segment(world: World, part: [Landmark]) -> Segment? {
-  if part.is_empty() { return none }
-  plain_trimmed(world, part, try plain_segment(world, part).verdict.winner())
+// Returns the notes' winner, with as little around it as will do.
+fn plain_winning_segment(world: World, notes: [Landmark]) -> Segment? {
+  if notes.is_empty() { return none }
+  plain_trimmed(world, notes, try plain_segment(world, notes).verdict.winner())
 }
 
 // Whether b is among the next fan_out notes after a's time, or isn't after it at all.
@@ -294,13 +295,13 @@ fn plain_plays(world: World, gap: [Landmark]) -> List<Segment> {
   gaps_within(world, gap, winners).flat_map(side => plain_plays(world, side))
 }
 
-fn gaps_within(world: World, part: [Landmark], segments: [Segment]) -> List<List<Landmark>> {
-  gaps_of(world, segments).map(gap => gap.filter(each => part.has(each)))
+fn gaps_within(world: World, notes: [Landmark], segments: [Segment]) -> List<List<Landmark>> {
+  gaps_of(world, segments).map(gap => gap.filter(each => notes.has(each)))
 }
 
-// Returns these segments of a part of the query, along with those that their gaps get.
-fn plain_with_gaps(world: World, part: [Landmark], segments: [Segment]) -> List<Segment> {
-  added = gaps_within(world, part, segments).flat_map(gap => {
+// Returns these segments of some of the query's notes, along with those that their gaps get.
+fn plain_with_gaps(world: World, notes: [Landmark], segments: [Segment]) -> List<Segment> {
+  added = gaps_within(world, notes, segments).flat_map(gap => {
     plays = plain_plays(world, gap)
     if plays.is_empty() { plays } else { plain_with_gaps(world, gap, plays) }
   })

@@ -172,7 +172,7 @@ test "a segment's winner needs the margin, even over a rival that's short of the
     == ["0-9: 0 at 0 x10 or 3 at 0 x7", "10-19: 1 at -100 x10"]
 }
 
-test "a part that two recordings share is ambiguous, and the rest is still found" {
+test "a passage that two recordings share is ambiguous, and the rest is still found" {
   index = index_of(three_tunes() + [tune(1, 300)])
   expect described(index.split(piece(0, 0, 10, 0) + piece(1, 10, 10, 10)))
     == ["0-9: 0 at 0 x10", "10-19: 1 at 0 x10 or 3 at 0 x10"]
@@ -214,11 +214,11 @@ test "segments don't overlap, and each has the verdict that its landmarks get al
   for at, segment in segments {
     (first, last) = (order_of(query[segment.first]), order_of(query[segment.last]))
     if at > 0 { expect order_of(query[segments[at - 1].last]) < first }
-    part = notes.filter(landmark => first <= order_of(landmark) <= last)
-    expect outcome(segment.verdict) == outcome(index.locate(part, rules))
+    inside = notes.filter(landmark => first <= order_of(landmark) <= last)
+    expect outcome(segment.verdict) == outcome(index.locate(inside, rules))
     expect segment.verdict is not :not_found
     if segment.verdict is :found(winner) {
-      expect winner.landmarks.all(position => part.has(query[position]))
+      expect winner.landmarks.all(position => inside.has(query[position]))
     }
   }
 }
