@@ -5,6 +5,15 @@ pub module
 must not panic
 must terminate
 
+// How a query is divided. split/stages.stet gives the order.
+part split/breaks
+part split/faint_plays
+part split/gap_winners
+part split/pieces
+part split/segments
+part split/stages
+part split/stretches
+
 part proofs/backwards
 part proofs/breaks
 part proofs/gaps
@@ -171,68 +180,6 @@ fn note_starts_of(query: [Landmark], tolerance: Tolerance) -> List<Size> {
   timeline.note_starts(events_of(query, positions), tolerance).map(rank => positions[rank])
 }
 
-// Each function below searches the query's landmarks at some positions, which are in time order.
-
-fn Index.segments_of(self, query: [Landmark], positions: [Size], rules: Rules) -> List<Segment> {
-  proved require timeline.are_in_order(positions, query)
-  spec pieces = @pieces_of(events_of(query, positions), rules)
-  claim @pieces_of(events_of(query, positions), rules) returns _
-  claim result.size == pieces.size
-  claim every at, piece in pieces { @reports_piece(result[at], piece, query, positions, rules) }
-
-  claim every segment in result { segment.verdict is not :not_found }
-  claim every segment in result { beats_its_chance(segment, rules) }
-  claim every at, segment in result { not has_break(segment.verdict, query, rules) } by {
-    a_segment_has_its_pieces_breaks(self, segment, pieces[at], query, positions, rules)
-  }
-
-  claim every segment in result {
-    @all_count_fairly(segment.verdict, query) and holds_its_winner(segment, query)
-  }
-
-  claim every i in 0..result.size {
-    every j in 0..i { query[result[j].last].is_before(query[result[i].first]) }
-  }
-
-  @pieces_of(events_of(query, positions), rules).map(piece => {
-    proof a_stretch_is_rebased(query, positions, piece.stretch)
-    @segment_of(query, positions[piece.stretch.start..piece.stretch.end], piece.evidence, rules)
-  })
-}
-
-// The evidence has already been found, so this doesn't search again.
-fn Index.segment_of(
-  self,
-  query: [Landmark],
-  positions: [Size],
-  evidence: Evidence,
-  rules: Rules,
-) -> Segment {
-  require not positions.is_empty()
-  proved require timeline.are_in_order(positions, query),
-    @can_be_judged(evidence.contenders, positions.size, rules)
-  claim @reports_verdict(
-    result.verdict,
-    evidence.contenders,
-    positions,
-    start_of(query, positions),
-    rules,
-  )
-
-  claim holds_its_winner(result, query) and result.chance_level == evidence.chance_level
-  claim if @is_evidence_of(evidence, events_of(query, positions), rules) {
-    @all_count_fairly(result.verdict, query)
-      and (result.verdict is :not_found or beats_its_chance(result, rules))
-  }
-
-  Segment {
-    first: positions[0],
-    last: positions[positions.size - 1],
-    verdict: @verdict_by(evidence.contenders, positions, start_of(query, positions), rules),
-    chance_level: evidence.chance_level,
-  }
-}
-
 fn Index.verdict_on(self, query: [Landmark], positions: [Size], rules: Rules) -> Verdict {
   proved require timeline.are_in_order(positions, query)
   claim @all_count_fairly(result, query)
@@ -326,440 +273,11 @@ fn Index.evidence_of(self, events: [Event], rules: Rules) -> Evidence {
   Evidence { contenders, chance_level: none }
 }
 
-// A stretch, with what decides its verdict as a query of its own.
-type Piece { stretch: Stretch, evidence: Evidence }
-
-// A stretch can lose its support when it's judged alone, if its pairs reached outside it, or be too
-// short for the margin, or no better than chance. Leaving it out opens a gap, so each gap is judged
-// too. Breaks are only cut after that, so that a piece without one is the same either way.
-fn Index.pieces_of(self, events: [Event], rules: Rules) -> List<Piece> {
-  proved require timeline.is_query_timeline(events)
-  claim lie_in_order(result, 0, events.size)
-  claim every piece in result { @is_kept(piece, events, rules) }
-  claim every piece in result { not piece.has_break(events, rules) }
-  claim @leave_out_no_play(result, events, rules)
-
-  unlimited = Rules { ..rules, longest_break: none }
-  judged = @pieces_at(events, @stretches_of(events, 0, events.size, unlimited), unlimited)
-  var uncut = @with_gaps_judged(judged, events, unlimited)
-  if rules.percentage is not none { uncut = @with_faint_plays(uncut, events, unlimited) }
-  if rules.longest_break is none { return uncut }
-
-  proof looser_rules_keep_them(self, uncut, events, unlimited, rules)
-  @with_gaps_judged(@cut_at_breaks(uncut, events, rules), events, rules)
-}
-
-// Judges each stretch by itself, and leaves out those that aren't found.
-fn Index.pieces_at(self, events: [Event], stretches: [Stretch], rules: Rules) -> List<Piece> {
-  proved require timeline.is_query_timeline(events), splice.are_in_order(stretches, 0, events.size)
-  claim lie_in_order(result, 0, events.size)
-  claim every piece in result {
-    stretches.has(piece.stretch) and @is_kept(piece, events, rules)
-  }
-
-  claim every piece: Piece {
-    if stretches.has(piece.stretch) and @is_kept(piece, events, rules) { result.has(piece) }
-  }
-
-  stretches
-    .map(stretch => @piece_at(events, stretch, rules))
-    .filter(piece => outcome_of(piece.evidence.contenders, rules) is not :not_found)
-}
-
-// Many short chance matches can take a faint play's stretch, and then be left out. So this divides
-// the gaps again with twice the minimum support, then with four times, and so on.
-fn Index.with_faint_plays(self, pieces: [Piece], events: [Event], rules: Rules) -> List<Piece> {
-  proved require timeline.is_query_timeline(events), lie_in_order(pieces, 0, events.size)
-  claim lie_in_order(result, 0, events.size)
-  claim every piece in result { pieces.has(piece) or @is_kept(piece, events, rules) }
-  claim result == pieces or @leave_out_no_play(result, events, rules)
-
-  var found = copy pieces, stricter = rules
-  while stricter.min_support <= events.size / 2 {
-    decreases events.size - stricter.min_support
-    invariant is_as_strict(stricter, rules)
-    invariant lie_in_order(found, 0, events.size)
-    invariant every piece in found { pieces.has(piece) or @is_kept(piece, events, rules) }
-    invariant found == pieces or @leave_out_no_play(found, events, rules)
-
-    stricter.min_support *= 2
-    more = @with_gaps_divided(found, events, stricter) else break
-    proof looser_rules_keep_them(self, more, events, stricter, rules)
-    if more.size > found.size { found = @with_gaps_judged(more, events, rules) }
-  }
-
-  found
-}
-
-// Divides each gap between the pieces, and adds the stretches that are found. Returns none if no
-// gap has a stretch at all, since a higher minimum support wouldn't give one either.
-fn Index.with_gaps_divided(self, pieces: [Piece], events: [Event], rules: Rules) -> List<Piece>? {
-  proved require timeline.is_query_timeline(events), lie_in_order(pieces, 0, events.size)
-  claim if result is some(more) {
-    lie_in_order(more, 0, events.size)
-      and every piece in more { pieces.has(piece) or @is_kept(piece, events, rules) }
-  }
-
-  var done = List<Piece>(), has_stretch = false
-  for gap in 0..pieces.size + 1 {
-    start = done.last()?.stretch.end else 0
-    end = pieces.get(gap)?.stretch.start else events.size
-    stretches = @stretches_of(events, start, end, rules)
-    if not stretches.is_empty() { has_stretch = true }
-    done.append(@pieces_at(events, stretches, rules))
-    if pieces.get(gap) is some(next) { done.push(next) }
-  }
-
-  if has_stretch { done } else { none }
-}
-
-// Adds pieces in the gaps between these, until no gap has a winner that survives cutting.
-fn Index.with_gaps_judged(self, pieces: [Piece], events: [Event], rules: Rules) -> List<Piece> {
-  proved require timeline.is_query_timeline(events), lie_in_order(pieces, 0, events.size)
-  claim lie_in_order(result, 0, events.size)
-  claim every piece in pieces { result.has(piece) }
-  claim every piece in result { pieces.has(piece) or not piece.has_break(events, rules) }
-  claim every piece in result { pieces.has(piece) or @is_kept(piece, events, rules) }
-  claim @leave_out_no_play(result, events, rules)
-
-  // The earliest piece that's waiting is the last in its list.
-  var done = List<Piece>(), waiting = pieces.reversed(), reached = 0
-  loop {
-    decreases (events.size - reached, waiting.last()?.stretch.start else events.size)
-    invariant 0 <= reached <= events.size and reached == start_of_gap(done, done.size)
-    invariant lie_in_order(done, 0, reached)
-    invariant lie_in_order(waiting.reversed(), reached, events.size)
-    invariant every piece in pieces { done.has(piece) or waiting.has(piece) }
-    invariant every piece in done { pieces.has(piece) or not piece.has_break(events, rules) }
-    invariant every piece in waiting { pieces.has(piece) or not piece.has_break(events, rules) }
-    invariant every piece in done { pieces.has(piece) or @is_kept(piece, events, rules) }
-    invariant every piece in waiting { pieces.has(piece) or @is_kept(piece, events, rules) }
-    invariant every gap, piece in done {
-      @holds_no_play(events, start_of_gap(done, gap), piece.stretch.start, rules)
-    }
-
-    end = waiting.last()?.stretch.start else events.size
-    found = @plays_between(events, reached, end, rules)
-    if found.is_empty() {
-      next = waiting.pop() else return done
-      reached = next.stretch.end
-      done.push(next)
-    } else {
-      waiting.append(found.reversed())
-    }
-  }
-}
-
-// Returns what cutting leaves of a gap's winners. If that's nothing, it tries what's on either side
-// of each in the same way, so that a weaker play there isn't left out along with them.
-fn Index.plays_between(self, events: [Event], start: Size, end: Size, rules: Rules) -> List<Piece> {
-  proved require timeline.is_query_timeline(events), start <= end <= events.size
-  claim lie_in_order(result, start, end)
-  claim every piece in result {
-    @is_kept(piece, events, rules) and not piece.has_break(events, rules)
-  }
-
-  claim if result.is_empty() { @holds_no_play(events, start, end, rules) }
-
-  // The earliest piece that's left out is the last in its list.
-  var found = List<Piece>(), left_out = List<Piece>(), reached = start
-  loop {
-    decreases (end - reached, left_out.last()?.stretch.start else end)
-    invariant start <= reached <= end and lie_in_order(found, start, reached)
-    invariant lie_in_order(left_out.reversed(), reached, end)
-    invariant every piece in found {
-      @is_kept(piece, events, rules) and not piece.has_break(events, rules)
-    }
-
-    invariant (reached == start and left_out.is_empty())
-      or @holds_no_play(events, start, end, rules)
-
-    winners = @winning_pieces(events, reached, left_out.last()?.stretch.start else end, rules)
-    plays = winners.filter(piece => piece.parts(events, rules) is none)
-    prove every piece in winners { piece.has_break(events, rules) or plays.has(piece) }
-    if plays.is_empty() and not winners.is_empty() {
-      left_out.append(winners.reversed())
-    } else {
-      found.append(plays)
-      passed = left_out.pop() else return found
-      reached = passed.stretch.end
-    }
-  }
-}
-
-// Replaces each piece whose winner has a break with its parts, until none has one.
-fn Index.cut_at_breaks(self, pieces: [Piece], events: [Event], rules: Rules) -> List<Piece> {
-  proved require timeline.is_query_timeline(events), lie_in_order(pieces, 0, events.size)
-  proved require every piece in pieces { piece.is_among(events.size) }
-  claim lie_in_order(result, end_of_gap(pieces, 0, events.size), start_of_gap(pieces, pieces.size))
-  claim every piece in pieces { piece.has_break(events, rules) or result.has(piece) }
-  claim every piece in result { not piece.has_break(events, rules) }
-  claim if result.is_empty() {
-    every piece in pieces { not @survives_cutting(piece, events, rules) }
-  }
-
-  claim every piece in result { pieces.has(piece) or @is_kept(piece, events, rules) }
-
-  // The earliest piece that's waiting is the last in its list.
-  var done = List<Piece>(), waiting = pieces.reversed()
-  spec start = end_of_gap(pieces, 0, events.size)
-  spec end = start_of_gap(pieces, pieces.size)
-  while waiting.pop() is some(piece) {
-    decreases (
-      events.size - (waiting.last()?.stretch.start else events.size),
-      waiting.last()?.stretch.end else 0,
-    )
-    invariant every given in pieces {
-      given.has_break(events, rules) or done.has(given) or waiting.has(given)
-    }
-
-    invariant every other in done { not other.has_break(events, rules) }
-    invariant if done.is_empty()
-        and (every other in waiting { not @survives_cutting(other, events, rules) }) {
-      every given in pieces { not @survives_cutting(given, events, rules) }
-    }
-
-    invariant lie_in_order(done, start, end)
-    invariant lie_in_order(waiting.reversed(), max(start, start_of_gap(done, done.size)), end)
-    invariant every other in done { pieces.has(other) or @is_kept(other, events, rules) }
-    invariant every other in waiting { pieces.has(other) or @is_kept(other, events, rules) }
-
-    if piece.parts(events, rules) is some(parts) {
-      waiting.append(@pieces_at(events, parts, rules).reversed())
-    } else {
-      done.push(piece)
-    }
-  }
-
-  done
-}
-
-// Returns a stretch for each of the winner's runs, if there's a winner and it has a break.
-fn Piece.parts(self, events: [Event], rules: Rules) -> List<Stretch>? {
-  proved require @is_among(events.size)
-  claim (result is not none) == @has_break(events, rules)
-  claim if result is some(parts) {
-    splice.are_in_order(parts, @stretch.start, @stretch.end)
-      and every part in parts { part != @stretch }
-  }
-
-  claim if result is some(parts) {
-    every run: Stretch {
-      if @has_run(run, events, rules) { parts.has(run) }
-    }
-  }
-
-  longest_break = try rules.longest_break
-  winner = try @winner(events, rules)
-  prove splice.times_at(winner.ranks, events) == @winners_times(events, rules)
-  runs = splice.runs(winner.ranks, events, longest_break)
-  if runs.size > 1 { runs } else { none }
-}
-
-// Returns the parts of a gap's winner, and those of its recording's other plays that are as strong.
-// Searching the whole gap again for each would take minutes on a jingle. They're taken in the order
-// that they would win in, or one that's left out could keep getting in the next winner's way.
-fn Index.winning_pieces(
-  self,
-  events: [Event],
-  start: Size,
-  end: Size,
-  rules: Rules,
-) -> List<Piece> {
-  proved require timeline.is_query_timeline(events), start <= end <= events.size
-  claim lie_in_order(result, start, end)
-  claim every piece in result { @is_kept(piece, events, rules) }
-  claim if (every piece in result { piece.has_break(events, rules) }) {
-    @holds_no_play(events, start, end, rules)
-  }
-
-  first = @winning_piece(events, start, end, rules) else return []
-  var earlier = List<Piece>(), later = @parts_or_whole(first, events, rules)
-
-  // Where other places are rivals, none is as strong as the winner.
-  if rules.rivals is :other_places { return later }
-
-  as_strong = Rules { ..rules, min_support: first.evidence.contenders[0].ranks.size }
-  for place in @places_of(events[start..end], as_strong.min_support, none) {
-    invariant later.size > 0 and lie_in_order(later, start, end)
-    invariant lie_in_order(earlier.reversed(), start, later[0].stretch.start)
-    invariant every piece in earlier { @is_kept(piece, events, rules) }
-    invariant every piece in later { @is_kept(piece, events, rules) }
-    invariant not later[0].has_break(events, rules) or @holds_no_play(events, start, end, rules)
-
-    core = Stretch {
-      start: start + place.ranks[0],
-      end: start + place.ranks[place.ranks.size - 1] + 1,
-    }
-
-    taken_from = earlier.last()?.stretch.start else later[0].stretch.start
-    taken_to = later[later.size - 1].stretch.end
-    if @piece_around(events, core, start, taken_from, as_strong) is some(piece) {
-      proof looser_rules_keep_them(self, [piece], events, as_strong, rules)
-      earlier.append(@parts_or_whole(piece, events, rules).reversed())
-    } else if @piece_around(events, core, taken_to, end, as_strong) is some(piece) {
-      proof looser_rules_keep_them(self, [piece], events, as_strong, rules)
-      later.append(@parts_or_whole(piece, events, rules))
-    }
-  }
-
-  earlier.reversed() + later
-}
-
-// If cutting leaves nothing of the piece, it stays whole, to mark what has been tried.
-fn Index.parts_or_whole(self, piece: Piece, events: [Event], rules: Rules) -> List<Piece> {
-  proved require timeline.is_query_timeline(events), piece.is_among(events.size)
-  claim result.size > 0 and lie_in_order(result, piece.stretch.start, piece.stretch.end)
-  claim every part in result { part == piece or @is_kept(part, events, rules) }
-  claim if result[0].has_break(events, rules) { not @survives_cutting(piece, events, rules) }
-
-  parts = @cut_at_breaks([piece], events, rules)
-  if parts.is_empty() { [piece] } else { parts }
-}
-
-// If the core is in start..end, looks for a winner among the events there that its pairs can reach.
-fn Index.piece_around(
-  self,
-  events: [Event],
-  core: Stretch,
-  start: Size,
-  end: Size,
-  rules: Rules,
-) -> Piece? {
-  proved require timeline.is_query_timeline(events), end <= events.size
-  claim if result is some(piece) {
-    start <= piece.stretch.start and piece.stretch.end <= end and @is_kept(piece, events, rules)
-  }
-
-  if core.start < start or end < core.end { return none }
-  reach = core.reach(events, @settings.query_fan_out)
-  @winning_piece(events, max(reach.start, start), min(reach.end, end), rules)
-}
-
-// If the events in start..end have a winner, returns a piece of them that has the very same one. It
-// only reaches past the winner's own events at an end where losing one more would change that.
-fn Index.winning_piece(self, events: [Event], start: Size, end: Size, rules: Rules) -> Piece? {
-  proved require timeline.is_query_timeline(events), start <= end <= events.size
-  claim if result is some(piece) {
-    start <= piece.stretch.start and piece.stretch.end <= end and @is_kept(piece, events, rules)
-  }
-
-  claim @holds_no_play(events, start, end, rules)
-    or (result is some(piece) and @survives_cutting(piece, events, rules))
-
-  if start == end { return none }
-  var piece = @piece_at(events, Stretch { start, end }, rules)
-  winner = try piece.winner(events, rules)
-  core = Stretch { start: winner.ranks[0], end: winner.ranks[winner.ranks.size - 1] + 1 }
-
-  spec whole = piece
-  var untried = piece.stretch.trims(core).reversed()
-  while untried.pop() is some(stretch) {
-    decreases (piece.stretch.end - piece.stretch.start, untried.size)
-    invariant start <= piece.stretch.start
-      and piece.stretch.end <= end
-      and @is_kept(piece, events, rules)
-    invariant piece.winner(events, rules) == winner
-    invariant every trim in untried {
-      piece.stretch.holds(trim) and trim.holds(core) and trim != piece.stretch
-    }
-
-    shorter = @piece_at(events, stretch, rules)
-    if shorter.winner(events, rules) == winner {
-      piece = shorter
-      untried = stretch.trims(core).reversed()
-    }
-  }
-
-  proof cutting_goes_by_the_winner(self, whole, piece, events, rules)
-  piece
-}
-
-fn Index.piece_at(self, events: [Event], stretch: Stretch, rules: Rules) -> Piece {
-  proved require timeline.is_query_timeline(events), stretch.end <= events.size
-  claim result.stretch == stretch and result.is_among(events.size)
-  claim @is_evidence_of(
-    result.evidence,
-    timeline.rebased(events[stretch.start..stretch.end]),
-    rules,
-  )
-
-  alone = timeline.rebased(events[stretch.start..stretch.end])
-  Piece { stretch, evidence: @evidence_of(alone, rules) }
-}
-
-// A piece's winner, by the whole query's ranks and clock, so that two pieces' can be compared.
-type Winner { recording: Size, offset: i128, ranks: List<Size> }
-
-fn Piece.winner(self, events: [Event], rules: Rules) -> Winner? {
-  proved require @is_among(events.size)
-  claim (result is none) == (outcome_of(@evidence.contenders, rules) is not :found)
-  claim if result is some(winner) {
-    winner.ranks.size > 0
-      and @stretch.start <= winner.ranks[0] <= winner.ranks[winner.ranks.size - 1] < @stretch.end
-  }
-
-  if outcome_of(@evidence.contenders, rules) is not :found { return none }
-  place = @evidence.contenders[0]
-  Winner {
-    recording: place.recording,
-    offset: i128(place.offset) - events[@stretch.start].time,
-    ranks: place.ranks.map(rank => @stretch.start + rank),
-  }
-}
-
 fn outcome_of(contenders: [Place], rules: Rules) -> verdict.Outcome {
   claim never panics
   claim terminates
 
   verdict.outcome_of(contenders.map(place => place.ranks.size), rules)
-}
-
-// A place hides weaker ones at nearby offsets, even those in another part of the query, as when a
-// source comes back with its clock a little late. So each gap is searched again by itself.
-fn Index.stretches_of(
-  self,
-  events: [Event],
-  start: Size,
-  end: Size,
-  rules: Rules,
-) -> List<Stretch> {
-  proved require timeline.is_in_time_order(events), start <= end <= events.size
-  claim splice.are_in_order(result, start, end)
-
-  // The earliest stretch that's waiting is the last in its list.
-  var done = List<Stretch>(), waiting = List<Stretch>(), reached = start
-  loop {
-    decreases (end - reached, gap_end(waiting, end))
-    invariant start <= reached <= end and splice.are_in_order(done, start, reached)
-    invariant splice.are_in_order(waiting.reversed(), reached, end)
-
-    found = @stretches_between(events, reached, gap_end(waiting, end), rules)
-    if found.is_empty() {
-      next = waiting.pop() else return done
-      done.push(next)
-      reached = next.end
-    } else {
-      waiting.append(found.reversed())
-    }
-  }
-}
-
-fn gap_end(waiting: [Stretch], end: Size) -> Size { waiting.last()?.start else end }
-
-fn Index.stretches_between(
-  self,
-  events: [Event],
-  start: Size,
-  end: Size,
-  rules: Rules,
-) -> List<Stretch> {
-  proved require timeline.is_in_time_order(events), start <= end <= events.size
-  claim splice.are_in_order(result, start, end)
-
-  places = @places_of(events[start..end], rules.min_support, none)
-  splice.divide(places, end - start, rules.min_support)
-    .map(stretch => Stretch { start: start + stretch.start, end: start + stretch.end })
 }
 
 fn Index.chance_level_of(self, events: [Event]) -> Size {
