@@ -5,6 +5,10 @@ pub module
 must not panic
 must terminate
 
+// How a query is searched.
+part search/reporting
+part search/searching
+
 // How a query is divided. split/stages.stet gives the order.
 part split/breaks
 part split/faint_plays
@@ -170,183 +174,6 @@ pub fn Index.split(self, query: [Landmark], rules: Rules = Rules {}) -> List<Seg
   }
 
   @segments_of(query, note_starts_of(query, @settings.tolerance), rules)
-}
-
-// Returns the positions of the first landmarks of the query's notes, in time order.
-fn note_starts_of(query: [Landmark], tolerance: Tolerance) -> List<Size> {
-  claim is_order_of_notes(result, query, tolerance)
-
-  positions = timeline.in_order(query)
-  timeline.note_starts(events_of(query, positions), tolerance).map(rank => positions[rank])
-}
-
-fn Index.verdict_on(self, query: [Landmark], positions: [Size], rules: Rules) -> Verdict {
-  proved require timeline.are_in_order(positions, query)
-  claim @all_count_fairly(result, query)
-  claim if @matches_among(query, positions, 0, none) returns all {
-    verdict.is_fair(result, all, rules)
-      or (result is :not_found and @are_all_chance(all, query, positions, rules))
-  } by {
-    few = @matches_at(
-      @evidence_of(events_of(query, positions), rules).contenders,
-      positions,
-      start_of(query, positions),
-    )
-
-    the_evidence_decides(self, query, positions, few, result, rules)
-  }
-
-  claim @evidence_of(events_of(query, positions), rules) returns _
-  claim @reports_verdict(
-    result,
-    @evidence_of(events_of(query, positions), rules).contenders,
-    positions,
-    start_of(query, positions),
-    rules,
-  )
-
-  evidence = @evidence_of(events_of(query, positions), rules)
-  @verdict_by(evidence.contenders, positions, start_of(query, positions), rules)
-}
-
-fn Index.verdict_by(
-  self,
-  contenders: [Place],
-  positions: [Size],
-  origin: Time,
-  rules: Rules,
-) -> Verdict {
-  proved require @can_be_judged(contenders, positions.size, rules)
-  claim @reports_verdict(result, contenders, positions, origin, rules)
-  claim @matches_at(contenders, positions, origin) returns _
-  claim verdict.is_fair(result, @matches_at(contenders, positions, origin), rules)
-
-  proof names_are_distinct(self)
-  verdict.judge(@matches_at(contenders, positions, origin), rules)
-}
-
-fn Index.matches_among(
-  self,
-  query: [Landmark],
-  positions: [Size],
-  min_support: Size,
-  per_recording: Size?,
-) -> List<Match> {
-  proved require timeline.are_in_order(positions, query)
-  claim every found in result {
-    found.landmarks.size >= min_support and @counts_fairly(found, query)
-  }
-
-  claim verdict.is_strongest_first(result)
-  claim result.all_distinct(found => (found.recording[..], found.offset))
-  claim if per_recording == 1 { result.all_distinct(found => found.recording[..]) }
-  claim @places_of(events_of(query, positions), min_support, per_recording) returns _
-  claim @reports(
-    result,
-    @places_of(events_of(query, positions), min_support, per_recording),
-    positions,
-    start_of(query, positions),
-  )
-
-  places = @places_of(events_of(query, positions), min_support, per_recording)
-  proof names_are_distinct(self)
-  @matches_at(places, positions, start_of(query, positions))
-}
-
-// The places that decide a query's verdict, and its chance level if that had to be measured.
-type Evidence { contenders: List<Place>, chance_level: Size? }
-
-// If the strongest place doesn't stand out from chance, there are no contenders at all. Measuring
-// chance takes a second search, which is spared if nothing would be found anyway.
-fn Index.evidence_of(self, events: [Event], rules: Rules) -> Evidence {
-  proved require timeline.is_query_timeline(events)
-  claim @can_be_judged(result.contenders, events.size, rules)
-  claim every place in result.contenders { place.is_real(@table, events) }
-
-  var contenders = @places_of(events, 0, contenders_per_recording(rules))
-  if rules.percentage is some(percentage) and outcome_of(contenders, rules) is not :not_found {
-    level = @chance_level_of(events)
-    if not verdict.stands_out(contenders[0].ranks.size, level, percentage) { contenders.clear() }
-    return Evidence { contenders, chance_level: level }
-  }
-
-  Evidence { contenders, chance_level: none }
-}
-
-fn outcome_of(contenders: [Place], rules: Rules) -> verdict.Outcome {
-  claim never panics
-  claim terminates
-
-  verdict.outcome_of(contenders.map(place => place.ranks.size), rules)
-}
-
-fn Index.chance_level_of(self, events: [Event]) -> Size {
-  proved require timeline.is_query_timeline(events)
-
-  places = @places_of(timeline.backwards(events, @settings.tolerance), 0, 1)
-  places.first()?.ranks.size else 0
-}
-
-fn Index.places_of(self, events: [Event], min_support: Size, per_recording: Size?) -> List<Place> {
-  proved require timeline.is_in_time_order(events)
-
-  voting.find_places(@table, events, Search {
-    fan_out: @settings.query_fan_out,
-    min_support,
-    per_recording,
-  })
-}
-
-// Only the two strongest matches decide a verdict, so no more are needed from any one recording.
-fn contenders_per_recording(rules: Rules) -> Size {
-  match rules.rivals {
-    :other_places => 2
-    :other_recordings => 1
-  }
-}
-
-// A query is searched with its times measured from its start, so that its clock can't affect what's
-// found. The start is only used again to report offsets.
-fn events_of(query: [Landmark], positions: [Size]) -> List<Event> {
-  proved require timeline.are_in_order(positions, query)
-  claim result.size == positions.size and timeline.is_in_time_order(result)
-  claim every rank, event in result {
-    event.label == query[positions[rank]].label
-      and event.time == query[positions[rank]].time - start_of(query, positions)
-  }
-
-  claim never panics
-  claim terminates
-
-  timeline.measured_from(start_of(query, positions), query, positions)
-}
-
-fn start_of(query: [Landmark], positions: [Size]) -> Time {
-  proved require timeline.are_in_order(positions, query)
-  claim if positions.size > 0 { result == query[positions[0]].time }
-  claim never panics
-
-  if positions.first() is some(first) { query[first].time } else { 0 }
-}
-
-fn Index.matches_at(self, places: [Place], positions: [Size], origin: Time) -> List<Match> {
-  proved require every place in places {
-    place.recording < @names.size and place.is_among(positions.size)
-  }
-
-  claim @reports(result, places, positions, origin)
-
-  places.map(place => @match_at(place, positions, origin))
-}
-
-fn Index.match_at(self, place: Place, positions: [Size], origin: Time) -> Match {
-  proved require place.recording < @names.size, place.is_among(positions.size)
-
-  Match {
-    recording: @names.key_at(place.recording),
-    offset: place.offset - origin,
-    landmarks: place.ranks.map(rank => positions[rank]),
-  }
 }
 
 // Whether the matches are these places, put in the caller's terms.
