@@ -2,10 +2,6 @@
 
 part of landmarks
 
-spec fn starts_a_note(landmark: Landmark, query: [Landmark], tolerance: Int) -> Bool {
-  query.has(landmark) and every earlier in query { not landmark.continues(earlier, tolerance) }
-}
-
 spec fn mirrors(a: Landmark, b: Landmark) -> Bool { a.label == b.label and a.time == -b.time }
 
 // Whether `mirror` lists the starts of the query's notes with their times negated, and no others.

@@ -8,26 +8,6 @@ pub proof fn locate_ignores_the_longest_break(index: Index, query: [Landmark], r
   }
 }
 
-// The query's times of the landmarks that the winner counts. Without a winner, there are none.
-spec fn winners_times(decided: Verdict, query: [Landmark]) -> [Int] {
-  :found(winner) = decided else return []
-  winner.landmarks.map(position => query.get(position)?.time else 0)
-}
-
-spec fn Piece.winners_times(self, events: [Event], rules: Rules) -> [Int] {
-  place = @evidence.contenders.first() else return []
-  if outcome_of(@evidence.contenders, rules) is not :found { return [] }
-  place.ranks.map(rank => events.get(@stretch.start + rank)?.time else 0)
-}
-
-spec fn has_break(decided: Verdict, query: [Landmark], rules: Rules) -> Bool {
-  rules.longest_break is some(longest) and splice.has_break(winners_times(decided, query), longest)
-}
-
-spec fn Piece.has_break(self, events: [Event], rules: Rules) -> Bool {
-  rules.longest_break is some(longest) and splice.has_break(@winners_times(events, rules), longest)
-}
-
 // This covers an ambiguous segment too.
 pub proof fn a_segment_without_a_break_is_not_cut(index: Index, query: [Landmark], rules: Rules) {
   claim if index.split(query, Rules { ..rules, longest_break: none }) returns before {
@@ -54,31 +34,6 @@ pub proof fn a_segment_without_a_break_is_not_cut(index: Index, query: [Landmark
         }
       }
     }
-  }
-}
-
-// Whether the stretch goes from the first to the last event of one of the winner's runs.
-spec fn Piece.has_run(self, run: Stretch, events: [Event], rules: Rules) -> Bool {
-  place = @evidence.contenders.first() else return false
-  rules.longest_break is some(longest) and any last in 0..place.ranks.size {
-    any first in 0..=last {
-      splice.is_run(@winners_times(events, rules), first, last, longest)
-        and run.start == @stretch.start + place.ranks[first]
-        and run.end == @stretch.start + place.ranks[last] + 1
-    }
-  }
-}
-
-// Whether the piece has no break, or else has a part that's kept and survives in its turn.
-spec fn Index.survives_cutting(self, piece: Piece, events: [Event], rules: Rules) -> Bool {
-  decreases piece.stretch.end - piece.stretch.start
-
-  not piece.has_break(events, rules) or any part: Piece {
-    piece.stretch.holds(part.stretch)
-      and part.stretch != piece.stretch
-      and piece.has_run(part.stretch, events, rules)
-      and @is_kept(part, events, rules)
-      and @survives_cutting(part, events, rules)
   }
 }
 

@@ -2,33 +2,6 @@
 
 part of landmarks
 
-// Whether `alone` lists the starts of the query's notes in this gap, and no other landmarks. Gap 0
-// comes before the first segment, and gap `segments.size` after the last.
-spec fn Index.is_gap(
-  self,
-  alone: [Landmark],
-  query: [Landmark],
-  segments: [Segment],
-  gap: Int,
-) -> Bool {
-  (every landmark in alone {
-    starts_a_note(landmark, query, @settings.tolerance)
-      and lies_in_gap(landmark, query, segments, gap)
-  })
-    and every landmark in query {
-      alone.has(landmark)
-        or not (starts_a_note(landmark, query, @settings.tolerance)
-          and lies_in_gap(landmark, query, segments, gap))
-    }
-}
-
-spec fn lies_in_gap(landmark: Landmark, query: [Landmark], segments: [Segment], gap: Int) -> Bool {
-  0 <= gap <= segments.size
-    and (gap == 0 or (query.get(segments[gap - 1].last) is some(last) and last.is_before(landmark)))
-    and (gap == segments.size
-      or (query.get(segments[gap].first) is some(first) and landmark.is_before(first)))
-}
-
 // The landmarks from one that a winner counts to another. Those two are numbered among the
 // winner's.
 data Part { landmarks: List<Landmark>, first: Size, last: Size }

@@ -2,13 +2,6 @@
 
 part of landmarks
 
-// Whether `starts` lists the first landmarks of the query's notes, and no others.
-spec fn lists_note_starts(starts: [Landmark], query: [Landmark], tolerance: Int) -> Bool {
-  (every start in starts { starts_a_note(start, query, tolerance) }) and every landmark in query {
-    starts.has(landmark) or not starts_a_note(landmark, query, tolerance)
-  }
-}
-
 pub proof fn split_ignores_the_rest_of_each_note(
   index: Index,
   query: [Landmark],
@@ -21,15 +14,6 @@ pub proof fn split_ignores_the_rest_of_each_note(
   }
 
   split_goes_by_the_notes(index, query, starts, rules)
-}
-
-// Whether the positions are those of the first landmarks of all the query's notes, in time order.
-spec fn is_order_of_notes(positions: [Size], query: [Landmark], tolerance: Int) -> Bool {
-  timeline.are_in_order(positions, query)
-    and are_note_starts(positions, query, tolerance)
-    and every landmark in query {
-      not starts_a_note(landmark, query, tolerance) or any at in positions { query[at] == landmark }
-    }
 }
 
 spec fn has_same_notes(query: [Landmark], other: [Landmark], tolerance: Int) -> Bool {

@@ -2,28 +2,6 @@
 
 part of landmarks
 
-// Whether `alone` lists the starts of the query's notes from first to last, and no other landmarks.
-spec fn Index.is_part(
-  self,
-  alone: [Landmark],
-  query: [Landmark],
-  first: Landmark,
-  last: Landmark,
-) -> Bool {
-  (every landmark in alone {
-    starts_a_note(landmark, query, @settings.tolerance) and lies_between(landmark, first, last)
-  })
-    and every landmark in query {
-      alone.has(landmark)
-        or not (starts_a_note(landmark, query, @settings.tolerance)
-          and lies_between(landmark, first, last))
-    }
-}
-
-spec fn lies_between(landmark: Landmark, first: Landmark, last: Landmark) -> Bool {
-  not landmark.is_before(first) and not last.is_before(landmark)
-}
-
 // Whether the segment has the verdict that `locate` gives `alone`, if that lists its landmarks.
 spec fn Index.is_judged_as(
   self,

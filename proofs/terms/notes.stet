@@ -1,0 +1,80 @@
+// Terms for the notes of a query, and for those that a segment, a part or a gap consists of.
+
+part of landmarks
+
+spec fn starts_a_note(landmark: Landmark, query: [Landmark], tolerance: Int) -> Bool {
+  query.has(landmark) and every earlier in query { not landmark.continues(earlier, tolerance) }
+}
+
+// Whether none of the landmarks at these positions continues another of the query's.
+spec fn are_note_starts(positions: [Size], query: [Landmark], tolerance: Int) -> Bool {
+  every position in positions {
+    position < query.size
+      and every earlier in query { not query[position].continues(earlier, tolerance) }
+  }
+}
+
+// Whether the positions are those of the first landmarks of all the query's notes, in time order.
+spec fn is_order_of_notes(positions: [Size], query: [Landmark], tolerance: Int) -> Bool {
+  timeline.are_in_order(positions, query)
+    and are_note_starts(positions, query, tolerance)
+    and every landmark in query {
+      not starts_a_note(landmark, query, tolerance) or any at in positions { query[at] == landmark }
+    }
+}
+
+// Whether `starts` lists the first landmarks of the query's notes, and no others.
+spec fn lists_note_starts(starts: [Landmark], query: [Landmark], tolerance: Int) -> Bool {
+  (every start in starts { starts_a_note(start, query, tolerance) }) and every landmark in query {
+    starts.has(landmark) or not starts_a_note(landmark, query, tolerance)
+  }
+}
+
+// Whether `alone` lists the starts of the query's notes from first to last, and no other landmarks.
+spec fn Index.is_part(
+  self,
+  alone: [Landmark],
+  query: [Landmark],
+  first: Landmark,
+  last: Landmark,
+) -> Bool {
+  (every landmark in alone {
+    starts_a_note(landmark, query, @settings.tolerance) and lies_between(landmark, first, last)
+  })
+    and every landmark in query {
+      alone.has(landmark)
+        or not (starts_a_note(landmark, query, @settings.tolerance)
+          and lies_between(landmark, first, last))
+    }
+}
+
+spec fn lies_between(landmark: Landmark, first: Landmark, last: Landmark) -> Bool {
+  not landmark.is_before(first) and not last.is_before(landmark)
+}
+
+// Whether `alone` lists the starts of the query's notes in this gap, and no other landmarks. Gap 0
+// comes before the first segment, and gap `segments.size` after the last.
+spec fn Index.is_gap(
+  self,
+  alone: [Landmark],
+  query: [Landmark],
+  segments: [Segment],
+  gap: Int,
+) -> Bool {
+  (every landmark in alone {
+    starts_a_note(landmark, query, @settings.tolerance)
+      and lies_in_gap(landmark, query, segments, gap)
+  })
+    and every landmark in query {
+      alone.has(landmark)
+        or not (starts_a_note(landmark, query, @settings.tolerance)
+          and lies_in_gap(landmark, query, segments, gap))
+    }
+}
+
+spec fn lies_in_gap(landmark: Landmark, query: [Landmark], segments: [Segment], gap: Int) -> Bool {
+  0 <= gap <= segments.size
+    and (gap == 0 or (query.get(segments[gap - 1].last) is some(last) and last.is_before(landmark)))
+    and (gap == segments.size
+      or (query.get(segments[gap].first) is some(first) and landmark.is_before(first)))
+}
