@@ -19,7 +19,7 @@ spec fn Index.is_a_runs_part(
     and splice.is_run(winners_times(decided, whole), part.first, part.last, longest)
     and whole.get(winner.landmarks[part.first]) is some(earliest)
     and whole.get(winner.landmarks[part.last]) is some(latest)
-    and @is_part(part.landmarks, whole, earliest, latest)
+    and @lists_notes_between(part.landmarks, whole, earliest, latest)
 }
 
 // Whether the parts show that cutting leaves something of `whole`. Each is cut from the one before,
@@ -49,7 +49,7 @@ pub proof fn no_gap_has_a_winner_that_survives(
   claim if index.split(query, rules) returns segments {
     if index.locate(alone, rules) returns :found(_) {
       every gap in 0..=segments.size {
-        if index.is_gap(alone, query, segments, gap) {
+        if index.lists_notes_in_gap(alone, query, segments, gap) {
           not index.survives_through(alone, parts, rules)
         }
       }
@@ -60,11 +60,13 @@ pub proof fn no_gap_has_a_winner_that_survives(
     if note_starts_of(query, index.settings.tolerance) returns order
         and index.segments_of(query, order, rules) returns segments {
       pieces = index.pieces_of(events_of(query, order), rules)
-      prove every gap in 0..=segments.size { not index.is_gap(alone, query, segments, gap) } by {
-        if index.is_gap(alone, query, segments, gap) {
+      prove every gap in 0..=segments.size {
+        not index.lists_notes_in_gap(alone, query, segments, gap)
+      } by {
+        if index.lists_notes_in_gap(alone, query, segments, gap) {
           (start, end) = (start_of_gap(pieces, gap), end_of_gap(pieces, gap, order.size))
           prove index.holds_no_play(events_of(query, order), start, end, rules)
-          a_gap_is_a_part(index, query, order, segments, gap, start, end, alone)
+          a_gap_is_a_stretch_or_empty(index, query, order, segments, gap, start, end, alone)
           if start < end {
             piece = Piece {
               stretch: Stretch { start, end },
@@ -80,7 +82,7 @@ pub proof fn no_gap_has_a_winner_that_survives(
   }
 }
 
-proof fn a_gap_is_a_part(
+proof fn a_gap_is_a_stretch_or_empty(
   index: Index,
   query: [Landmark],
   order: [Size],
@@ -91,7 +93,7 @@ proof fn a_gap_is_a_part(
   alone: [Landmark],
 ) {
   require is_order_of_notes(order, query, index.settings.tolerance), 0 <= start <= end <= order.size
-  require 0 <= gap <= segments.size, index.is_gap(alone, query, segments, gap)
+  require 0 <= gap <= segments.size, index.lists_notes_in_gap(alone, query, segments, gap)
   require if gap == 0 {
     start == 0
   } else {
@@ -107,7 +109,7 @@ proof fn a_gap_is_a_part(
   claim if start == end {
     alone.size == 0
   } else {
-    index.is_part(alone, query, query[order[start]], query[order[end - 1]])
+    index.lists_notes_between(alone, query, query[order[start]], query[order[end - 1]])
   }
 
   // The order is strict, so lying between two segments is having a rank between theirs.
@@ -127,7 +129,7 @@ spec fn Index.is_piece_for(
 ) -> Bool {
   is_order_of_notes(order, query, @settings.tolerance)
     and piece.stretch.end <= order.size
-    and @is_part(
+    and @lists_notes_between(
       alone,
       query,
       query[order[piece.stretch.start]],
@@ -224,7 +226,7 @@ proof fn a_piece_survives_as_its_landmarks_do(
       run = Stretch { start: start + ranks[part.first], end: start + ranks[part.last] + 1 }
       prove piece.has_run(run, events, rules)
       a_run_is_shorter(piece, events, rules)
-      a_part_of_a_part_is_a_part(index, query, order, piece.stretch, alone, run, part.landmarks)
+      a_part_lists_the_querys_notes(index, query, order, piece.stretch, alone, run, part.landmarks)
       prove index.survives_through(part.landmarks, parts[1..], rules)
       prove index.locate(part.landmarks, rules) returns _
       inner = Piece {
@@ -248,7 +250,7 @@ proof fn a_piece_survives_as_its_landmarks_do(
   }
 }
 
-proof fn a_part_of_a_part_is_a_part(
+proof fn a_part_lists_the_querys_notes(
   index: Index,
   query: [Landmark],
   order: [Size],
@@ -258,7 +260,12 @@ proof fn a_part_of_a_part_is_a_part(
   part: [Landmark],
 ) {
   require timeline.are_in_order(order, query), cut.holds(run), cut.end <= order.size
-  require index.is_part(alone, query, query[order[cut.start]], query[order[cut.end - 1]])
-  require index.is_part(part, alone, query[order[run.start]], query[order[run.end - 1]])
-  claim index.is_part(part, query, query[order[run.start]], query[order[run.end - 1]])
+  require index.lists_notes_between(
+    alone,
+    query,
+    query[order[cut.start]],
+    query[order[cut.end - 1]],
+  )
+  require index.lists_notes_between(part, alone, query[order[run.start]], query[order[run.end - 1]])
+  claim index.lists_notes_between(part, query, query[order[run.start]], query[order[run.end - 1]])
 }

@@ -8,7 +8,7 @@ pub proof fn split_ignores_the_rest_of_each_note(
   starts: [Landmark],
   rules: Rules,
 ) {
-  require lists_note_starts(starts, query, index.settings.tolerance)
+  require index.lists_notes(starts, query, _ => true)
   claim if index.split(query, rules) returns a {
     if index.split(starts, rules) returns b { same_segments(query, a, starts, b) }
   }

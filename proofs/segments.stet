@@ -12,7 +12,7 @@ spec fn Index.is_judged_as(
 ) -> Bool {
   segment.first < query.size
     and segment.last < query.size
-    and (not @is_part(alone, query, query[segment.first], query[segment.last])
+    and (not @lists_notes_between(alone, query, query[segment.first], query[segment.last])
       or same_verdict(query, segment.verdict, alone, located))
 }
 
@@ -52,7 +52,7 @@ pub proof fn a_segment_gives_its_own_chance_level(
   claim if index.split(query, rules) returns segments {
     if index.chance_level(alone) returns level {
       every segment in segments {
-        if index.is_part(alone, query, query[segment.first], query[segment.last]) {
+        if index.lists_notes_between(alone, query, query[segment.first], query[segment.last]) {
           segment.chance_level == level
         }
       }
@@ -64,7 +64,7 @@ pub proof fn a_segment_gives_its_own_chance_level(
         and index.segments_of(query, order, rules) returns segments {
       pieces = index.pieces_of(events_of(query, order), rules)
       prove every at, segment in segments {
-        if index.is_part(alone, query, query[segment.first], query[segment.last]) {
+        if index.lists_notes_between(alone, query, query[segment.first], query[segment.last]) {
           segment.chance_level == level
         }
       } by {
@@ -91,7 +91,12 @@ pub proof fn a_segments_winner_has_the_margin(
       if index.matches(alone, 0) returns all {
         every segment in segments {
           if segment.verdict is :found(winner)
-              and index.is_part(alone, query, query[segment.first], query[segment.last]) {
+              and index.lists_notes_between(
+                alone,
+                query,
+                query[segment.first],
+                query[segment.last],
+              ) {
             verdict.deserves_to_win(winner, all, rules)
           }
         }
@@ -119,7 +124,7 @@ proof fn a_stretch_is_located_alone(
   }
 
   cut = piece.stretch
-  if index.is_part(alone, query, query[order[cut.start]], query[order[cut.end - 1]]) {
+  if index.lists_notes_between(alone, query, query[order[cut.start]], query[order[cut.end - 1]]) {
     if index.locate(alone, rules) returns located {
       others = timeline.in_order(alone)
       a_stretch_lines_up(index, query, order, cut, alone, others)
@@ -147,7 +152,12 @@ proof fn a_stretch_lines_up(
   require is_order_of_notes(order, query, index.settings.tolerance),
     timeline.is_order_of(others, alone),
     cut.end <= order.size
-  require index.is_part(alone, query, query[order[cut.start]], query[order[cut.end - 1]])
+  require index.lists_notes_between(
+    alone,
+    query,
+    query[order[cut.start]],
+    query[order[cut.end - 1]],
+  )
   claim lines_up(query, order[cut.start..cut.end], alone, others)
 
   a = order[cut.start..cut.end].map(at => query[at])

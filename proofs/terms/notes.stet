@@ -2,15 +2,14 @@
 
 part of landmarks
 
+// Whether the landmark is one of the query's, and continues none of the others.
 spec fn starts_a_note(landmark: Landmark, query: [Landmark], tolerance: Int) -> Bool {
   query.has(landmark) and every earlier in query { not landmark.continues(earlier, tolerance) }
 }
 
-// Whether none of the landmarks at these positions continues another of the query's.
 spec fn are_note_starts(positions: [Size], query: [Landmark], tolerance: Int) -> Bool {
   every position in positions {
-    position < query.size
-      and every earlier in query { not query[position].continues(earlier, tolerance) }
+    position < query.size and starts_a_note(query[position], query, tolerance)
   }
 }
 
@@ -23,55 +22,47 @@ spec fn is_order_of_notes(positions: [Size], query: [Landmark], tolerance: Int) 
     }
 }
 
-// Whether `starts` lists the first landmarks of the query's notes, and no others.
-spec fn lists_note_starts(starts: [Landmark], query: [Landmark], tolerance: Int) -> Bool {
-  (every start in starts { starts_a_note(start, query, tolerance) }) and every landmark in query {
-    starts.has(landmark) or not starts_a_note(landmark, query, tolerance)
-  }
+// Whether `alone` lists the first landmarks of the query's notes that are wanted, and no others.
+spec fn Index.lists_notes(
+  self,
+  alone: [Landmark],
+  query: [Landmark],
+  is_wanted: fn(Landmark) -> Bool,
+) -> Bool {
+  (every landmark in alone {
+    starts_a_note(landmark, query, @settings.tolerance) and is_wanted(landmark)
+  })
+    and every landmark in query {
+      alone.has(landmark)
+        or not (starts_a_note(landmark, query, @settings.tolerance) and is_wanted(landmark))
+    }
 }
 
-// Whether `alone` lists the starts of the query's notes from first to last, and no other landmarks.
-spec fn Index.is_part(
+spec fn Index.lists_notes_between(
   self,
   alone: [Landmark],
   query: [Landmark],
   first: Landmark,
   last: Landmark,
 ) -> Bool {
-  (every landmark in alone {
-    starts_a_note(landmark, query, @settings.tolerance) and lies_between(landmark, first, last)
-  })
-    and every landmark in query {
-      alone.has(landmark)
-        or not (starts_a_note(landmark, query, @settings.tolerance)
-          and lies_between(landmark, first, last))
-    }
+  @lists_notes(alone, query, landmark => lies_between(landmark, first, last))
 }
 
 spec fn lies_between(landmark: Landmark, first: Landmark, last: Landmark) -> Bool {
   not landmark.is_before(first) and not last.is_before(landmark)
 }
 
-// Whether `alone` lists the starts of the query's notes in this gap, and no other landmarks. Gap 0
-// comes before the first segment, and gap `segments.size` after the last.
-spec fn Index.is_gap(
+spec fn Index.lists_notes_in_gap(
   self,
   alone: [Landmark],
   query: [Landmark],
   segments: [Segment],
   gap: Int,
 ) -> Bool {
-  (every landmark in alone {
-    starts_a_note(landmark, query, @settings.tolerance)
-      and lies_in_gap(landmark, query, segments, gap)
-  })
-    and every landmark in query {
-      alone.has(landmark)
-        or not (starts_a_note(landmark, query, @settings.tolerance)
-          and lies_in_gap(landmark, query, segments, gap))
-    }
+  @lists_notes(alone, query, landmark => lies_in_gap(landmark, query, segments, gap))
 }
 
+// Gap 0 comes before the first segment, and gap `segments.size` after the last.
 spec fn lies_in_gap(landmark: Landmark, query: [Landmark], segments: [Segment], gap: Int) -> Bool {
   0 <= gap <= segments.size
     and (gap == 0 or (query.get(segments[gap - 1].last) is some(last) and last.is_before(landmark)))
