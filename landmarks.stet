@@ -13,6 +13,7 @@ part search/searching
 part split/breaks
 part split/faint_plays
 part split/gap_winners
+part split/gaps
 part split/pieces
 part split/segments
 part split/stages

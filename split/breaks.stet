@@ -40,7 +40,7 @@ fn Index.cut_at_breaks(self, pieces: [Piece], events: [Event], rules: Rules) -> 
     invariant every other in waiting { pieces.has(other) or @is_kept(other, events, rules) }
 
     if piece.parts(events, rules) is some(parts) {
-      waiting.append(@pieces_at(events, parts, rules).reversed())
+      waiting.append(kept_of(@pieces_at(events, parts, rules), rules).reversed())
     } else {
       done.push(piece)
     }

@@ -36,14 +36,12 @@ fn Index.with_gaps_divided(self, pieces: [Piece], events: [Event], rules: Rules)
       and every piece in more { pieces.has(piece) or @is_kept(piece, events, rules) }
   }
 
-  var done = List<Piece>(), has_stretch = false
-  for gap in 0..pieces.size + 1 {
-    start = done.last()?.stretch.end else 0
-    end = pieces.get(gap)?.stretch.start else events.size
-    stretches = @stretches_of(events, start, end, rules)
-    if not stretches.is_empty() { has_stretch = true }
-    done.append(@pieces_at(events, stretches, rules))
-    if pieces.get(gap) is some(next) { done.push(next) }
+  var done = List<Piece>(), walk = GapWalk(whole_of(events), pieces), has_stretch = false
+  loop {
+    chosen = @divide(events, walk.gap(), rules)
+    if not chosen.is_empty() { has_stretch = true }
+    done.append(kept_of(chosen, rules))
+    done.push(walk.advance() else break)
   }
 
   if has_stretch { done } else { none }

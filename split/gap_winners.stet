@@ -11,67 +11,55 @@ fn Index.with_gaps_judged(self, pieces: [Piece], events: [Event], rules: Rules) 
   claim every piece in result { pieces.has(piece) or @is_kept(piece, events, rules) }
   claim @leave_out_no_play(result, events, rules)
 
-  // The earliest piece that's waiting is the last in its list.
-  var done = List<Piece>(), waiting = pieces.reversed(), reached = 0
+  var done = List<Piece>(), walk = GapWalk(whole_of(events), pieces)
   loop {
-    decreases (events.size - reached, waiting.last()?.stretch.start else events.size)
-    invariant 0 <= reached <= events.size and reached == start_of_gap(done, done.size)
-    invariant lie_in_order(done, 0, reached)
-    invariant lie_in_order(waiting.reversed(), reached, events.size)
-    invariant every piece in pieces { done.has(piece) or waiting.has(piece) }
+    decreases (walk.end - walk.reached, walk.gap().end)
+    invariant walk.end == events.size and walk.reached == start_of_gap(done, done.size)
+    invariant lie_in_order(done, 0, walk.reached)
+    invariant every piece in pieces { done.has(piece) or walk.ahead.has(piece) }
     invariant every piece in done { pieces.has(piece) or not piece.has_break(events, rules) }
-    invariant every piece in waiting { pieces.has(piece) or not piece.has_break(events, rules) }
+    invariant every piece in walk.ahead { pieces.has(piece) or not piece.has_break(events, rules) }
     invariant every piece in done { pieces.has(piece) or @is_kept(piece, events, rules) }
-    invariant every piece in waiting { pieces.has(piece) or @is_kept(piece, events, rules) }
+    invariant every piece in walk.ahead { pieces.has(piece) or @is_kept(piece, events, rules) }
     invariant every gap, piece in done {
       @holds_no_play(events, start_of_gap(done, gap), piece.stretch.start, rules)
     }
 
-    end = waiting.last()?.stretch.start else events.size
-    found = @plays_between(events, reached, end, rules)
-    if found.is_empty() {
-      next = waiting.pop() else return done
-      reached = next.stretch.end
-      done.push(next)
-    } else {
-      waiting.append(found.reversed())
-    }
+    plays = @plays_in(events, walk.gap(), rules)
+    if plays.is_empty() { done.push(walk.advance() else return done) } else { walk.insert(plays) }
   }
 }
 
 // Returns what cutting leaves of a gap's winners. If that's nothing, it tries what's on either side
 // of each in the same way, so that a weaker play there isn't left out along with them.
-fn Index.plays_between(self, events: [Event], start: Size, end: Size, rules: Rules) -> List<Piece> {
-  proved require timeline.is_query_timeline(events), start <= end <= events.size
-  claim lie_in_order(result, start, end)
+fn Index.plays_in(self, events: [Event], gap: Gap, rules: Rules) -> List<Piece> {
+  proved require timeline.is_query_timeline(events), gap.end <= events.size
+  claim lie_in_order(result, gap.start, gap.end)
   claim every piece in result {
     @is_kept(piece, events, rules) and not piece.has_break(events, rules)
   }
 
-  claim if result.is_empty() { @holds_no_play(events, start, end, rules) }
+  claim if result.is_empty() { @holds_no_play(events, gap.start, gap.end, rules) }
 
-  // The earliest piece that's left out is the last in its list.
-  var found = List<Piece>(), left_out = List<Piece>(), reached = start
+  var found = List<Piece>(), walk = GapWalk(gap)
   loop {
-    decreases (end - reached, left_out.last()?.stretch.start else end)
-    invariant start <= reached <= end and lie_in_order(found, start, reached)
-    invariant lie_in_order(left_out.reversed(), reached, end)
+    decreases (walk.end - walk.reached, walk.gap().end)
+    invariant gap.start <= walk.reached and walk.end == gap.end
+    invariant lie_in_order(found, gap.start, walk.reached)
     invariant every piece in found {
       @is_kept(piece, events, rules) and not piece.has_break(events, rules)
     }
 
-    invariant (reached == start and left_out.is_empty())
-      or @holds_no_play(events, start, end, rules)
+    invariant walk.gap() == gap or @holds_no_play(events, gap.start, gap.end, rules)
 
-    winners = @winning_pieces(events, reached, left_out.last()?.stretch.start else end, rules)
+    winners = @winning_pieces(events, walk.gap().start, walk.gap().end, rules)
     plays = winners.filter(piece => piece.parts(events, rules) is none)
     prove every piece in winners { piece.has_break(events, rules) or plays.has(piece) }
     if plays.is_empty() and not winners.is_empty() {
-      left_out.append(winners.reversed())
+      walk.insert(winners)
     } else {
       found.append(plays)
-      passed = left_out.pop() else return found
-      reached = passed.stretch.end
+      if walk.advance() is none { return found }
     }
   }
 }

@@ -8,31 +8,27 @@ type Piece { stretch: Stretch, evidence: Evidence }
 fn Index.piece_at(self, events: [Event], stretch: Stretch, rules: Rules) -> Piece {
   proved require timeline.is_query_timeline(events), stretch.end <= events.size
   claim result.stretch == stretch and result.is_among(events.size)
-  claim @is_evidence_of(
-    result.evidence,
-    timeline.rebased(events[stretch.start..stretch.end]),
-    rules,
-  )
+  claim @is_judged(result, events, rules)
 
   alone = timeline.rebased(events[stretch.start..stretch.end])
   Piece { stretch, evidence: @evidence_of(alone, rules) }
 }
 
-// Judges each stretch by itself, and leaves out those that aren't found.
+// Judges each stretch by itself.
 fn Index.pieces_at(self, events: [Event], stretches: [Stretch], rules: Rules) -> List<Piece> {
   proved require timeline.is_query_timeline(events), splice.are_in_order(stretches, 0, events.size)
-  claim lie_in_order(result, 0, events.size)
-  claim every piece in result {
-    stretches.has(piece.stretch) and @is_kept(piece, events, rules)
+  claim result.size == stretches.size
+  claim every at, piece in result {
+    piece.stretch == stretches[at] and @is_judged(piece, events, rules)
   }
 
-  claim every piece: Piece {
-    if stretches.has(piece.stretch) and @is_kept(piece, events, rules) { result.has(piece) }
-  }
+  stretches.map(stretch => @piece_at(events, stretch, rules))
+}
 
-  stretches
-    .map(stretch => @piece_at(events, stretch, rules))
-    .filter(piece => outcome_of(piece.evidence.contenders, rules) is not :not_found)
+// Leaves out the pieces that are not found, and keeps those that are found or ambiguous.
+fn kept_of(take pieces: List<Piece>, rules: Rules) -> List<Piece> {
+  pieces.retain(piece => outcome_of(piece.evidence.contenders, rules) is not :not_found)
+  pieces
 }
 
 // A piece's winner, by the whole query's ranks and clock, so that two pieces' can be compared.

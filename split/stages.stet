@@ -18,8 +18,8 @@ fn Index.pieces_of(self, events: [Event], rules: Rules) -> List<Piece> {
   claim @leave_out_no_play(result, events, rules)
 
   unlimited = Rules { ..rules, longest_break: none }
-  judged = @pieces_at(events, @stretches_of(events, 0, events.size, unlimited), unlimited)
-  var uncut = @with_gaps_judged(judged, events, unlimited)
+  chosen = kept_of(@divide(events, whole_of(events), unlimited), unlimited)
+  var uncut = @with_gaps_judged(chosen, events, unlimited)
   if rules.percentage is not none { uncut = @with_faint_plays(uncut, events, unlimited) }
   if rules.longest_break is none { return uncut }
 

@@ -2,49 +2,37 @@
 
 part of landmarks
 
-// A place hides weaker ones at nearby offsets, even those in another part of the query, as when a
-// source comes back with its clock a little late. So each gap is searched again by itself.
-fn Index.stretches_of(
-  self,
-  events: [Event],
-  start: Size,
-  end: Size,
-  rules: Rules,
-) -> List<Stretch> {
-  proved require timeline.is_in_time_order(events), start <= end <= events.size
-  claim splice.are_in_order(result, start, end)
+// Returns a piece for each stretch that's chosen, even one that's not found by itself.
+//
+// A place hides weaker ones at nearby offsets, even those elsewhere in the query, as when a source
+// comes back with its clock a little late. So each gap that opens is searched again by itself.
+fn Index.divide(self, events: [Event], whole: Gap, rules: Rules) -> List<Piece> {
+  proved require timeline.is_query_timeline(events), whole.end <= events.size
+  claim lie_in_order(result, whole.start, whole.end)
+  claim every piece in result { @is_judged(piece, events, rules) }
 
-  // The earliest stretch that's waiting is the last in its list.
-  var done = List<Stretch>(), waiting = List<Stretch>(), reached = start
+  var done = List<Piece>(), walk = GapWalk(whole)
   loop {
-    decreases (end - reached, gap_end(waiting, end))
-    invariant start <= reached <= end and splice.are_in_order(done, start, reached)
-    invariant splice.are_in_order(waiting.reversed(), reached, end)
+    decreases (walk.end - walk.reached, walk.gap().end)
+    invariant whole.start <= walk.reached and walk.end == whole.end
+    invariant lie_in_order(done, whole.start, walk.reached)
+    invariant every piece in done { @is_judged(piece, events, rules) }
+    invariant every piece in walk.ahead { @is_judged(piece, events, rules) }
 
-    found = @stretches_between(events, reached, gap_end(waiting, end), rules)
-    if found.is_empty() {
-      next = waiting.pop() else return done
-      done.push(next)
-      reached = next.end
+    stretches = @best_stretches(events, walk.gap(), rules)
+    if stretches.is_empty() {
+      done.push(walk.advance() else return done)
     } else {
-      waiting.append(found.reversed())
+      walk.insert(@pieces_at(events, stretches, rules))
     }
   }
 }
 
-fn gap_end(waiting: [Stretch], end: Size) -> Size { waiting.last()?.start else end }
+fn Index.best_stretches(self, events: [Event], gap: Gap, rules: Rules) -> List<Stretch> {
+  proved require timeline.is_in_time_order(events), gap.end <= events.size
+  claim splice.are_in_order(result, gap.start, gap.end)
 
-fn Index.stretches_between(
-  self,
-  events: [Event],
-  start: Size,
-  end: Size,
-  rules: Rules,
-) -> List<Stretch> {
-  proved require timeline.is_in_time_order(events), start <= end <= events.size
-  claim splice.are_in_order(result, start, end)
-
-  places = @places_of(events[start..end], rules.min_support, none)
-  splice.divide(places, end - start, rules.min_support)
-    .map(stretch => Stretch { start: start + stretch.start, end: start + stretch.end })
+  places = @places_of(events[gap.start..gap.end], rules.min_support, none)
+  splice.divide(places, gap.end - gap.start, rules.min_support)
+    .map(stretch => Stretch { start: gap.start + stretch.start, end: gap.start + stretch.end })
 }

@@ -15,8 +15,8 @@ spec fn Piece.is_among(self, event_count: Int) -> Bool {
     and every place in @evidence.contenders { place.is_among(@stretch.end - @stretch.start) }
 }
 
-// Whether the piece has its own events' evidence, and that makes it found or ambiguous.
-spec fn Index.is_kept(self, piece: Piece, events: [Event], rules: Rules) -> Bool {
+// Whether the piece has its own events' evidence.
+spec fn Index.is_judged(self, piece: Piece, events: [Event], rules: Rules) -> Bool {
   timeline.is_query_timeline(events)
     and piece.stretch.end <= events.size
     and @is_evidence_of(
@@ -24,6 +24,11 @@ spec fn Index.is_kept(self, piece: Piece, events: [Event], rules: Rules) -> Bool
       timeline.rebased(events[piece.stretch.start..piece.stretch.end]),
       rules,
     )
+}
+
+// Whether that evidence also makes it found or ambiguous.
+spec fn Index.is_kept(self, piece: Piece, events: [Event], rules: Rules) -> Bool {
+  @is_judged(piece, events, rules)
     and outcome_of(piece.evidence.contenders, rules) is not :not_found
 }
 
