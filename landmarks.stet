@@ -14,6 +14,7 @@ part split/breaks
 part split/faint_plays
 part split/gap_winners
 part split/gaps
+part split/jingles
 part split/pieces
 part split/segments
 part split/stages

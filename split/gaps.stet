@@ -7,6 +7,8 @@ type Gap { start: Size, end: Size } where start <= end
 
 fn whole_of(events: [Event]) -> Gap { Gap { start: 0, end: events.size } }
 
+fn Gap.holds(self, stretch: Stretch) -> Bool { @start <= stretch.start and stretch.end <= @end }
+
 // Visits gaps in time order, including those that open as pieces are inserted. The pieces that are
 // still ahead are kept backwards, so that the next one is the last in its list.
 type GapWalk { reached: Size, end: Size, ahead: List<Piece> }

@@ -31,6 +31,17 @@ fn kept_of(take pieces: List<Piece>, rules: Rules) -> List<Piece> {
   pieces
 }
 
+fn in_time_order(take pieces: List<Piece>) -> List<Piece> {
+  proved require are_disjoint(pieces)
+  claim is_permutation(result, old pieces)
+  claim every i in 0..result.size {
+    every j in 0..i { result[j].stretch.end <= result[i].stretch.start }
+  }
+
+  pieces.sort_by_int(piece => piece.stretch.start)
+  pieces
+}
+
 // A piece's winner, by the whole query's ranks and clock, so that two pieces' can be compared.
 type Winner { recording: Size, offset: i128, ranks: List<Size> }
 

@@ -10,6 +10,17 @@ spec fn lie_in_order(pieces: [Piece], start: Int, end: Int) -> Bool {
     }
 }
 
+spec fn Piece.is_apart_from(self, other: Piece) -> Bool {
+  @stretch.end <= other.stretch.start or other.stretch.end <= @stretch.start
+}
+
+// Whether the pieces don't overlap, whatever their order.
+spec fn are_disjoint(pieces: [Piece]) -> Bool {
+  every i in 0..pieces.size {
+    every j in 0..i { pieces[j].is_apart_from(pieces[i]) }
+  }
+}
+
 spec fn Piece.is_among(self, event_count: Int) -> Bool {
   @stretch.end <= event_count
     and every place in @evidence.contenders { place.is_among(@stretch.end - @stretch.start) }
@@ -102,6 +113,24 @@ spec fn Index.leave_out_no_play(self, pieces: [Piece], events: [Event], rules: R
   every gap in 0..=pieces.size {
     @holds_no_play(events, start_of_gap(pieces, gap), end_of_gap(pieces, gap, events.size), rules)
   }
+}
+
+// Whether there's a piece at all, none overlaps another in its list or leaves the span, and each
+// play is fit to be a segment.
+spec fn Index.are_findings(self, findings: Findings, events: [Event], rules: Rules) -> Bool {
+  (findings.plays.size > 0 or findings.left_out.size > 0)
+    and are_disjoint(findings.plays)
+    and are_disjoint(findings.left_out)
+    and (every piece in findings.left_out { findings.span.holds(piece.stretch) })
+    and every piece in findings.plays {
+      findings.span.holds(piece.stretch)
+        and @is_kept(piece, events, rules)
+        and not piece.has_break(events, rules)
+    }
+}
+
+spec fn Findings.are_in_order(self) -> Bool {
+  lie_in_order(@plays, @span.start, @span.end) and lie_in_order(@left_out, @span.start, @span.end)
 }
 
 spec fn Index.reports_piece(
