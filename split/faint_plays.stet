@@ -19,30 +19,38 @@ fn Index.with_faint_plays(self, pieces: [Piece], events: [Event], rules: Rules) 
     invariant found == pieces or @leave_out_no_play(found, events, rules)
 
     stricter.min_support *= 2
-    more = @with_gaps_divided(found, events, stricter) else break
-    proof looser_rules_keep_them(self, more, events, stricter, rules)
-    if more.size > found.size { found = @with_gaps_judged(more, events, rules) }
+    chosen = @divide_gaps(found, events, stricter)
+
+    // If no gap has a stretch, a higher minimum support wouldn't give one either.
+    if chosen.is_empty() { break }
+    faint = kept_of(chosen, stricter)
+    proof looser_rules_keep_them(self, faint, events, stricter, rules)
+    if not faint.is_empty() {
+      found = @with_gaps_judged(in_time_order(found + faint), events, rules)
+    }
   }
 
   found
 }
 
-// Divides each gap between the pieces, and adds the stretches that are found. Returns none if no
-// gap has a stretch at all, since a higher minimum support wouldn't give one either.
-fn Index.with_gaps_divided(self, pieces: [Piece], events: [Event], rules: Rules) -> List<Piece>? {
+// Divides each gap between the pieces, and returns just the new ones.
+fn Index.divide_gaps(self, pieces: [Piece], events: [Event], rules: Rules) -> List<Piece> {
   proved require timeline.is_query_timeline(events), lie_in_order(pieces, 0, events.size)
-  claim if result is some(more) {
-    lie_in_order(more, 0, events.size)
-      and every piece in more { pieces.has(piece) or @is_kept(piece, events, rules) }
+  claim lie_in_order(result, 0, events.size)
+  claim every piece in result {
+    @is_judged(piece, events, rules) and every given in pieces { piece.is_apart_from(given) }
   }
 
-  var done = List<Piece>(), walk = GapWalk(whole_of(events), pieces), has_stretch = false
+  var chosen = List<Piece>(), walk = GapWalk(whole_of(events), pieces)
   loop {
-    chosen = @divide(events, walk.gap(), rules)
-    if not chosen.is_empty() { has_stretch = true }
-    done.append(kept_of(chosen, rules))
-    done.push(walk.advance() else break)
-  }
+    decreases walk.ahead.size
+    invariant walk.end == events.size and lie_in_order(chosen, 0, walk.reached)
+    invariant every given in pieces { given.stretch.end <= walk.reached or walk.ahead.has(given) }
+    invariant every piece in chosen {
+      @is_judged(piece, events, rules) and every given in pieces { piece.is_apart_from(given) }
+    }
 
-  if has_stretch { done } else { none }
+    chosen.append(@divide(events, walk.gap(), rules))
+    if walk.advance() is none { return chosen }
+  }
 }
