@@ -40,7 +40,12 @@ fn Index.cut_at_breaks(self, pieces: [Piece], events: [Event], rules: Rules) -> 
     invariant every other in waiting { pieces.has(other) or @is_kept(other, events, rules) }
 
     if piece.parts(events, rules) is some(parts) {
-      waiting.append(kept_of(@pieces_at(events, parts, rules), rules).reversed())
+      kept = kept_of(@pieces_at(events, parts, rules), rules)
+      prove every part in kept {
+        piece.stretch.holds(part.stretch) and part.stretch != piece.stretch
+      }
+
+      waiting.append(kept.reversed())
     } else {
       done.push(piece)
     }

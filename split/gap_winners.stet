@@ -35,10 +35,7 @@ fn Index.with_gaps_judged(self, pieces: [Piece], events: [Event], rules: Rules) 
 fn Index.plays_in(self, events: [Event], gap: Gap, rules: Rules) -> List<Piece> {
   proved require timeline.is_query_timeline(events), gap.end <= events.size
   claim lie_in_order(result, gap.start, gap.end)
-  claim every piece in result {
-    @is_kept(piece, events, rules) and not piece.has_break(events, rules)
-  }
-
+  claim every piece in result { @is_play(piece, events, rules) }
   claim if result.is_empty() { @holds_no_play(events, gap.start, gap.end, rules) }
 
   // The walk's pieces are the winners that are left out.
@@ -47,10 +44,7 @@ fn Index.plays_in(self, events: [Event], gap: Gap, rules: Rules) -> List<Piece> 
     decreases (walk.end - walk.reached, walk.gap().end)
     invariant gap.start <= walk.reached and walk.end == gap.end
     invariant lie_in_order(plays, gap.start, walk.reached)
-    invariant every piece in plays {
-      @is_kept(piece, events, rules) and not piece.has_break(events, rules)
-    }
-
+    invariant every piece in plays { @is_play(piece, events, rules) }
     invariant (walk.reached == gap.start and walk.ahead.is_empty())
       or @holds_no_play(events, gap.start, gap.end, rules)
 
@@ -76,12 +70,17 @@ type Findings {
   // From the earliest piece in either list to the latest.
   span: Stretch,
 }
+  claim @plays.size > 0 or @left_out.size > 0
+  claim are_disjoint(@plays) and every piece in @plays { @span.holds(piece.stretch) }
+  claim are_disjoint(@left_out) and every piece in @left_out { @span.holds(piece.stretch) }
 
 // Returns none if the gap has no winner.
 fn Index.findings_in(self, events: [Event], gap: Gap, rules: Rules) -> Findings? {
   proved require timeline.is_query_timeline(events), gap.end <= events.size
   claim if result is some(findings) {
-    gap.holds(findings.span) and findings.are_in_order() and @are_findings(findings, events, rules)
+    gap.holds(findings.span)
+      and findings.are_in_order()
+      and every piece in findings.plays { @is_play(piece, events, rules) }
   }
 
   claim @holds_no_play(events, gap.start, gap.end, rules)
@@ -96,9 +95,12 @@ fn Index.findings_in(self, events: [Event], gap: Gap, rules: Rules) -> Findings?
 }
 
 fn Index.cut_winner(self, winner: Piece, events: [Event], rules: Rules) -> Findings {
-  proved require @is_kept(winner, events, rules), winner.is_among(events.size)
+  proved require timeline.is_query_timeline(events), winner.is_among(events.size)
   claim winner.stretch.holds(result.span) and result.are_in_order()
-  claim @are_findings(result, events, rules)
+  claim if @is_kept(winner, events, rules) {
+    every piece in result.plays { @is_play(piece, events, rules) }
+  }
+
   claim if @survives_cutting(winner, events, rules) { result.plays.size > 0 }
 
   plays = @cut_at_breaks([winner], events, rules)

@@ -14,15 +14,19 @@ fn Index.with_equal_plays(
   rules: Rules,
 ) -> Findings {
   proved require timeline.is_query_timeline(events), gap.end <= events.size
-  proved require support >= rules.min_support
-  proved require gap.holds(findings.span), @are_findings(findings, events, rules)
-  claim gap.holds(result.span) and result.are_in_order() and @are_findings(result, events, rules)
+  proved require support >= rules.min_support, gap.holds(findings.span)
+  claim gap.holds(result.span) and result.are_in_order()
   claim result.plays.size >= (old findings).plays.size
+  claim every piece in result.plays {
+    (old findings).plays.has(piece) or @is_play(piece, events, rules)
+  }
 
   as_strong = Rules { ..rules, min_support: support }
   for place in @places_of(events[gap.start..gap.end], support, none) {
-    invariant gap.holds(findings.span) and @are_findings(findings, events, rules)
-    invariant findings.plays.size >= (old findings).plays.size
+    invariant gap.holds(findings.span) and findings.plays.size >= (old findings).plays.size
+    invariant every piece in findings.plays {
+      (old findings).plays.has(piece) or @is_play(piece, events, rules)
+    }
 
     core = Stretch {
       start: gap.start + place.ranks[0],
@@ -54,6 +58,8 @@ fn Gap.sides_of(self, stretch: Stretch) -> [Gap; 2] {
 
 // The new pieces go at the ends of the lists, even if they're earlier.
 fn Findings.add(edit self, take more: Findings) {
+  proved require more.span.end <= @span.start or @span.end <= more.span.start
+
   @span = Stretch { start: min(@span.start, more.span.start), end: max(@span.end, more.span.end) }
   @plays.append(take more.plays)
   @left_out.append(take more.left_out)

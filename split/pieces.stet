@@ -27,6 +27,14 @@ fn Index.pieces_at(self, events: [Event], stretches: [Stretch], rules: Rules) ->
 
 // Leaves out the pieces that are not found, and keeps those that are found or ambiguous.
 fn kept_of(take pieces: List<Piece>, rules: Rules) -> List<Piece> {
+  claim every piece: Piece {
+    result.has(piece)
+      == ((old pieces).has(piece)
+        and outcome_of(piece.evidence.contenders, rules) is not :not_found)
+  }
+
+  claim if are_in_time_order(old pieces) { are_in_time_order(result) }
+
   pieces.retain(piece => outcome_of(piece.evidence.contenders, rules) is not :not_found)
   pieces
 }
@@ -34,9 +42,7 @@ fn kept_of(take pieces: List<Piece>, rules: Rules) -> List<Piece> {
 fn in_time_order(take pieces: List<Piece>) -> List<Piece> {
   proved require are_disjoint(pieces)
   claim is_permutation(result, old pieces)
-  claim every i in 0..result.size {
-    every j in 0..i { result[j].stretch.end <= result[i].stretch.start }
-  }
+  claim are_in_time_order(result)
 
   pieces.sort_by_int(piece => piece.stretch.start)
   pieces

@@ -3,9 +3,8 @@
 part of landmarks
 
 // Divides the events in up to four stages:
-// 1. stretches.stet chooses stretches. Each is judged alone, and left out if it's not found. That
-//    happens if its pairs reached outside it, or it's short of the margin, or no better than
-//    chance.
+// 1. stretches.stet chooses stretches. Each is judged alone, and left out if it's then not found,
+//    since its pairs reached outside it, or it's short of the margin or no better than chance.
 // 2. gap_winners.stet adds a piece for each gap that has a winner.
 // 3. With a percentage, faint_plays.stet divides the gaps again, to find the faint plays.
 // 4. With a longest break, breaks.stet cuts the pieces, and the gaps are judged once more. The

@@ -5,9 +5,13 @@ part of landmarks
 // Whether the pieces lie in start..end, in order, and don't overlap.
 spec fn lie_in_order(pieces: [Piece], start: Int, end: Int) -> Bool {
   (every piece in pieces { start <= piece.stretch.start and piece.stretch.end <= end })
-    and every i in 0..pieces.size {
-      every j in 0..i { pieces[j].stretch.end <= pieces[i].stretch.start }
-    }
+    and are_in_time_order(pieces)
+}
+
+spec fn are_in_time_order(pieces: [Piece]) -> Bool {
+  every i in 0..pieces.size {
+    every j in 0..i { pieces[j].stretch.end <= pieces[i].stretch.start }
+  }
 }
 
 spec fn Piece.is_apart_from(self, other: Piece) -> Bool {
@@ -93,6 +97,11 @@ spec fn end_of_gap(pieces: [Piece], gap: Int, event_count: Int) -> Int {
   if 0 <= gap < pieces.size { pieces[gap].stretch.start } else { event_count }
 }
 
+// Whether the piece is fit to be a segment.
+spec fn Index.is_play(self, piece: Piece, events: [Event], rules: Rules) -> Bool {
+  @is_kept(piece, events, rules) and not piece.has_break(events, rules)
+}
+
 // Whether the events in start..end have no winner, or one of which cutting leaves nothing.
 spec fn Index.holds_no_play(self, events: [Event], start: Int, end: Int, rules: Rules) -> Bool {
   if not (timeline.is_query_timeline(events) and 0 <= start < end <= events.size) {
@@ -113,20 +122,6 @@ spec fn Index.leave_out_no_play(self, pieces: [Piece], events: [Event], rules: R
   every gap in 0..=pieces.size {
     @holds_no_play(events, start_of_gap(pieces, gap), end_of_gap(pieces, gap, events.size), rules)
   }
-}
-
-// Whether there's a piece at all, none overlaps another in its list or leaves the span, and each
-// play is fit to be a segment.
-spec fn Index.are_findings(self, findings: Findings, events: [Event], rules: Rules) -> Bool {
-  (findings.plays.size > 0 or findings.left_out.size > 0)
-    and are_disjoint(findings.plays)
-    and are_disjoint(findings.left_out)
-    and (every piece in findings.left_out { findings.span.holds(piece.stretch) })
-    and every piece in findings.plays {
-      findings.span.holds(piece.stretch)
-        and @is_kept(piece, events, rules)
-        and not piece.has_break(events, rules)
-    }
 }
 
 spec fn Findings.are_in_order(self) -> Bool {
