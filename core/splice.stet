@@ -178,8 +178,6 @@ fn best_plans(places: [Place], event_count: Size, min_support: Threshold) -> Lis
 
     var best = plans[rank]
     for number in numbers {
-      invariant best.is_for(rank + 1)
-
       edit track = tracks[number]
       track.pass_event(places[number].ranks, plans, min_support)
       opening = track.opening else continue

@@ -151,8 +151,10 @@ pub fn note_starts(events: [Event], tolerance: Tolerance) -> List<Size> {
       last_heard.get(earlier.label) is some(time) and earlier.time <= time
     }
 
-    // Only an event that was really heard holds a note, so no start is missed.
+    // Only an event that was really heard holds a note.
     invariant every label, time in last_heard { has_event(events[..rank], label, time) }
+
+    // So each start that has been passed is listed.
     invariant if is_strictly_in_order(events) {
       every done in 0..rank {
         starts.has(done) or not events[done].starts_note(events, tolerance)

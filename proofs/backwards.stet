@@ -160,5 +160,6 @@ proof fn there_is_one_way_backwards(
   require plays_backwards(a, query, a_end, tolerance), plays_backwards(b, query, b_end, tolerance)
   claim a == b
 
+  // Both have the same events, and both are in order.
   if not a.is_empty() { same_members_sorted(a, b, (x, y) => x.is_before(y)) }
 }

@@ -73,7 +73,6 @@ pub proof fn no_gap_has_a_winner_that_survives(
               evidence: index.evidence_of(events_of(alone, timeline.in_order(alone)), rules),
             }
 
-            a_piece_is_located_alone(index, query, order, piece, alone, rules)
             a_piece_survives_as_its_landmarks_do(index, query, order, piece, alone, parts, rules)
           }
         }

@@ -44,7 +44,6 @@ fn Index.plays_in(self, events: [Event], gap: Gap, rules: Rules) -> List<Piece> 
     decreases (walk.end - walk.reached, walk.gap().end)
     invariant gap.start <= walk.reached and walk.end == gap.end
     invariant lie_in_order(plays, gap.start, walk.reached)
-    invariant every piece in plays { @is_play(piece, events, rules) }
     invariant (walk.reached == gap.start and walk.ahead.is_empty())
       or @holds_no_play(events, gap.start, gap.end, rules)
 

@@ -16,7 +16,6 @@ fn Index.divide(self, events: [Event], whole: Gap, rules: Rules) -> List<Piece> 
     decreases (walk.end - walk.reached, walk.gap().end)
     invariant whole.start <= walk.reached and walk.end == whole.end
     invariant lie_in_order(done, whole.start, walk.reached)
-    invariant every piece in done { @is_judged(piece, events, rules) }
     invariant every piece in walk.ahead { @is_judged(piece, events, rules) }
 
     stretches = @best_stretches(events, walk.gap(), rules)
