@@ -48,10 +48,9 @@ Matches and verdicts:
 - The margin is at least 1, so a tie never has a winner.
 
 Dividing:
-- `split` chooses stretches that each hold the minimum support for one place, so as to explain the
-  most landmarks, less (min_support - 1) / 2 for each stretch. A stretch runs from the first to the
-  last landmark of its place. `split` divides each gap between them in the same way, as a query of
-  its own, and then leaves out any stretch that's not found by itself.
+- Each stretch that `split` chooses holds the minimum support for one place, and runs from the first
+  to the last of those landmarks. Each costs (min_support - 1) / 2 against the landmarks that are
+  explained. Each gap between the stretches is divided in the same way, as a query of its own.
 - Of equally good divisions, `split` takes the one whose last stretch ends earliest, then the one
   where that's the stronger match's, and then the one where it's longest.
 - The segment for a gap's winner has that very verdict. It spans just the winner's landmarks if that
@@ -64,7 +63,3 @@ Dividing:
   own gap.
 - If cutting leaves nothing of a gap's winner, what's on either side of it is still judged, as if
   each were a gap. A weaker play inside its breaks isn't looked for.
-- Two equally strong sources that are each left out, and share a gap, stay left out.
-- Two sources that play at once aren't separated.
-- A short insert near its host's edge may be missed. By default, 7 landmarks of A, 10 of B and then
-  30 more of A are one segment of A.
